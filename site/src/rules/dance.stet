@@ -1,0 +1,163 @@
+// One dance, from the first stamp of its phrase to the silence at its end.
+import ./lap { Lap }
+import ./petal { Petal, sew }
+import ./phrase { Foot, Phrase, Step, closing_pause, most_repeats, most_steps, shortest_gap }
+import ./timing { allowance }
+
+// The arm is up for at least this long before a strum can unravel anything.
+const warning = 400
+
+// The silence runs this far into the repeat that never comes.
+const silence_length = 1500
+
+pub type Move = stamp(Foot) | strum | raise_arm
+
+// A stop is spoiled if the dancer doesn't finish her phrase, or stamps in her own silence.
+pub type Outcome = held | caught | spoiled
+
+pub type Phase =
+  | inventing(stamps: List<Step>)
+  | dancing(lap: Lap)
+  | silent(lap: Lap, from: Int)
+  | over(outcome: Outcome, at: Int)
+
+pub type Dance {
+  pub readonly phase: Phase,
+  pub readonly petals: List<Petal>,
+  pub readonly arm_raised_at: Int?,
+}
+  // Every stop is signaled, and in good time.
+  claim match @phase {
+    :inventing(_) => true
+    :dancing(lap) => lap.round < most_repeats or @arm_raised_at is not none
+    :silent(_, at) | :over(_, at) => @arm_raised_at is some(raised) and raised + 400 <= at
+  }
+  // There's one petal for each repeat that has been danced.
+  claim match @phase {
+    :inventing(_) => @petals.size == 0
+    :dancing(lap) => @petals.size == max(lap.round - 1, 0)
+    :silent(_, _) | :over(_, _) => 1 <= @petals.size <= most_repeats
+  }
+
+pub fn Dance.new() -> Dance {
+  Dance { phase: :inventing([]), petals: [], arm_raised_at: none }
+}
+
+pub fn Dance.is_caught(self) -> Bool { @phase is :over(:caught, _) }
+
+pub fn Dance.dancer_points(self) -> Int { @petals.sum(petal => petal.dancer_points()) }
+
+pub fn Dance.guitarist_points(self) -> Int {
+  @petals.sum(petal => petal.guitarist_points()) - @unraveled_points()
+}
+
+pub fn Dance.unraveled_points(self) -> Int {
+  if @is_caught() { @petals[@petals.size - 1].guitarist_points() } else { 0 }
+}
+
+// When the dancer stops dead, if that's at the end of this lap.
+pub fn Dance.stop_in(self, lap: Lap) -> Int? {
+  raised = try @arm_raised_at
+  if lap.is_count_in() or (raised > lap.last_step_at() and lap.round < most_repeats) { return none }
+
+  // The last stamp may be late, and the strum that meets it later still.
+  max(lap.last_step_at() + 2 * allowance + 1, raised + warning)
+}
+
+// Lets time pass.
+pub fn Dance.advance(edit self, now: Int) {
+  // Waiting never unravels anything.
+  claim @is_caught() == old @is_caught()
+
+  while @next_change() is some(at) and at <= now { @change(at) }
+}
+
+// When the phase will end by itself, if it will.
+fn Dance.next_change(self) -> Int? {
+  match @phase {
+    :inventing(stamps) => (try stamps.last()).at + closing_pause
+    :dancing(lap) => @stop_in(lap) else lap.end()
+    :silent(lap, from) => max(lap.end(), from) + silence_length
+    :over(_, _) => none
+  }
+}
+
+fn Dance.change(edit self, at: Int) {
+  proved require @next_change() == some(at)
+
+  match copy @phase {
+    :inventing(stamps) => if Phrase.of(stamps) is some(phrase) {
+      @phase = :dancing(Lap(phrase, 0, at))
+    } else {
+      self = Dance()
+    }
+    :dancing(lap) => {
+      is_stopping = @stop_in(lap) is not none
+      if not lap.is_count_in() { @petals.push(sew(lap.repeat)) }
+      if is_stopping {
+        @phase = if lap.repeat.is_finished() { :silent(lap, at) } else { :over(:spoiled, at) }
+        return
+      }
+
+      // A full carnation ends the dance, and that stop is signaled like any other.
+      if lap.round + 1 == most_repeats and @arm_raised_at is none { @arm_raised_at = at }
+      @phase = :dancing(Lap(lap.phrase, lap.round + 1, at))
+    }
+    :silent(_, _) => @phase = :over(:held, at)
+    :over(_, _) => return
+  }
+}
+
+// Makes a player's move. The dance should first be advanced to its time.
+pub fn Dance.play(edit self, move: Move, at: Int) {
+  // A strum into the silence unravels the guitarist's last petal, and nothing else does.
+  spec is_trapped = move == :strum and (old @phase) is :silent(_, from) and at >= from
+  claim @is_caught() == (old @is_caught() or is_trapped)
+  claim @dancer_points() == old @dancer_points()
+  claim @guitarist_points()
+    == old @guitarist_points()
+      - (if is_trapped { @petals[@petals.size - 1].guitarist_points() } else { 0 })
+
+  match move {
+    :stamp(foot) => @stamp(Step { foot, at })
+    :strum => @strum(at)
+    :raise_arm => @raise_arm(at)
+  }
+}
+
+// A busy page can report a key late. One from before the phase began doesn't count against it.
+fn Dance.stamp(edit self, step: Step) {
+  match edit @phase {
+    :inventing(stamps) => if has_room(stamps, step.at) { stamps.push(step) }
+    :dancing(lap) => if step.at >= lap.start { lap.repeat.stamps.push(step) }
+    :silent(_, from) => if step.at >= from { @phase = :over(:spoiled, step.at) }
+    :over(_, _) => return
+  }
+}
+
+fn has_room(stamps: [Step], at: Int) -> Bool {
+  last = stamps.last() else return true
+  stamps.size < most_steps and at - last.at >= shortest_gap
+}
+
+fn Dance.strum(edit self, at: Int) {
+  match edit @phase {
+    :dancing(lap) => if at >= lap.start { lap.repeat.strums.push(at) }
+    :silent(_, from) => if at >= from { @phase = :over(:caught, at) }
+    else => return
+  }
+}
+
+// Whether the repeats have yet to begin.
+pub fn Dance.is_warming_up(self) -> Bool {
+  @phase is :inventing(_) or (@phase is :dancing(lap) and lap.is_count_in())
+}
+
+// Until the repeats begin, a second press lowers the arm, since people try their keys out.
+fn Dance.raise_arm(edit self, at: Int) {
+  if @arm_raised_at is none {
+    @arm_raised_at = at
+  } else if @is_warming_up() {
+    @arm_raised_at = none
+  }
+}
