@@ -1,0 +1,24 @@
+// Where things stand on the stage. The origin is at the middle of the hoop.
+import ./geometry { Point, xy }
+
+pub data Layout { width: F64, top: F64, bottom: F64, feet: Point }
+
+// A wide screen has the artists on either side of the shawl, and a tall one has them below it.
+const wide = Layout { width: 1240.0, top: -236.0, bottom: 392.0, feet: xy(450.0, 358.0) }
+const tall = Layout { width: 840.0, top: -250.0, bottom: 730.0, feet: xy(225.0, 690.0) }
+
+// A layout fitted to a canvas, which may show more of the room than the layout needs.
+pub data Camera { layout: Layout, scale: F64, origin: Point, size: Point }
+
+pub fn Camera.fit(size: Point) -> Camera {
+  layout = if wide.scale_in(size) >= tall.scale_in(size) { wide } else { tall }
+  scale = layout.scale_in(size)
+  middle = xy(0.0, (layout.top + layout.bottom) / 2.0)
+  Camera { layout, scale, origin: size / 2.0 - middle * scale, size }
+}
+
+fn Layout.scale_in(self, size: Point) -> F64 { min(size.x / @width, size.y / (@bottom - @top)) }
+
+pub fn Camera.top_left(self) -> Point { @origin / -@scale }
+
+pub fn Camera.bottom_right(self) -> Point { (@size - @origin) / @scale }

@@ -1,0 +1,44 @@
+// The canvas, and the loop that keeps it painted.
+import browser
+import ./art/brush { Brush }
+import ./art/geometry { xy }
+import ./art/layout { Camera }
+import ./art/room
+import ./art/shawl
+
+pub view Stage() {
+  <div class="stage">
+    <canvas aria-hidden="true" on.mount={await keep_room_painted(element)}></canvas>
+  </div>
+}
+
+// The room has a canvas of its own, since it only changes when the window does.
+fn keep_room_painted(canvas: HTMLCanvasElement) {
+  brush = Brush { pen: canvas.get_context("2d") else return }
+  loop {
+    if resize(canvas) {
+      camera = camera_for(canvas)
+      brush.at(camera.origin, scale: camera.scale, () => {
+        room.paint(brush, camera)
+        shawl.paint(brush)
+      })
+    }
+
+    _ = await Window.next_frame()
+  }
+}
+
+// Gives the canvas as many pixels as it covers, and says whether that changed it.
+fn resize(canvas: HTMLCanvasElement) -> Bool {
+  density = min(window.device_pixel_ratio, 2.0)
+  width = (F64(canvas.client_width) * density).to_int_clamped(1, 8192)
+  height = (F64(canvas.client_height) * density).to_int_clamped(1, 8192)
+  if canvas.width == width and canvas.height == height { return false }
+  canvas.width = width
+  canvas.height = height
+  true
+}
+
+fn camera_for(canvas: HTMLCanvasElement) -> Camera {
+  Camera.fit(xy(F64(canvas.width), F64(canvas.height)))
+}
