@@ -14,14 +14,65 @@
 
 body { background: var(--night) }
 
+.lola { --own: #ff6b74 }
+.mateo { --own: #ffc64d }
+
 .tablao {
   display: grid;
-  grid-template: 3.75rem minmax(9rem, 1fr) 7.25rem / minmax(0, 1fr);
+  grid-template: 3.6rem minmax(9rem, 1fr) 7.5rem / minmax(0, 1fr);
   height: 100dvh;
+  background: var(--night);
   color: var(--ivory);
+  font-variant-numeric: lining-nums;
 }
 
-h1 { margin: 0; font-size: 1.7rem; font-style: italic; color: var(--gold) }
+.tablao > header, .tablao > footer {
+  display: grid;
+  align-items: center;
+  gap: 0 1rem;
+  padding: 0 1.5rem;
+}
+
+.tablao > header { grid-template-columns: 1fr auto 1fr }
+.tablao > footer { grid-template-columns: auto minmax(0, 1fr) auto }
+
+.marquee { display: flex; align-items: center; gap: 1rem }
+.marquee h1 { margin: 0; font-size: 1.8rem; font-style: italic; color: var(--gold) }
+.marquee p { margin: 0; color: var(--faded); white-space: nowrap }
+
+.score { display: flex; align-items: center; gap: 0.7rem; line-height: 1.1; color: var(--own) }
+.score.mateo { flex-direction: row-reverse; text-align: right }
+.score strong { min-width: 2ch; font-size: 2.3rem; text-align: center }
+.score small { display: block; font-style: italic; color: var(--faded); white-space: nowrap }
 
 .stage { position: relative }
 .stage canvas { position: absolute; inset: 0; width: 100%; height: 100% }
+
+.prompt { display: grid; justify-items: center; gap: 0.45rem; text-align: center }
+.prompt h2 { margin: 0; font-size: 1.5rem; line-height: 1.2 }
+.prompt p { margin: 0; line-height: 1.25; color: var(--faded) }
+.choices { display: flex; flex-wrap: wrap; justify-content: center; gap: 0.4rem }
+
+.pads { display: flex; gap: 0.5rem }
+
+.pad {
+  display: grid;
+  place-content: center;
+  gap: 0.1rem;
+  width: 4.4rem;
+  height: 4.6rem;
+  border: 1.5px solid var(--own);
+  border-bottom-width: 4px;
+  border-radius: 0.8rem;
+  color: var(--own);
+  line-height: 1.1;
+  text-align: center;
+  transition: none;
+  touch-action: none;
+  -webkit-user-select: none;
+  user-select: none;
+}
+
+.pad b { font-size: 1.7rem }
+.pad.struck { background: var(--own); color: var(--night); translate: 0 2px }
+.pad:disabled { opacity: 0.25 }

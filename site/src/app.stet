@@ -1,8 +1,66 @@
+import ./caption
+import ./game
+import ./pads { Pads }
+import ./rules/show { Player, dances_in_a_show }
 import ./stage { Stage }
 
 view Page() {
-  <main class="tablao dark">
-    <header><h1>"Catch My Heels"</h1></header>
+  <main class="tablao dark" on.keydown={pads.hear_key(event)}>
+    <header>
+      <Score player={:lola}/>
+      <div class="marquee">
+        <h1>"Catch My Heels"</h1>
+        if game.screen != :title {
+          <p>"Dance {game.session.show.earlier.size + 1} of {dances_in_a_show}"</p>
+        }
+      </div>
+      <Score player={:mateo}/>
+    </header>
     <Stage/>
+    <footer>
+      <Pads player={:lola}/>
+      <div class="prompt">
+        match game.screen {
+          :title => <Welcome/>
+          :playing => <Commentary/>
+        }
+      </div>
+      <Pads player={:mateo}/>
+    </footer>
   </main>
+}
+
+view Score(player: Player) {
+  <div class="score {player.name}">
+    <strong>"{game.session.show.score(player)}"</strong>
+    <div>
+      <b>{player.title}</b>
+      <small>
+        if game.session.show.dancer() == player { "dancing" } else { "on guitar" }
+      </small>
+    </div>
+  </div>
+}
+
+view Welcome() {
+  <p>"One of you stamps out a quickening rhythm. The other chases it on guitar."</p>
+  <div class="choices">
+    <button class="primary" autofocus on.click={game.start()}>"Two players"</button>
+  </div>
+}
+
+view Commentary() {
+  live words = caption.describe(game.session.show)
+
+  <div role="status">
+    <h2>{@words.headline}</h2>
+    <p>{@words.detail}</p>
+  </div>
+  if game.session.show.is_over() {
+    <div class="choices">
+      <button class="primary" autofocus on.click={game.start()}>"Play again"</button>
+    </div>
+  } else if game.session.show.dance.phase is :over(_, _) {
+    <button class="primary" autofocus on.click={game.swap_roles()}>"Swap roles"</button>
+  }
 }

@@ -1,4 +1,5 @@
 import test_tabs { css, open_tab, wait }
+import ./playing { begin, first_repeat, headline, invent, play, scores }
 
 with test_tabs
 
@@ -8,4 +9,80 @@ test "a black shawl hangs in the middle of a lit stage" {
   stage = tab.bounding_box(css(".stage"))
   expect tab.color_at(css("canvas:first-child"), stage.width / 2.0, stage.height / 2.0).r < 40
   expect tab.color_at(css("canvas:first-child"), stage.width / 2.0, 5.0).r > 150
+}
+
+test "a repeat scores its tight stitches for the guitar and its loops for the dancer" {
+  tab = begin("Two players")
+  expect headline(tab) == "Lola, invent a phrase"
+  invent(tab, "d f d")
+  expect headline(tab) == "Petal 1 of 8"
+  first_repeat(tab, "dj f dk")
+  expect scores(tab) == ["3", "2"] and headline(tab) == "Petal 2 of 8"
+}
+
+test "mashing earns neither player anything" {
+  tab = begin("Two players")
+  invent(tab, "d f d")
+  first_repeat(tab, "dfd dfd dfd")
+  play(tab, "djk fjk djk", 352ms)
+  wait(700ms)
+  expect scores(tab) == ["0", "0"] and headline(tab) == "Petal 3 of 8"
+}
+
+test "a strum into the silence unravels the last petal, and then the roles swap" {
+  tab = begin("Two players")
+  invent(tab, "d f d")
+  first_repeat(tab, "dj f dk")
+  play(tab, "dj fke dj - j", 352ms)
+  expect tab.is_visible("Mateo strummed into the silence, and unraveled 3 points.")
+  expect scores(tab) == ["3", "2"]
+
+  tab.press("space")
+  tab.press("space")
+  expect tab.is_visible("Dance 2 of 4") and headline(tab) == "Mateo, invent a phrase"
+  expect tab.texts(css(".pad:enabled span")) == ["Down", "Up", "Heel", "Toe", "Arm"]
+  invent(tab, "k k j")
+  first_repeat(tab, "kd k j")
+  expect scores(tab) == ["4", "8"]
+}
+
+test "a whole show names its winner, and can be played again" {
+  tab = begin("Two players")
+  for i, beats in ["dej dj dj", "jid j j", "de d dj", "ji j -"] {
+    if i > 0 { tab.click("Swap roles") }
+    invent(tab, if i % 2 == 0 { "d d d" } else { "j j j" })
+    first_repeat(tab, beats)
+    wait(1500ms)
+    if i < 3 { expect headline(tab) == "A clean stop" }
+  }
+
+  expect headline(tab) == "Mateo wins the shawl, 10 to 7"
+  expect tab.is_visible("Mateo didn't finish the phrase and stop, so the petal holds.")
+  tab.click("Play again")
+  expect scores(tab) == ["0", "0"] and tab.is_visible("Dance 1 of 4")
+}
+
+test "a held key is one step, and a browser's shortcut is none" {
+  tab = begin("Two players")
+  play(tab, "d f -", 200ms)
+  tab.key_down("d")
+  wait(200ms)
+  tab.key_repeat("d")
+  tab.key_up("d")
+  wait(200ms)
+  tab.press("alt+f")
+  expect tab.is_visible("That's 3 steps. Stand still to keep them.")
+}
+
+test "the pads on the screen work like the keys" {
+  tab = begin("Two players")
+  invent(tab, "d f d")
+  for pad in ["first", "second", "first"] {
+    tab.click(css(".lola .{pad}"))
+    if pad == "second" { tab.click(css(".mateo .first")) }
+    wait(376ms)
+  }
+
+  wait(300ms)
+  expect scores(tab) == ["6", "1"]
 }

@@ -1,0 +1,69 @@
+// The words under the stage, which say what's happening and what to do.
+import ./pads { letter }
+import ./rules/dance { Outcome }
+import ./rules/lap { Lap }
+import ./rules/phrase { fewest_steps, most_repeats, most_steps }
+import ./rules/show { Show }
+
+pub data Caption { headline: Text, detail: Text }
+
+fn say(headline: Str, detail: Str) -> Caption { Caption { headline, detail } }
+
+pub fn describe(show: Show) -> Caption {
+  match show.dance.phase {
+    :inventing(stamps) => inventing(show, stamps.size)
+    :dancing(lap) if lap.is_count_in() => counting_in(show)
+    :dancing(lap) | :silent(lap, _) => repeating(show, lap)
+    :over(outcome, _) if show.is_over() => say(verdict(show), ending(show, outcome).detail)
+    :over(outcome, _) => ending(show, outcome)
+  }
+}
+
+fn inventing(show: Show, steps: Int) -> Caption {
+  dancer = show.dancer()
+  keys = "{letter(dancer, :first)} and {letter(dancer, :second)}"
+  hint = if steps < fewest_steps {
+    "Stamp {fewest_steps} to {most_steps} brisk steps with {keys}, then stand still."
+  } else {
+    "That's {steps} steps. Stand still to keep them."
+  }
+
+  say("{dancer.title}, invent a phrase", early_arm(show) else hint)
+}
+
+fn counting_in(show: Show) -> Caption {
+  hint = "Next time around, stamp and strum as the needle meets each bead."
+  say("Listen to it once", early_arm(show) else hint)
+}
+
+fn early_arm(show: Show) -> Text? {
+  _ = try show.dance.arm_raised_at
+  "A raised arm stops the dance after one petal. {letter(show.dancer(), :arm)} lowers it."
+}
+
+fn repeating(show: Show, lap: Lap) -> Caption {
+  dancer = show.dancer()
+  hint = if show.dance.arm_raised_at is none {
+    "{dancer.title} can raise an arm with {letter(dancer, :arm)} to call a stop."
+  } else {
+    "The arm is up. Finish the phrase, then not a sound."
+  }
+
+  say("Petal {lap.round} of {most_repeats}", hint)
+}
+
+fn ending(show: Show, outcome: Outcome) -> Caption {
+  (dancer, guitarist) = (show.dancer().title, show.guitarist().title)
+  lost = show.dance.unraveled_points().with_noun("point", "points")
+  match outcome {
+    :held =>
+      say("A clean stop", "{guitarist} stopped dead with {dancer}, and the last petal holds.")
+    :caught => say("Caught!", "{guitarist} strummed into the silence, and unraveled {lost}.")
+    :spoiled => say("No trap", "{dancer} didn't finish the phrase and stop, so the petal holds.")
+  }
+}
+
+fn verdict(show: Show) -> Text {
+  winner = show.leader() else return "A tie at {show.score(:lola)}. They share the shawl"
+  "{winner.title} wins the shawl, {show.score(winner)} to {show.score(winner.other())}"
+}

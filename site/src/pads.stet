@@ -1,0 +1,49 @@
+// Each player's three keys, on the keyboard and on the screen.
+import ./game
+import ./rules/show { Key, Player }
+
+// These letters are in the same places on QWERTY, QWERTZ and AZERTY keyboards.
+pub table letter(player: Player, key: Key) -> Str {
+  :lola  | :first  => "D"
+  :lola  | :second => "F"
+  :lola  | :arm    => "E"
+  :mateo | :first  => "J"
+  :mateo | :second => "K"
+  :mateo | :arm    => "I"
+}
+
+table meaning(is_dancer: Bool, key: Key) -> Str {
+  _     | :arm    => "Arm"
+  true  | :first  => "Heel"
+  true  | :second => "Toe"
+  false | :first  => "Down"
+  false | :second => "Up"
+}
+
+pub fn hear_key(event: KeyEvent) {
+  if event.repeat or event.ctrl or event.alt or event.meta { return }
+  for player in Player.all {
+    for key in Key.all {
+      if event.code == "Key{letter(player, key)}" { game.press(player, key, event.time_stamp) }
+    }
+  }
+}
+
+pub view Pads(player: Player) {
+  live is_dancer = game.session.show.dancer() == player
+
+  <div class="pads {player.name}" role="group" aria-label="{player.title}'s keys">
+    for key in Key.all {
+      <button
+        class="pad plain {key.name}"
+        class.struck={game.session.has_just_pressed(player, key)}
+        tabindex="-1"
+        disabled={key == :arm and not @is_dancer}
+        on.pointerdown={game.press(player, key, event.time_stamp)}
+      >
+        <b>{letter(player, key)}</b>
+        <span>{meaning(@is_dancer, key)}</span>
+      </button>
+    }
+  </div>
+}
