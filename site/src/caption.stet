@@ -1,5 +1,5 @@
 // The words under the stage, which say what's happening and what to do.
-import ./pads { letter }
+import ./keys { letter }
 import ./rules/dance { Outcome }
 import ./rules/lap { Lap }
 import ./rules/phrase { fewest_steps, most_repeats, most_steps }
@@ -32,7 +32,7 @@ fn inventing(show: Show, steps: Int) -> Caption {
 }
 
 fn counting_in(show: Show) -> Caption {
-  hint = "Next time around, stamp and strum as the needle meets each bead."
+  hint = "Next time around, stamp and strum as the spark meets each bead."
   say("Listen to it once", early_arm(show) else hint)
 }
 

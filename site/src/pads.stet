@@ -1,16 +1,7 @@
 // Each player's three keys, on the keyboard and on the screen.
 import ./game
+import ./keys { letter }
 import ./rules/show { Key, Player }
-
-// These letters are in the same places on QWERTY, QWERTZ and AZERTY keyboards.
-pub table letter(player: Player, key: Key) -> Str {
-  :lola  | :first  => "D"
-  :lola  | :second => "F"
-  :lola  | :arm    => "E"
-  :mateo | :first  => "J"
-  :mateo | :second => "K"
-  :mateo | :arm    => "I"
-}
 
 table meaning(is_dancer: Bool, key: Key) -> Str {
   _     | :arm    => "Arm"

@@ -4,11 +4,18 @@ import ./art/brush { Brush }
 import ./art/geometry { xy }
 import ./art/layout { Camera }
 import ./art/room
+import ./art/scene
 import ./art/shawl
+import ./game
 
 pub view Stage() {
   <div class="stage">
     <canvas aria-hidden="true" on.mount={await keep_room_painted(element)}></canvas>
+    <canvas
+      role="img"
+      aria-label="A dancer and a guitarist embroider a black shawl"
+      on.mount={await animate(element)}
+    ></canvas>
   </div>
 }
 
@@ -24,6 +31,17 @@ fn keep_room_painted(canvas: HTMLCanvasElement) {
       })
     }
 
+    _ = await Window.next_frame()
+  }
+}
+
+fn animate(canvas: HTMLCanvasElement) {
+  brush = Brush { pen: canvas.get_context("2d") else return }
+  loop {
+    _ = resize(canvas)
+    camera = camera_for(canvas)
+    brush.pen.clear_rect(0, 0, canvas.width, canvas.height)
+    brush.at(camera.origin, scale: camera.scale, () => scene.paint(brush, game.session))
     _ = await Window.next_frame()
   }
 }

@@ -1,0 +1,96 @@
+// The embroidery hoop, which is also the phrase's clock. Each step is a bead on its rim, and a
+// spark goes around once for each repeat. Nothing here gives a stop away: that's the arm's job.
+import math { tau }
+import ../keys { letter }
+import ../rules/lap { Lap }
+import ../rules/phrase { Foot, Phrase, Step, closing_pause }
+import ../rules/show { Player, Show }
+import ../rules/timing { allowance }
+import ./brush { Brush }
+import ./geometry { mix, polar, progress, xy }
+import ./silk { color_of, ink, ivory }
+
+const radius = 158.0
+
+pub fn paint(brush: Brush, show: Show, now: Int) {
+  brush.arc(radius, 0, tau, "#4a2812", 13)
+  brush.arc(radius + 3.0, 0, tau, "#8c5a2b", 4)
+  brush.arc(radius - 3.0, 0, tau, "#74461f", 4)
+  match show.dance.phase {
+    :inventing(stamps) => sketch(brush, show.dancer(), stamps, now)
+    :dancing(lap) => clock(brush, show.dancer(), lap, now)
+    :silent(lap, _) if now < lap.end() => clock(brush, show.dancer(), lap, now)
+    :silent(lap, _) => {
+      // The spark runs on into a repeat that never comes, to tempt the guitarist.
+      ghost = Lap(lap.phrase, lap.round, lap.end())
+      opacity = 1.0 - progress(now - ghost.first_step_at(), 700)
+      brush.faded(opacity, () => clock(brush, show.dancer(), ghost, now))
+    }
+    :over(_, _) => return
+  }
+}
+
+// The beads of a phrase that's being invented. As it closes, they slide to their final places.
+fn sketch(brush: Brush, dancer: Player, stamps: [Step], now: Int) {
+  last = stamps.last() else return
+  open_length = max(now - stamps[0].at + closing_pause, 4000)
+  closed_length = Phrase.of(stamps)?.length(0) else open_length
+  closing = progress(now - last.at - (closing_pause - 250), 250)
+  length = mix(F64(open_length), F64(closed_length), closing)
+  for stamp in stamps {
+    bead(brush, dancer, stamp.foot, tau * F64(stamp.at - stamps[0].at) / length, now - stamp.at)
+  }
+}
+
+fn clock(brush: Brush, dancer: Player, lap: Lap, now: Int) {
+  for step in lap.repeat.due {
+    (from, to) = (angle_at(lap, step.at - allowance), angle_at(lap, step.at + allowance))
+    brush.arc(radius, from, to, "#d8b072", 5)
+  }
+
+  trail(brush, angle_at(lap, now))
+  for step in lap.repeat.due {
+    bead(brush, dancer, step.foot, angle_at(lap, step.at), now - step.at)
+  }
+
+  // Pins show where each press really fell: the dancer's outside the rim, and the guitar's inside.
+  for stamp in lap.repeat.stamps {
+    brush.dot(polar(angle_at(lap, stamp.at), radius + 24.0), 4, color_of(dancer))
+  }
+
+  for strum in lap.repeat.strums {
+    brush.dot(polar(angle_at(lap, strum), radius - 24.0), 4, color_of(dancer.other()))
+  }
+
+  spark = polar(angle_at(lap, now), radius)
+  brush.glow(spark, 30, "#fff3c8", 0.75)
+  brush.dot(spark, 8, "#ffffff")
+}
+
+// The phrase's first step is at the top.
+fn angle_at(lap: Lap, time: Int) -> F64 {
+  tau * F64(time - lap.first_step_at()) / F64(lap.length())
+}
+
+fn trail(brush: Brush, angle: F64) {
+  for i in 1..=6 {
+    brush.arc(radius, angle - 0.08 * F64(i), angle, "#fff6dc40", 13.0 - F64(i) * 1.6)
+  }
+}
+
+// A heel is round and a toe is pointed. Each swells as its moment comes.
+fn bead(brush: Brush, dancer: Player, foot: Foot, angle: F64, age: Int) {
+  swell = if age < 0 { 1.0 } else { mix(1.4, 1, progress(age, 220)) }
+  brush.at(polar(angle, radius), scale: swell, () => {
+    if foot == :heel {
+      brush.dot(xy(0, 0), 17, ink)
+      brush.dot(xy(0, 0), 15, color_of(dancer))
+    } else {
+      diamond = "M0 -18 L18 0 L0 18 L-18 0 Z"
+      brush.stroke(diamond, ink, 4)
+      brush.fill(diamond, ivory)
+    }
+
+    brush.write(letter(dancer, if foot == :heel { :first } else { :second }), xy(0, 1), 18, ink)
+  })
+}

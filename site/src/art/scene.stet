@@ -1,0 +1,6 @@
+// Everything on the stage that moves.
+import ../rules/session { Session }
+import ./brush { Brush }
+import ./hoop
+
+pub fn paint(brush: Brush, session: Session) { hoop.paint(brush, session.show, session.now) }

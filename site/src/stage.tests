@@ -1,0 +1,29 @@
+// These read the canvas back, a pixel at a time.
+import test_tabs { BrowserTab, TestColor, css, wait }
+import ./art/geometry { Point, polar }
+import ./playing { begin, play }
+
+with test_tabs
+
+// The color of the moving picture, at a point that's measured from the middle of the hoop.
+fn color_at(tab: BrowserTab, point: Point) -> TestColor {
+  stage = tab.bounding_box(css(".stage"))
+  camera = Camera.fit(xy(stage.width, stage.height))
+  pixel = camera.origin + point * camera.scale
+  tab.color_at(css("canvas[role=img]"), pixel.x, pixel.y)
+}
+
+test "the beads show the phrase's feet, spaced as they were stamped" {
+  tab = begin("Two players")
+  play(tab, "d f - f", 200ms)
+  wait(1100ms)
+
+  // With its rest the phrase takes 1400 ms, so the toes are one and three sevenths of a turn on.
+  (heel, toe) =
+    (TestColor { r: 255, g: 107, b: 116, a: 255 }, TestColor { r: 248, g: 236, b: 212, a: 255 })
+  beside_letter = xy(11, 0)
+  expect color_at(tab, polar(0, 158) + beside_letter) == heel
+  expect color_at(tab, polar(0.898, 158) + beside_letter) == toe
+  expect color_at(tab, polar(1.795, 158) + beside_letter).a == 0
+  expect color_at(tab, polar(2.693, 158) + beside_letter) == toe
+}
