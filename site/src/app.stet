@@ -34,7 +34,9 @@ view Score(player: Player) {
   <div class="score {player.name}">
     <strong>"{game.session.show.score(player)}"</strong>
     <div>
-      <b>{player.title}</b>
+      <b>
+        {player.title} if game.screen != :title and game.session.house.has(player) { " (computer)" }
+      </b>
       <small>
         if game.session.show.dancer() == player { "dancing" } else { "on guitar" }
       </small>
@@ -45,12 +47,14 @@ view Score(player: Player) {
 view Welcome() {
   <p>"One of you stamps out a quickening rhythm. The other chases it on guitar."</p>
   <div class="choices">
-    <button class="primary" autofocus on.click={game.start()}>"Two players"</button>
+    <button class="primary" autofocus on.click={game.start([])}>"Two players"</button>
+    <button on.click={game.start([:mateo])}>"Solo as Lola"</button>
+    <button on.click={game.start([:lola])}>"Solo as Mateo"</button>
   </div>
 }
 
 view Commentary() {
-  live words = caption.describe(game.session.show)
+  live words = caption.describe(game.session)
 
   <div role="status">
     <h2>{@words.headline}</h2>
@@ -58,7 +62,10 @@ view Commentary() {
   </div>
   if game.session.show.is_over() {
     <div class="choices">
-      <button class="primary" autofocus on.click={game.start()}>"Play again"</button>
+      <button class="primary" autofocus on.click={game.start(game.session.house)}>
+        "Play again"
+      </button>
+      <button on.click={game.leave()}>"Menu"</button>
     </div>
   } else if game.session.show.dance.phase is :over(_, _) {
     <button class="primary" autofocus on.click={game.swap_roles()}>"Swap roles"</button>

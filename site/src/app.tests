@@ -86,3 +86,19 @@ test "the pads on the screen work like the keys" {
   wait(300ms)
   expect scores(tab) == ["6", "1"]
 }
+
+test "alone as Lola, the computer plays the guitar and its keys do nothing" {
+  tab = begin("Solo as Lola")
+  invent(tab, "d f d")
+  first_repeat(tab, "djk fjk djk")
+  expect scores(tab) == ["0", "3"]
+  expect tab.texts(css(".score b")) == ["Lola", "Mateo (computer)"]
+}
+
+test "alone as Mateo, the computer invents a phrase and dances it" {
+  tab = begin("Solo as Mateo")
+  expect headline(tab) == "Lola invents a phrase"
+  wait(8s)
+  expect headline(tab) == "Petal 1 of 8"
+  expect tab.is_visible("Meet each step with J or K, and watch the arm.")
+}

@@ -3,17 +3,21 @@ import ./keys { letter }
 import ./rules/dance { Outcome }
 import ./rules/lap { Lap }
 import ./rules/phrase { fewest_steps, most_repeats, most_steps }
+import ./rules/session { Session }
 import ./rules/show { Show }
 
 pub data Caption { headline: Text, detail: Text }
 
 fn say(headline: Str, detail: Str) -> Caption { Caption { headline, detail } }
 
-pub fn describe(show: Show) -> Caption {
+pub fn describe(session: Session) -> Caption {
+  show = session.show
+  is_house_dancing = session.house.has(show.dancer())
   match show.dance.phase {
+    :inventing(_) if is_house_dancing => say("{show.dancer().title} invents a phrase", chase(show))
     :inventing(stamps) => inventing(show, stamps.size)
     :dancing(lap) if lap.is_count_in() => counting_in(show)
-    :dancing(lap) | :silent(lap, _) => repeating(show, lap)
+    :dancing(lap) | :silent(lap, _) => repeating(show, lap, is_house_dancing)
     :over(outcome, _) if show.is_over() => say(verdict(show), ending(show, outcome).detail)
     :over(outcome, _) => ending(show, outcome)
   }
@@ -41,12 +45,19 @@ fn early_arm(show: Show) -> Text? {
   "A raised arm stops the dance after one petal. {letter(show.dancer(), :arm)} lowers it."
 }
 
-fn repeating(show: Show, lap: Lap) -> Caption {
+fn chase(show: Show) -> Text {
+  guitarist = show.guitarist()
+  "Meet each step with {letter(guitarist, :first)} or {letter(guitarist, :second)}, and watch the arm."
+}
+
+fn repeating(show: Show, lap: Lap, is_house_dancing: Bool) -> Caption {
   dancer = show.dancer()
-  hint = if show.dance.arm_raised_at is none {
-    "{dancer.title} can raise an arm with {letter(dancer, :arm)} to call a stop."
-  } else {
+  hint = if show.dance.arm_raised_at is not none {
     "The arm is up. Finish the phrase, then not a sound."
+  } else if is_house_dancing {
+    chase(show)
+  } else {
+    "{dancer.title} can raise an arm with {letter(dancer, :arm)} to call a stop."
   }
 
   say("Petal {lap.round} of {most_repeats}", hint)

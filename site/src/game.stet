@@ -2,28 +2,56 @@
 import ./rules/session { Press, Session }
 import ./rules/show { Key, Player }
 
+// A longer wait for a frame means that the tab was hidden or the device asleep.
+const longest_frame = 1000.0
+
 pub type Screen = title | playing
 
 pub var screen = Screen.title
-pub var session = Session()
+pub var session = demonstration()
 
 // The browser's time at which the session's clock read zero, and its time at the latest frame.
 var origin = 0.0
 var frame_time = 0.0
 
 task keep_time {
+  @frame_time = await Window.next_frame()
+  hold_clock()
   loop {
+    last_frame = @frame_time
     @frame_time = await Window.next_frame()
+    if @frame_time - last_frame > longest_frame { hold_clock() }
     @session.advance(session_time(@frame_time))
+    if @screen == :title { keep_demonstrating() }
   }
 }
 
+// Makes the session's clock go on from where it stands.
+fn hold_clock() { @origin = @frame_time - F64(@session.now) }
+
 fn session_time(browser_time: F64) -> Int { (browser_time - @origin).round().to_int_clamped() }
 
-pub fn start() {
-  @session = Session()
-  @origin = @frame_time
-  @screen = :playing
+pub fn start(house: [Player]) { open(:playing, Session(house, Random.below(1_000_000))) }
+
+pub fn leave() { open(:title, demonstration()) }
+
+fn open(next_screen: Screen, take next_session: Session) {
+  @screen = next_screen
+  @session = next_session
+  hold_clock()
+}
+
+// On the title screen the house plays both parts. It's joined with a few petals already sewn.
+fn demonstration() -> Session {
+  var shown = Session([:lola, :mateo], Random.below(1_000_000))
+  shown.advance(15_000)
+  shown
+}
+
+fn keep_demonstrating() {
+  if @session.show.dance.phase is :over(_, at) and @session.now - at > 4500 {
+    if @session.show.is_over() { leave() } else { swap_roles() }
+  }
 }
 
 // A press is judged by its event's time, which doesn't depend on the frame rate.

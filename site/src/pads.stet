@@ -22,6 +22,7 @@ pub fn hear_key(event: KeyEvent) {
 
 pub view Pads(player: Player) {
   live is_dancer = game.session.show.dancer() == player
+  live is_taken = game.screen != :title and game.session.house.has(player)
 
   <div class="pads {player.name}" role="group" aria-label="{player.title}'s keys">
     for key in Key.all {
@@ -29,7 +30,7 @@ pub view Pads(player: Player) {
         class="pad plain {key.name}"
         class.struck={game.session.has_just_pressed(player, key)}
         tabindex="-1"
-        disabled={key == :arm and not @is_dancer}
+        disabled={@is_taken or (key == :arm and not @is_dancer)}
         on.pointerdown={game.press(player, key, event.time_stamp)}
       >
         <b>{letter(player, key)}</b>
