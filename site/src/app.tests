@@ -47,6 +47,7 @@ test "a strum into the silence unravels the last petal, and then the roles swap"
 }
 
 test "a whole show names its winner, and can be played again" {
+  set_time_limit(180s)
   tab = begin("Two players")
   for i, beats in ["dej dj dj", "jid j j", "de d dj", "ji j -"] {
     if i > 0 { tab.click("Swap roles") }

@@ -1,7 +1,8 @@
 // These read the canvas back, a pixel at a time.
 import test_tabs { BrowserTab, TestColor, css, wait }
+import ./art/carnation
 import ./art/geometry { Point, polar }
-import ./playing { begin, play }
+import ./playing { begin, first_repeat, invent, play }
 
 with test_tabs
 
@@ -26,4 +27,29 @@ test "the beads show the phrase's feet, spaced as they were stamped" {
   expect color_at(tab, polar(0.898, 158) + beside_letter) == toe
   expect color_at(tab, polar(1.795, 158) + beside_letter).a == 0
   expect color_at(tab, polar(2.693, 158) + beside_letter) == toe
+}
+
+// Which of a petal's three ribs are filled with satin. A stray thread can't cover all these points.
+fn filled_ribs(tab: BrowserTab, petal: Int) -> List<Bool> {
+  [0.17, 0.5, 0.83].map(across => {
+    [0.5, 0.62, 0.74, 0.84].all(along => {
+      color = color_at(tab, carnation.heart + carnation.fans[petal].point(across, along))
+      color.a == 255 and color.r > 140 and color.g < 95
+    })
+  })
+}
+
+test "the shawl records which stitches were met, and which petal was unraveled" {
+  tab = begin("Two players")
+  invent(tab, "d f d")
+  first_repeat(tab, "dj fj d")
+  play(tab, "d fje dj - -", 352ms)
+  expect filled_ribs(tab, 0) == [true, true, false]
+  expect filled_ribs(tab, 1) == [false, true, true]
+  expect filled_ribs(tab, 2) == [false, false, false]
+
+  tab.press("j")
+  wait(2s)
+  expect filled_ribs(tab, 0) == [true, true, false]
+  expect filled_ribs(tab, 1) == [false, false, false]
 }

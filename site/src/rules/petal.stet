@@ -25,6 +25,13 @@ pub fn Repeat.is_kept(self) -> Bool {
   true
 }
 
+// The same for a repeat that's still going on, whose later steps can't be held against her yet.
+pub fn Repeat.is_kept_so_far(self, now: Int) -> Bool {
+  overdue = @due.count(step => step.at + allowance < now)
+  steps = min(max(@stamps.size, overdue), @due.size)
+  Repeat { due: @due[..steps], stamps: @stamps }.is_kept()
+}
+
 spec fn keeps_to(due: [Step], stamps: [Step]) -> Bool {
   stamps.size == due.size and every i in 0..due.size {
     stamps[i].foot == due[i].foot and due[i].at - 100 <= stamps[i].at <= due[i].at + 100

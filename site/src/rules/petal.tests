@@ -53,3 +53,8 @@ test "each strum too many is a snag that costs a point, down to nothing" {
   mashed = petal_of(three_steps(), List.filled_by(12, i => 900 + i * 100))
   expect mashed.snags == 9 and points(mashed) == (0, 0)
 }
+
+test "partway through a repeat, a step is only missed once its allowance has run out" {
+  repeat = Repeat { due: three_steps(), stamps: [heel(1000)] }
+  expect repeat.is_kept_so_far(1600) and not repeat.is_kept_so_far(1601)
+}
