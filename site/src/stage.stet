@@ -41,7 +41,11 @@ fn animate(canvas: HTMLCanvasElement) {
     _ = resize(canvas)
     camera = camera_for(canvas)
     brush.pen.clear_rect(0, 0, canvas.width, canvas.height)
-    brush.at(camera.origin, scale: camera.scale, () => scene.paint(brush, game.session))
+    brush.at(
+      camera.origin,
+      scale: camera.scale,
+      () => scene.paint(brush, camera.layout, game.session),
+    )
     _ = await Window.next_frame()
   }
 }

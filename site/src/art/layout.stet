@@ -1,4 +1,5 @@
 // Where things stand on the stage. The origin is at the middle of the hoop.
+import ../rules/show { Player }
 import ./geometry { Point, xy }
 
 pub data Layout { width: F64, top: F64, bottom: F64, feet: Point }
@@ -6,6 +7,11 @@ pub data Layout { width: F64, top: F64, bottom: F64, feet: Point }
 // A wide screen has the artists on either side of the shawl, and a tall one has them below it.
 const wide = Layout { width: 1240.0, top: -236.0, bottom: 392.0, feet: xy(450.0, 358.0) }
 const tall = Layout { width: 840.0, top: -250.0, bottom: 730.0, feet: xy(225.0, 690.0) }
+
+// Each artist stays on the same side as their player's keys.
+pub fn side_of(player: Player) -> F64 {
+  if player == :lola { -1.0 } else { 1.0 }
+}
 
 // A layout fitted to a canvas, which may show more of the room than the layout needs.
 pub data Camera { layout: Layout, scale: F64, origin: Point, size: Point }

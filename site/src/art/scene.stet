@@ -1,12 +1,27 @@
 // Everything on the stage that moves.
 import ../rules/session { Session }
+import ../rules/show { Player }
+import ./artists/acting
+import ./artists/guitarist
 import ./brush { Brush }
 import ./embroidery
+import ./geometry { xy }
 import ./hoop
+import ./layout { Layout, side_of }
 
-pub fn paint(brush: Brush, session: Session) {
+pub fn paint(brush: Brush, layout: Layout, session: Session) {
   show = session.show
   now = session.now
   embroidery.paint(brush, session, now)
   brush.faded(1.0 - embroidery.finale(show, now), () => hoop.paint(brush, show, now))
+  for player in Player.all { artist(brush, layout, session, player) }
+}
+
+fn artist(brush: Brush, layout: Layout, session: Session, player: Player) {
+  side = side_of(player)
+  brush.at(xy(side * layout.feet.x, layout.feet.y), facing: -side, () => {
+    if player == session.show.guitarist() {
+      guitarist.paint(brush, player, acting.guitarist_pose(session), session.now)
+    }
+  })
 }
