@@ -28,7 +28,7 @@ pub view Pads(player: Player) {
     for key in Key.all {
       <button
         class="pad plain {key.name}"
-        class.struck={game.session.has_just_pressed(player, key)}
+        class.struck={game.session.time_since(player, key) is some(age) and age < 110}
         tabindex="-1"
         disabled={@is_taken or (key == :arm and not @is_dancer)}
         on.pointerdown={game.press(player, key, event.time_stamp)}

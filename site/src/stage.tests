@@ -53,3 +53,13 @@ test "the shawl records which stitches were met, and which petal was unraveled" 
   expect filled_ribs(tab, 0) == [true, true, false]
   expect filled_ribs(tab, 1) == [false, false, false]
 }
+
+test "the dancer's raised arm shows well within the warning" {
+  tab = begin("Two players")
+  invent(tab, "d f d")
+  above_her_head = xy(-415, -160)
+  expect color_at(tab, above_her_head).a == 0
+  tab.press("e")
+  wait(350ms)
+  expect color_at(tab, above_her_head).a == 255
+}

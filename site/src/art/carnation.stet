@@ -4,7 +4,7 @@ import ../rules/petal { Petal, sew }
 import ./brush { Brush }
 import ./geometry { Point, mix, progress, xy }
 import ./needlework { Fan }
-import ./silk { Silk }
+import ./silk { Silk, cloth }
 
 // The petals spring from the top of the calyx.
 pub const heart = xy(0.0, 34.0)
@@ -86,8 +86,8 @@ fn needle(brush: Brush, hole: Point, root: Point, lift: F64, silk: Silk) {
   brush.stroke("M{eye.svg()} Q{(eye + xy(slant.x * 30.0, 50)).svg()} {root.svg()}", silk.light, 1.2)
   brush.at(eye, turn: slant.angle(), () => {
     shape = "M0 {(eye - tip).length()} L-2.8 0 Q0 -10 2.8 0 Z"
-    brush.stroke(shape, "#0e0b12", 2)
+    brush.stroke(shape, cloth, 2)
     brush.fill(shape, "#e9eef7")
-    brush.oval(xy(0, 1), 0.9, 3.2, "#0e0b12")
+    brush.oval(xy(0, 1), 0.9, 3.2, cloth)
   })
 }

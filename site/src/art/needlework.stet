@@ -3,7 +3,7 @@ import ../rules/petal { Petal, Stitch }
 import ../rules/timing { allowance }
 import ./brush { Brush }
 import ./geometry { Point, mix, polar, progress, scatter, xy }
-import ./silk { Silk, gray }
+import ./silk { Silk, cloth, gray }
 
 // A petal's place in the flower. `spread` is half of its angle.
 pub data Fan { angle: F64, spread: F64, inner: F64, outer: F64 }
@@ -87,7 +87,7 @@ fn loose_loop(brush: Brush, rib: Rib, color: Str, slack: F64, now: Int) {
   path = "M{root.svg()} Q{(neck - right * 0.2).svg()} {neck.svg()}"
     + " C{(neck + right + droop).svg()} {(neck + left + droop).svg()} {neck.svg()}"
     + " Q{(neck - left * 0.2).svg()} {rib.point(0.5, 0.15).svg()}"
-  brush.stroke(path, "#0e0b12", 4.2)
+  brush.stroke(path, cloth, 4.2)
   brush.stroke(path, color, 2)
 }
 
@@ -103,13 +103,16 @@ fn dangle(brush: Brush, rib: Rib, silk: Silk, unraveled: F64, now: Int) {
       start + xy((part * 17.0 + F64(seed)).sin() * 3.5 + swing * part, length * part)
     })
 
-    brush.line(points, "#0e0b12", 3)
+    brush.line(points, cloth, 3)
     brush.line(points, color, 1.4)
   }
 }
 
 fn knot(brush: Brush, fan: Fan, seed: Int) {
   place = fan.point(0.5 + 0.45 * scatter(seed), 0.6 + 0.3 * scatter(seed + 1))
-  brush.dot(place, 4, "#0e0b12")
-  brush.at(place, turn: F64(seed), () => brush.stroke("M-5 3 C6 2 2 -6 -2 -2 S2 5 5 -3", gray, 1.4))
+  tangle = "M-6 -5 L5 4 L6 -3 L-5 6"
+  brush.at(place, turn: F64(seed), () => {
+    brush.stroke(tangle, cloth, 3.2)
+    brush.stroke(tangle, gray, 1.5)
+  })
 }

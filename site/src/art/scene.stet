@@ -2,6 +2,7 @@
 import ../rules/session { Session }
 import ../rules/show { Player }
 import ./artists/acting
+import ./artists/dancer
 import ./artists/guitarist
 import ./brush { Brush }
 import ./embroidery
@@ -22,6 +23,8 @@ fn artist(brush: Brush, layout: Layout, session: Session, player: Player) {
   brush.at(xy(side * layout.feet.x, layout.feet.y), facing: -side, () => {
     if player == session.show.guitarist() {
       guitarist.paint(brush, player, acting.guitarist_pose(session), session.now)
+    } else {
+      dancer.paint(brush, player, acting.dancer_pose(session), session.now)
     }
   })
 }

@@ -12,6 +12,8 @@ pub fn Silk.of(dance: Int) -> Silk { Silk.all[dance] }
 
 // What scores nothing is sewn in this.
 pub const gray = "#8b8794"
+
+pub const cloth = "#0e0b12"
 pub const ivory = "#f8ecd4"
 pub const ink = "#170d12"
 

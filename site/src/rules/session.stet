@@ -59,7 +59,7 @@ pub fn Session.swap_roles(edit self) {
   @presses.clear()
 }
 
-pub fn Session.has_just_pressed(self, player: Player, key: Key) -> Bool {
-  last = @presses.last_where(press => press.player == player and press.key == key) else return false
-  @now - last.at < 110
+pub fn Session.time_since(self, player: Player, key: Key) -> Int? {
+  last = try @presses.last_where(press => press.player == player and press.key == key)
+  @now - last.at
 }

@@ -1,11 +1,42 @@
 // How the artists act out what's happening in the game.
 import ../../rules/dance { Dance }
 import ../../rules/session { Session }
+import ../geometry { progress }
+import ./dancer
 import ./face { Mood }
 import ./guitarist
 
 // The age of something that hasn't happened.
 const long_ago = 60_000
+
+pub fn dancer_pose(session: Session) -> dancer.Pose {
+  dance = session.show.dance
+  now = session.now
+  dancer.Pose {
+    mood: dancer_mood(dance),
+    heel_age: session.time_since(session.show.dancer(), :first) else long_ago,
+    toe_age: session.time_since(session.show.dancer(), :second) else long_ago,
+    arm: dance.arm_raised_at.map(at => progress(now - at + 30, 150)) else 0.0,
+    turned: if dance.phase is :over(:caught, at) { progress(now - at - 150, 320) } else { 0.0 },
+    sway: sway(dance, now),
+  }
+}
+
+fn dancer_mood(dance: Dance) -> Mood {
+  match dance.phase {
+    :dancing(_) if (dance.petals.last()?.dancer_points() else 0) > 0 => :beaming
+    :over(:caught, _) => :sly
+    :over(:held, _) => :beaming
+    :over(:spoiled, _) => :laughing
+    else => :poised
+  }
+}
+
+// The dancer settles into her pose as the arm goes up, so that she can stop dead.
+fn sway(dance: Dance, now: Int) -> F64 {
+  stillness = dance.arm_raised_at.map(at => progress(now - at, 400)) else 0.0
+  (F64(now) / 480.0).sin() * (1.0 - stillness)
+}
 
 pub fn guitarist_pose(session: Session) -> guitarist.Pose {
   show = session.show

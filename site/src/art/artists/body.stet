@@ -7,6 +7,7 @@ import ./face { Mood, skin_of }
 
 pub const red = "#d01c38"
 pub const deep_red = "#850e26"
+pub const twill = "#261c2a"
 const saffron = "#f5a623"
 const linen_shadow = "#cdbb9f"
 
@@ -138,7 +139,7 @@ pub fn leg(brush: Brush, player: Player, joints: Leg, is_near: Bool) {
 
   brush.at(ankle, turn: pitch, () => shoe(brush, player))
   if player == :mateo {
-    cloth = if is_near { "#261c2a" } else { "#150f19" }
+    cloth = if is_near { twill } else { "#150f19" }
     limb(brush, hip, knee, 19, 12.5, cloth)
     limb(brush, knee, ankle + xy(0, -6), 12.5, 9.5, cloth)
   }
@@ -161,7 +162,7 @@ fn shoe(brush: Brush, player: Player) {
 
 // A flounce of Lola's skirt, whose folds are tossed by `flutter`.
 pub fn ruffle(brush: Brush, from: Point, to: Point, flutter: F64, now: Int) {
-  folds = ((to - from).length() / 17.0).to_int_clamped(2, 20)
+  folds = ((to - from).length() / 13.5).to_int_clamped(2, 20)
   for layer in 0..2 {
     for i in layer..=folds by 2 {
       side = F64(i) / F64(folds) * 2.0 - 1.0
