@@ -3,7 +3,7 @@
 @palette { color: #d9a94e; gray: warm }
 
 :root {
-  --font-sans: Georgia, "Liberation Serif", serif;
+  --font-sans: Palatino, "Palatino Linotype", "Liberation Serif", serif;
   --font-heading: var(--font-sans);
   --font-size: 17px;
   --night: #170a0c;

@@ -60,12 +60,21 @@ pub fn Brush.glow(self, center: Point, radius: F64, color: Str, strength: F64) {
   })
 }
 
-pub fn Brush.write(self, words: Str, center: Point, size: F64, color: Str, style: Str = "bold") {
-  @pen.font = "{style} {size}px Georgia, 'Liberation Serif', serif"
+pub fn Brush.write(self, words: Str, center: Point, size: F64, color: Str) {
+  @pen.font = font(size)
   @pen.text_align = :center
   @pen.text_baseline = :middle
   @pen.fill_style = color
   @pen.fill_text(words, center.x, center.y)
+}
+
+pub fn Brush.width_of(self, words: Str, size: F64) -> F64 {
+  @pen.font = font(size)
+  @pen.measure_text(words).width
+}
+
+fn font(size: F64) -> Text {
+  "bold {size}px Palatino, 'Palatino Linotype', 'Liberation Serif', serif"
 }
 
 // Paints with the origin moved. A `facing` of -1 mirrors what's painted.

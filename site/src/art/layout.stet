@@ -2,11 +2,18 @@
 import ../rules/show { Player }
 import ./geometry { Point, xy }
 
-pub data Layout { width: F64, top: F64, bottom: F64, feet: Point }
+pub data Layout { width: F64, top: F64, bottom: F64, feet: Point, text_scale: F64 = 1.0 }
 
 // A wide screen has the artists on either side of the shawl, and a tall one has them below it.
 const wide = Layout { width: 1240.0, top: -236.0, bottom: 392.0, feet: xy(450.0, 358.0) }
-const tall = Layout { width: 840.0, top: -250.0, bottom: 730.0, feet: xy(225.0, 690.0) }
+
+const tall = Layout {
+  width: 840.0,
+  top: -250.0,
+  bottom: 800.0,
+  feet: xy(235.0, 765.0),
+  text_scale: 1.3,
+}
 
 // Each artist stays on the same side as their player's keys.
 pub fn side_of(player: Player) -> F64 {

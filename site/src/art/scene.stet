@@ -9,6 +9,7 @@ import ./embroidery
 import ./geometry { xy }
 import ./hoop
 import ./layout { Layout, side_of }
+import ./speech
 
 pub fn paint(brush: Brush, layout: Layout, session: Session) {
   show = session.show
@@ -16,6 +17,7 @@ pub fn paint(brush: Brush, layout: Layout, session: Session) {
   embroidery.paint(brush, session, now)
   brush.faded(1.0 - embroidery.finale(show, now), () => hoop.paint(brush, show, now))
   for player in Player.all { artist(brush, layout, session, player) }
+  for player in Player.all { speech.paint(brush, layout, show, player, now) }
 }
 
 fn artist(brush: Brush, layout: Layout, session: Session, player: Player) {

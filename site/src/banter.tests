@@ -1,0 +1,22 @@
+// The show just after a first repeat, whose steps are due at 3676, 4052 and 4428.
+fn after_one_repeat(stamps: [Int], strums: [Int]) -> Show {
+  var show = Show()
+  for at in [0, 400, 800] { _ = show.press(:lola, :first, at) }
+  for at in stamps { _ = show.press(:lola, :first, at) }
+  for at in strums { _ = show.press(:mateo, :first, at) }
+  show.advance(4900)
+  show
+}
+
+fn tallies(show: Show) -> List<Text> {
+  Player.all.map(player => tally(show, player)?.words else "")
+}
+
+test "each tally says where the petal's points came from" {
+  steps = [3676, 4052, 4428]
+  expect tallies(after_one_repeat(steps, [4052])) == ["2 loops  +6", "1 tight  +1"]
+  expect tallies(after_one_repeat(steps, [3400, 3676, 4052, 4428]))
+    == ["No loops", "3 tight, 1 snag  +2"]
+  expect tallies(after_one_repeat([3676], [])) == ["Off the phrase", "0 tight  +0"]
+  expect tallies(Show()) == ["", ""]
+}
