@@ -1,7 +1,9 @@
+import icons { Icon }
 import ./caption
 import ./game
 import ./pads { Pads }
 import ./rules/show { Player, dances_in_a_show }
+import ./sound/speaker
 import ./stage { Stage }
 
 view Page() {
@@ -13,6 +15,7 @@ view Page() {
         if game.screen != :title {
           <p>"Dance {game.session.show.earlier.size + 1} of {dances_in_a_show}"</p>
         }
+        <Tools/>
       </div>
       <Score player={:mateo}/>
     </header>
@@ -28,6 +31,19 @@ view Page() {
       <Pads player={:mateo}/>
     </footer>
   </main>
+}
+
+view Tools() {
+  <div class="tools">
+    <button
+      class="ghost icon"
+      aria-label="Mute"
+      aria-pressed={speaker.is_muted}
+      on.click={speaker.toggle_mute()}
+    >
+      <Icon name={if speaker.is_muted { icons.volume_x } else { icons.volume_2 }}/>
+    </button>
+  </div>
 }
 
 view Score(player: Player) {

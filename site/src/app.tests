@@ -103,3 +103,12 @@ test "alone as Mateo, the computer invents a phrase and dances it" {
   expect headline(tab) == "Petal 1 of 8"
   expect tab.is_visible("Meet each step with J or K, and watch the arm.")
 }
+
+test "the sound can be muted, and turned on again" {
+  tab = begin("Two players")
+  for is_muted in ["true", "false"] {
+    tab.click("Mute")
+    tab.press("d")
+    expect tab.attribute("Mute", "aria-pressed") == is_muted
+  }
+}

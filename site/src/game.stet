@@ -1,9 +1,14 @@
 // The page's state, and everything that changes it.
 import ./rules/session { Press, Session }
 import ./rules/show { Key, Player }
+import ./sound/cues
+import ./sound/speaker
 
 // A longer wait for a frame means that the tab was hidden or the device asleep.
 const longest_frame = 1000.0
+
+// Timed sounds are booked this far ahead, so that they fall between frames.
+const sound_lead = 60
 
 pub type Screen = title | playing
 
@@ -14,6 +19,10 @@ pub var session = demonstration()
 var origin = 0.0
 var frame_time = 0.0
 
+// How many of the dance's presses have been sounded, and how far ahead its cues have been booked.
+var presses_sounded = 0
+var booked_until = 0
+
 task keep_time {
   @frame_time = await Window.next_frame()
   hold_clock()
@@ -22,7 +31,7 @@ task keep_time {
     @frame_time = await Window.next_frame()
     if @frame_time - last_frame > longest_frame { hold_clock() }
     @session.advance(session_time(@frame_time))
-    if @screen == :title { keep_demonstrating() }
+    if @screen == :title { keep_demonstrating() } else { make_sounds() }
   }
 }
 
@@ -31,13 +40,18 @@ fn hold_clock() { @origin = @frame_time - F64(@session.now) }
 
 fn session_time(browser_time: F64) -> Int { (browser_time - @origin).round().to_int_clamped() }
 
-pub fn start(house: [Player]) { open(:playing, Session(house, Random.below(1_000_000))) }
+pub fn start(house: [Player]) {
+  speaker.wake()
+  open(:playing, Session(house, Random.below(1_000_000)))
+}
 
 pub fn leave() { open(:title, demonstration()) }
 
 fn open(next_screen: Screen, take next_session: Session) {
   @screen = next_screen
   @session = next_session
+  @presses_sounded = 0
+  @booked_until = 0
   hold_clock()
 }
 
@@ -58,6 +72,28 @@ fn keep_demonstrating() {
 pub fn press(player: Player, key: Key, time_stamp: F64) {
   if @screen != :playing { return }
   @session.press(Press { player, key, at: session_time(time_stamp) })
+  make_sounds()
 }
 
-pub fn swap_roles() { @session.swap_roles() }
+pub fn swap_roles() {
+  @session.swap_roles()
+  @presses_sounded = @session.presses.size
+}
+
+fn make_sounds() {
+  for made in @session.presses[@presses_sounded..] {
+    speaker.play(cues.sound_of(made, @session.show))
+  }
+
+  @presses_sounded = @session.presses.size
+
+  horizon = @session.now + sound_lead
+  for cue in cues.timed(@session.show.dance) {
+    if @booked_until < cue.at <= horizon {
+      speaker.play(cue.sound, delay: cue.at - @session.now, volume: cue.volume)
+    }
+  }
+
+  @booked_until = horizon
+  if @session.show.dance.phase is :silent(_, _) { speaker.damp_strings() }
+}
