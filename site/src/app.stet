@@ -7,7 +7,10 @@ import ./sound/speaker
 import ./stage { Stage }
 
 view Page() {
-  <main class="tablao dark" on.keydown={pads.hear_key(event)}>
+  <main
+    class="tablao dark"
+    on.keydown={if event.key == "Escape" { game.pause() } else { pads.hear_key(event) }}
+  >
     <header>
       <Score player={:lola}/>
       <div class="marquee">
@@ -26,6 +29,8 @@ view Page() {
         match game.screen {
           :title => <Welcome/>
           :playing => <Commentary/>
+          :paused => <Interval/>
+          :resuming(count) => <h2>"Ready in {count}"</h2>
         }
       </div>
       <Pads player={:mateo}/>
@@ -35,6 +40,14 @@ view Page() {
 
 view Tools() {
   <div class="tools">
+    <button
+      class="ghost icon"
+      aria-label="Pause"
+      disabled={not game.can_pause}
+      on.click={game.pause()}
+    >
+      <Icon name={icons.pause}/>
+    </button>
     <button
       class="ghost icon"
       aria-label="Mute"
@@ -66,6 +79,14 @@ view Welcome() {
     <button class="primary" autofocus on.click={game.start([])}>"Two players"</button>
     <button on.click={game.start([:mateo])}>"Solo as Lola"</button>
     <button on.click={game.start([:lola])}>"Solo as Mateo"</button>
+  </div>
+}
+
+view Interval() {
+  <h2>"Paused"</h2>
+  <div class="choices">
+    <button class="primary" autofocus on.click={game.resume()}>"Carry on"</button>
+    <button on.click={game.leave()}>"Leave the show"</button>
   </div>
 }
 

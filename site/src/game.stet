@@ -10,7 +10,9 @@ const longest_frame = 1000.0
 // Timed sounds are booked this far ahead, so that they fall between frames.
 const sound_lead = 60
 
-pub type Screen = title | playing
+const countdown_beat = 600ms
+
+pub type Screen = title | playing | paused | resuming(count: Int)
 
 pub var screen = Screen.title
 pub var session = demonstration()
@@ -29,10 +31,41 @@ task keep_time {
   loop {
     last_frame = @frame_time
     @frame_time = await Window.next_frame()
-    if @frame_time - last_frame > longest_frame { hold_clock() }
+    was_away = @frame_time - last_frame > longest_frame
+    if was_away { pause() }
+    if was_away or @screen is :paused | :resuming(_) { hold_clock() }
     @session.advance(session_time(@frame_time))
     if @screen == :title { keep_demonstrating() } else { make_sounds() }
   }
+}
+
+// The keys go to another window once this one loses the focus.
+task pause_when_left {
+  loop {
+    await Window.wait_for(["blur"])
+    pause()
+  }
+}
+
+pub live can_pause =
+  @screen is :playing | :resuming(_) and @session.show.dance.phase is not :over(_, _)
+
+pub fn pause() {
+  if not @can_pause { return }
+  resume.stop()
+  @screen = :paused
+}
+
+// The players get a moment to find their keys.
+pub action resume() {
+  skip if running
+
+  for count in [3, 2, 1] {
+    @screen = :resuming(count)
+    await sleep(countdown_beat)
+  }
+
+  @screen = :playing
 }
 
 // Makes the session's clock go on from where it stands.
