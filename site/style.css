@@ -40,6 +40,8 @@ body { background: var(--night) }
 .marquee h1 { margin: 0; font-size: 1.8rem; font-style: italic; color: var(--gold) }
 .marquee p { margin: 0; color: var(--faded); white-space: nowrap }
 
+.tools { display: flex }
+
 .score { display: flex; align-items: center; gap: 0.7rem; line-height: 1.1; color: var(--own) }
 .score.mateo { flex-direction: row-reverse; text-align: right }
 .score strong { min-width: 2ch; font-size: 2.3rem; text-align: center }
@@ -76,3 +78,9 @@ body { background: var(--night) }
 .pad b { font-size: 1.7rem }
 .pad.struck { background: var(--own); color: var(--night); translate: 0 2px }
 .pad:disabled { opacity: 0.25 }
+
+.help { width: min(40rem, 100vw - 1.5rem); max-width: none; background: #241114; color: var(--ivory) }
+.help h2 { font-size: 1.5rem; font-style: italic; outline: none }
+.help h2, .help b { color: var(--gold) }
+.help ol { display: grid; gap: 0.6rem; padding-left: 1.3rem }
+.help kbd { font-weight: bold; color: var(--own) }

@@ -1,10 +1,18 @@
 import icons { Icon }
 import ./caption
 import ./game
+import ./help { Help }
 import ./pads { Pads }
 import ./rules/show { Player, dances_in_a_show }
 import ./sound/speaker
 import ./stage { Stage }
+
+var shows_help = false
+
+fn open_help() {
+  game.pause()
+  @shows_help = true
+}
 
 view Page() {
   <main
@@ -35,11 +43,15 @@ view Page() {
       </div>
       <Pads player={:mateo}/>
     </footer>
+    if @shows_help { <Help on.close={@shows_help = false}/> }
   </main>
 }
 
 view Tools() {
   <div class="tools">
+    <button class="ghost icon" aria-label="Help" on.click={open_help()}>
+      <Icon name={icons.circle_question_mark}/>
+    </button>
     <button
       class="ghost icon"
       aria-label="Pause"
@@ -79,6 +91,7 @@ view Welcome() {
     <button class="primary" autofocus on.click={game.start([])}>"Two players"</button>
     <button on.click={game.start([:mateo])}>"Solo as Lola"</button>
     <button on.click={game.start([:lola])}>"Solo as Mateo"</button>
+    <button on.click={open_help()}>"How to play"</button>
   </div>
 }
 

@@ -40,3 +40,11 @@ test "a countdown that's interrupted doesn't start a show that has been left" {
   wait(2s)
   expect tab.is_visible("Two players") and tab.is_disabled("Pause")
 }
+
+test "asking for help pauses the dance" {
+  tab = begin("Two players")
+  tab.click("Help")
+  expect tab.is_visible("The guitar follows the dancer")
+  tab.press("escape")
+  expect not tab.is_visible("The guitar follows the dancer") and headline(tab) == "Paused"
+}
