@@ -2,6 +2,7 @@ import icons { Icon }
 import ./caption
 import ./game
 import ./help { Help }
+import ./keepsake
 import ./pads { Pads }
 import ./rules/show { Player, dances_in_a_show }
 import ./sound/speaker
@@ -115,6 +116,7 @@ view Commentary() {
       <button class="primary" autofocus on.click={game.start(game.session.house)}>
         "Play again"
       </button>
+      <button on.click={keepsake.save()}>"Save the shawl"</button>
       <button on.click={game.leave()}>"Menu"</button>
     </div>
   } else if game.session.show.dance.phase is :over(_, _) {

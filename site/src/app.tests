@@ -1,4 +1,4 @@
-import test_tabs { css, open_tab, wait }
+import test_tabs { becomes_true, css, open_tab, wait }
 import ./playing { begin, first_repeat, headline, invent, play, scores }
 
 with test_tabs
@@ -46,7 +46,7 @@ test "a strum into the silence unravels the last petal, and then the roles swap"
   expect scores(tab) == ["4", "8"]
 }
 
-test "a whole show names its winner, and can be played again" {
+test "a whole show names its winner, and can be saved and played again" {
   set_time_limit(180s)
   tab = begin("Two players")
   for i, beats in ["dej dj dj", "jid j j", "de d dj", "ji j -"] {
@@ -59,6 +59,9 @@ test "a whole show names its winner, and can be played again" {
 
   expect headline(tab) == "Mateo wins the shawl, 10 to 7"
   expect tab.is_visible("Mateo didn't finish the phrase and stop, so the petal holds.")
+  tab.click("Save the shawl")
+  expect becomes_true(5s, () => tab.downloads().size == 1)
+  expect tab.downloads()[0].name == "catch-my-heels.png" and tab.downloads()[0].body.size > 50_000
   tab.click("Play again")
   expect scores(tab) == ["0", "0"] and tab.is_visible("Dance 1 of 4")
 }
