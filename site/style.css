@@ -84,3 +84,37 @@ body { background: var(--night) }
 .help h2, .help b { color: var(--gold) }
 .help ol { display: grid; gap: 0.6rem; padding-left: 1.3rem }
 .help kbd { font-weight: bold; color: var(--own) }
+
+/* A phone on its side, or a small window. */
+@media (max-width: 1080px), (max-height: 480px) {
+  .tablao > header, .tablao > footer { gap: 0 0.5rem; padding: 0 0.5rem }
+  .marquee { gap: 0.5rem }
+  .marquee h1 { font-size: 1.25rem }
+  .score, .marquee p, .prompt p, .prompt button, .pad { font-size: 0.85rem }
+  .score { gap: 0.3rem }
+  .score strong { font-size: 1.8rem }
+  .prompt { gap: 0.3rem }
+  .prompt h2 { font-size: 1.1rem }
+  .prompt button { min-height: 2rem; padding: 0 0.45rem }
+  .pads { gap: 0.25rem }
+  .pad { width: 3.4rem }
+}
+
+@media (max-height: 480px) {
+  .tablao { grid-template-rows: 2.6rem minmax(9rem, 1fr) 5.8rem }
+}
+
+/* An upright phone has the words above the pads, which share its width. */
+@media (max-width: 640px) {
+  .tablao { grid-template-rows: 4.6rem minmax(9rem, 1fr) 12.6rem }
+  .tablao > header { grid-template: 2.3rem auto / 1fr auto 1fr }
+  .tablao > footer { grid-template: 1fr auto / 1fr 1fr; gap: 0 1rem; padding-bottom: 0.5rem }
+  .marquee { display: contents }
+  .marquee h1 { grid-area: 1 / 1 / 2 / 3 }
+  .marquee p { grid-area: 2 / 2 }
+  .tools { grid-area: 1 / 3; justify-self: end }
+  .score.lola { grid-area: 2 / 1 }
+  .score.mateo { grid-area: 2 / 3 }
+  .prompt { grid-area: 1 / 1 / 2 / 3 }
+  .pad { flex: 1; width: auto; min-width: 0 }
+}

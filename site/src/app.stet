@@ -77,7 +77,7 @@ view Score(player: Player) {
     <strong>"{game.session.show.score(player)}"</strong>
     <div>
       <b>
-        {player.title} if game.screen != :title and game.session.house.has(player) { " (computer)" }
+        {player.title} if game.screen != :title and game.session.house.has(player) { " (CPU)" }
       </b>
       <small>
         if game.session.show.dancer() == player { "dancing" } else { "on guitar" }

@@ -96,7 +96,7 @@ test "alone as Lola, the computer plays the guitar and its keys do nothing" {
   invent(tab, "d f d")
   first_repeat(tab, "djk fjk djk")
   expect scores(tab) == ["0", "3"]
-  expect tab.texts(css(".score b")) == ["Lola", "Mateo (computer)"]
+  expect tab.texts(css(".score b")) == ["Lola", "Mateo (CPU)"]
 }
 
 test "alone as Mateo, the computer invents a phrase and dances it" {
@@ -114,4 +114,20 @@ test "the sound can be muted, and turned on again" {
     tab.press("d")
     expect tab.attribute("Mute", "aria-pressed") == is_muted
   }
+}
+
+test "two people can play on a phone, with their fingers down at once" {
+  tab = begin("Two players")
+  tab.resize(360, 700)
+  invent(tab, "d d d")
+  for _ in 0..3 {
+    tab.finger_down(css(".lola .first"), 20, 20, finger: 1)
+    tab.finger_down(css(".mateo .second"), 20, 20, finger: 2)
+    tab.finger_up(finger: 1)
+    tab.finger_up(finger: 2)
+    wait(376ms)
+  }
+
+  wait(300ms)
+  expect scores(tab) == ["0", "3"] and not tab.overflows_horizontally(css("html"))
 }
