@@ -4,8 +4,8 @@ import ./rules/lap { Lap }
 import ./rules/petal { Petal }
 import ./rules/show { Player, Show }
 
-// Words that appear at a time, and that stay up if the dance is over.
-pub data Remark { words: Text, at: Int, stays: Bool = false }
+// Words that appear at a time, and stay up for a number of milliseconds.
+pub data Remark { words: Text, at: Int, lasts: Int = 1100 }
 
 pub fn tally(show: Show, player: Player) -> Remark? {
   petal = try show.dance.petals.last()
@@ -54,8 +54,8 @@ pub fn quip(show: Show, player: Player) -> Remark? {
     }
     :over(outcome, at) => {
       (line, answer) = exchange(outcome, show.earlier.size)
-      if is_dancer { return Remark { words: line, at: at + 500, stays: true } }
-      Remark { words: answer, at: at + 1500, stays: true }
+      if is_dancer { return Remark { words: line, at: at + 500, lasts: 4500 } }
+      Remark { words: answer, at: at + 1500, lasts: 3500 }
     }
     else => none
   }

@@ -21,8 +21,8 @@ const set_aside = [
 const bouquet = [
   Place { x: -214, y: -82, scale: 0.74, turn: -0.5 },
   Place { x: 214, y: -82, scale: 0.74, turn: 0.5 },
-  Place { x: 0, y: 152, scale: 0.86, turn: 0 },
-  Place { x: 0, y: -72, scale: 0.82, turn: 0 },
+  Place { x: 0, y: 142, scale: 0.8, turn: 0 },
+  Place { x: 0, y: -78, scale: 0.8, turn: 0 },
 ]
 
 // Goes from 0 to 1 as the hoop comes off, and the flowers spread over the finished shawl.

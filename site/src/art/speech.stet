@@ -2,48 +2,61 @@
 import ../banter { Remark }
 import ../rules/show { Player, Show }
 import ./brush { Brush }
-import ./geometry { progress, xy }
+import ./geometry { Point, progress, xy }
 import ./layout { Layout, side_of }
 import ./silk { color_of, ink, ivory }
+
+const text_size = 19.0
 
 pub fn paint(brush: Brush, layout: Layout, show: Show, player: Player, now: Int) {
   side = side_of(player)
   if banter.tally(show, player) is some(tally) {
     place = xy(side * 190.0, 222.0 - 10.0 * progress(now - tally.at, 300))
-    brush.faded(opacity(tally, now), () => {
-      brush.at(
-        place,
-        scale: layout.text_scale,
-        () => label(brush, tally.words, ink, color_of(player)),
+    brush.at(place, scale: layout.text_scale, () => {
+      brush.faded(
+        opacity(tally, now),
+        () => label(brush, tally.words, xy(0, 0), ink, color_of(player)),
       )
     })
   }
 
-  if banter.quip(show, player) is some(quip) {
-    height = if player == show.dancer() { 345.0 } else { 402.0 }
-    reach = if player == show.dancer() { 150.0 } else { 20.0 }
-    place = xy(side * (layout.feet.x - reach), layout.feet.y - height)
-    brush.faded(opacity(quip, now), () => {
-      brush.at(place, scale: layout.text_scale, () => {
-        brush.at(xy(0, 0), facing: side, () => brush.fill(tail(player == show.dancer()), ivory))
-        label(brush, quip.words, ivory, ink)
-      })
-    })
-  }
+  quip = banter.quip(show, player) else return
+  feet = xy(side * layout.feet.x, layout.feet.y)
+  brush.faded(opacity(quip, now), () => {
+    if player == show.dancer() {
+      brush.at(
+        feet - xy(side * 50.0, 372),
+        scale: layout.text_scale,
+        () => beside(brush, quip.words, -side),
+      )
+    } else {
+      brush.at(
+        feet - xy(0, 372),
+        scale: layout.text_scale,
+        () => overhead(brush, quip.words, -side),
+      )
+    }
+  })
 }
 
-// The dancer's bubble is beside her, where it can't hide her arm, and the guitarist's is overhead.
-fn tail(is_dancer: Bool) -> Str {
-  if is_dancer { "M0 -14 Q60 -18 100 -32 Q70 -8 30 4 Z" } else { "M-16 12 L6 36 L4 12 Z" }
+// The dancer's bubble is beside her, where it can't hide her face or her raised hand.
+fn beside(brush: Brush, words: Str, facing: F64) {
+  brush.at(xy(0, 0), facing: facing, () => brush.fill("M0 0 L44 8 L30 28 Z", ivory))
+  label(brush, words, xy(facing * (38.0 + brush.width_of(words, text_size) / 2.0), 24), ivory, ink)
+}
+
+fn overhead(brush: Brush, words: Str, facing: F64) {
+  brush.at(xy(0, 0), facing: facing, () => brush.fill("M8 0 L12 -24 L32 -24 Z", ivory))
+  label(brush, words, xy(facing * 20.0, -34), ivory, ink)
 }
 
 fn opacity(remark: Remark, now: Int) -> F64 {
   age = now - remark.at
-  progress(age, 120) - (if remark.stays { 0.0 } else { progress(age - 1100, 250) })
+  progress(age, 120) - progress(age - remark.lasts, 250)
 }
 
-fn label(brush: Brush, words: Str, paper: Str, color: Str) {
-  half = brush.width_of(words, 19) / 2.0
-  brush.line([xy(-half, 0), xy(half, 0)], paper, 36)
-  brush.write(words, xy(0, 1), 19, color)
+fn label(brush: Brush, words: Str, center: Point, paper: Str, color: Str) {
+  half = xy(brush.width_of(words, text_size) / 2.0, 0)
+  brush.line([center - half, center + half], paper, 36)
+  brush.write(words, center + xy(0, 1), text_size, color)
 }

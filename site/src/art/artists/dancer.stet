@@ -56,10 +56,7 @@ fn legs(brush: Brush, player: Player, pose: Pose, waist: Point) {
   body.leg(brush, player, back, false)
   body.leg(brush, player, front, true)
   if player == :mateo {
-    brush.at(
-      waist,
-      () => brush.fill("M-27 0 H27 Q34 30 28 58 Q0 62 -30 44 Q-33 20 -27 0 Z", body.twill),
-    )
+    brush.at(waist, () => brush.fill("M-27 0 H27 Q33 30 30 58 L4 84 Q-8 46 -30 26 Z", body.twill))
   }
 }
 
