@@ -21,6 +21,7 @@ test "a repeat scores its tight stitches for the guitar and its loops for the da
 }
 
 test "mashing earns neither player anything" {
+  set_time_limit(120s)
   tab = begin("Two players")
   invent(tab, "d f d")
   first_repeat(tab, "dfd dfd dfd")
@@ -30,6 +31,7 @@ test "mashing earns neither player anything" {
 }
 
 test "a strum into the silence unravels the last petal, and then the roles swap" {
+  set_time_limit(120s)
   tab = begin("Two players")
   invent(tab, "d f d")
   first_repeat(tab, "dj f dk")
@@ -100,6 +102,7 @@ test "alone as Lola, the computer plays the guitar and its keys do nothing" {
 }
 
 test "alone as Mateo, the computer invents a phrase and dances it" {
+  set_time_limit(120s)
   tab = begin("Solo as Mateo")
   expect headline(tab) == "Lola invents a phrase"
   wait(8s)

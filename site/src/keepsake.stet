@@ -29,7 +29,10 @@ fn paint(brush: Brush, session: Session) {
   brush.fill(box(-440, -250, 880, 650), "#d98f4a")
   brush.glow(xy(0, 100), 600, "#f9d391", 1)
   shawl.paint(brush)
-  embroidery.paint(brush, session, session.now + settling_time)
+  for number in 0..=session.show.earlier.size {
+    embroidery.paint(brush, session, number, session.now + settling_time)
+  }
+
   for player in Player.all {
     brush.write(
       "{player.title} {session.show.score(player)}",

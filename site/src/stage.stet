@@ -1,6 +1,7 @@
 // The canvas, and the loop that keeps it painted.
 import browser
 import ./art/brush { Brush }
+import ./art/embroidery
 import ./art/geometry { xy }
 import ./art/layout { Camera }
 import ./art/room
@@ -19,15 +20,21 @@ pub view Stage() {
   </div>
 }
 
-// The room has a canvas of its own, since it only changes when the window does.
+// The room has a canvas of its own, since it only changes with the window or a finished flower.
 fn keep_room_painted(canvas: HTMLCanvasElement) {
   brush = Brush { pen: canvas.get_context("2d") else return }
+  var flowers_painted = 0
   loop {
-    if resize(canvas) {
+    flowers = embroidery.resting_count(game.session)
+    if resize(canvas) or flowers != flowers_painted {
+      flowers_painted = flowers
       camera = camera_for(canvas)
       brush.at(camera.origin, scale: camera.scale, () => {
         room.paint(brush, camera)
         shawl.paint(brush)
+        for number in 0..flowers {
+          embroidery.paint(brush, game.session, number, game.session.now)
+        }
       })
     }
 

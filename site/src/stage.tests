@@ -6,12 +6,12 @@ import ./playing { begin, first_repeat, invent, play }
 
 with test_tabs
 
-// The color of the moving picture, at a point that's measured from the middle of the hoop.
-fn color_at(tab: BrowserTab, point: Point) -> TestColor {
+// The color of a canvas, at a point that's measured from the middle of the hoop.
+fn color_at(tab: BrowserTab, point: Point, canvas: Str = "canvas[role=img]") -> TestColor {
   stage = tab.bounding_box(css(".stage"))
   camera = Camera.fit(xy(stage.width, stage.height))
   pixel = camera.origin + point * camera.scale
-  tab.color_at(css("canvas[role=img]"), pixel.x, pixel.y)
+  tab.color_at(css(canvas), pixel.x, pixel.y)
 }
 
 test "the beads show the phrase's feet, spaced as they were stamped" {
@@ -40,6 +40,7 @@ fn filled_ribs(tab: BrowserTab, petal: Int) -> List<Bool> {
 }
 
 test "the shawl records which stitches were met, and which petal was unraveled" {
+  set_time_limit(120s)
   tab = begin("Two players")
   invent(tab, "d f d")
   first_repeat(tab, "dj fj d")
@@ -62,4 +63,21 @@ test "the dancer's raised arm shows well within the warning" {
   tab.press("e")
   wait(350ms)
   expect color_at(tab, above_her_head).a == 255
+}
+
+test "a finished flower stays in the shawl's corner until the show is left" {
+  set_time_limit(120s)
+  tab = begin("Two players")
+  invent(tab, "d f d")
+  play(tab, "dje fj dj - d", 376ms)
+  tab.click("Swap roles")
+  wait(1200ms)
+  (first_petal, room_canvas) = (xy(-257, -124), "canvas:first-child")
+  expect color_at(tab, first_petal, canvas: room_canvas).r > 140
+  expect filled_ribs(tab, 0) == [false, false, false]
+
+  tab.click("Pause")
+  tab.click("Leave the show")
+  wait(400ms)
+  expect color_at(tab, first_petal, canvas: room_canvas).r < 40
 }

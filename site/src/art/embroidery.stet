@@ -9,6 +9,8 @@ import ./silk { Silk }
 data Place { x: F64, y: F64, scale: F64, turn: F64 }
 Place is vector
 
+const moving_time = 800
+
 const in_hoop = Place { x: 0, y: 0, scale: 1, turn: 0 }
 
 const set_aside = [
@@ -34,20 +36,26 @@ pub fn finale(show: Show, now: Int) -> F64 {
   }
 }
 
-pub fn paint(brush: Brush, session: Session, now: Int) {
-  show = session.show
-  for number in 0..=show.earlier.size {
-    moved = match show.earlier.size - number {
-      0 => 0.0
-      1 => progress(now - session.began_at, 800)
-      else => 1.0
-    }
+// How many of the first flowers are lying still, and needn't be painted in every frame.
+pub fn resting_count(session: Session) -> Int {
+  if finale(session.show, session.now) > 0.0 { return 0 }
+  is_moving = session.now - session.began_at < moving_time
+  max(session.show.earlier.size - (if is_moving { 1 } else { 0 }), 0)
+}
 
-    waiting = in_hoop + (set_aside[number] - in_hoop) * moved
-    place = waiting + (bouquet[number] - waiting) * finale(show, now)
-    dance = show.earlier.get(number) else show.dance
-    brush.at(xy(place.x, place.y), scale: place.scale, turn: place.turn, () => {
-      carnation.paint(brush, dance, Silk.of(number), now)
-    })
+// Paints one dance's flower, wherever it has got to.
+pub fn paint(brush: Brush, session: Session, number: Int, now: Int) {
+  show = session.show
+  moved = match show.earlier.size - number {
+    0 => 0.0
+    1 => progress(now - session.began_at, moving_time)
+    else => 1.0
   }
+
+  waiting = in_hoop + (set_aside[number] - in_hoop) * moved
+  place = waiting + (bouquet[number] - waiting) * finale(show, now)
+  dance = show.earlier.get(number) else show.dance
+  brush.at(xy(place.x, place.y), scale: place.scale, turn: place.turn, () => {
+    carnation.paint(brush, dance, Silk.of(number), now)
+  })
 }

@@ -14,7 +14,10 @@ import ./speech
 pub fn paint(brush: Brush, layout: Layout, session: Session) {
   show = session.show
   now = session.now
-  embroidery.paint(brush, session, now)
+  for number in embroidery.resting_count(session)..=show.earlier.size {
+    embroidery.paint(brush, session, number, now)
+  }
+
   brush.faded(1.0 - embroidery.finale(show, now), () => hoop.paint(brush, show, now))
   for player in Player.all { artist(brush, layout, session, player) }
   for player in Player.all { speech.paint(brush, layout, show, player, now) }
