@@ -1,5 +1,7 @@
 // Which sounds the game calls for.
 import ../rules/dance { Dance }
+import ../rules/lap { Lap }
+import ../rules/phrase { most_repeats }
 import ../rules/session { Press }
 import ../rules/show { Show }
 import ./synth { Sound }
@@ -24,9 +26,16 @@ pub fn timed(dance: Dance) -> List<Cue> {
     :dancing(lap) => {
       volume = if lap.is_count_in() { 1.0 } else { 0.22 }
       lap.repeat.due.map(step => Cue { sound: :clap, at: step.at, volume })
+        + closing_signal(dance, lap)
     }
     :over(:caught, at) => [Cue { sound: :unravel, at: at + 400 }]
     :over(:held, at) => [Cue { sound: :applause, at: at + 150 }]
     else => []
   }
+}
+
+// An arm that goes up by itself is heard like any other, as it reaches the top.
+fn closing_signal(dance: Dance, lap: Lap) -> List<Cue> {
+  if lap.round < most_repeats or dance.arm_raised_at != lap.start { return [] }
+  [Cue { sound: :snap, at: lap.start + 100 }]
 }

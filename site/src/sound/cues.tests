@@ -14,3 +14,15 @@ test "a key's sound follows its player's role" {
   expect sound_of(Press { player: :lola, key: :second, at: 0 }, Show()) == :toe
   expect sound_of(Press { player: :mateo, key: :second, at: 0 }, Show()) == :strum(0, true)
 }
+
+test "the stop after a full carnation is heard as well as seen" {
+  var show = Show(), now = 800
+  for at in [0, 400, 800] { _ = show.press(:lola, :first, at) }
+  while show.dance.petals.size < 7 {
+    expect timed(show.dance).all(cue => cue.sound == :clap)
+    now += 100
+    show.advance(now)
+  }
+
+  expect timed(show.dance).count(cue => cue.sound == :snap) == 1
+}
