@@ -56,6 +56,13 @@ pub fn sew(repeat: Repeat) -> Petal {
         and any strum in repeat.strums { is_in_time(strum, repeat.stamps[i].at) })
   }
 
+  // A guitarist who meets every stamp of a kept phrase is never given a loop.
+  spec is_followed = repeat.strums.size == repeat.stamps.size
+    and every i in 0..repeat.stamps.size { is_in_time(repeat.strums[i], repeat.stamps[i].at) }
+  claim if result.is_kept and is_followed {
+    every stitch in result.stitches { stitch.kind == :tight }
+  }
+
   // The guitar may carry a step that the dancer drops, so she gains nothing by standing still.
   beats = repeat.stamps.map(stamp => stamp.at) + dropped_steps(repeat)
   pairs = pair_up(beats, repeat.strums)
