@@ -71,7 +71,7 @@ test "a finished flower stays in the shawl's corner until the show is left" {
   invent(tab, "d f d")
   play(tab, "dje fj dj - d", 376ms)
   tab.click("Swap roles")
-  wait(1200ms)
+  wait(1800ms)
   (first_petal, room_canvas) = (xy(-257, -124), "canvas:first-child")
   expect color_at(tab, first_petal, canvas: room_canvas).r > 140
   expect filled_ribs(tab, 0) == [false, false, false]

@@ -11,6 +11,9 @@ Place is vector
 
 const moving_time = 800
 
+// A petal may still be unraveling after its flower has moved.
+const resting_time = 1400
+
 const in_hoop = Place { x: 0, y: 0, scale: 1, turn: 0 }
 
 const set_aside = [
@@ -39,7 +42,7 @@ pub fn finale(show: Show, now: Int) -> F64 {
 // How many of the first flowers are lying still, and needn't be painted in every frame.
 pub fn resting_count(session: Session) -> Int {
   if finale(session.show, session.now) > 0.0 { return 0 }
-  is_moving = session.now - session.began_at < moving_time
+  is_moving = session.now - session.began_at < resting_time
   max(session.show.earlier.size - (if is_moving { 1 } else { 0 }), 0)
 }
 
