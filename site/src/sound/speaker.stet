@@ -12,15 +12,23 @@ var ringing: GainNode? = none
 
 pub fn toggle_mute() { @is_muted = not @is_muted }
 
-// A browser allows sound only after a click or a key press, so this is called from one. The sounds
-// are all made now, since making one in the middle of a dance would put it out of time.
+// The sounds are made one at a time as the page opens, since making them all at once would freeze
+// it, and making one in the middle of a dance would put it out of time.
+task record_all {
+  if not window.supports("AudioBuffer") { return }
+  chords = List.filled_by(8, i => Sound.strum(i / 2, i % 2 == 1))
+  for sound in [Sound.heel, :toe, :clap, :snap] + chords + [Sound.unravel, :applause] {
+    await sleep(30ms)
+    record(sound)
+  }
+}
+
+// A browser allows sound only after a click or a key press, so this is called from one.
 pub action wake() {
   restart if running
 
   if @audio is none and window.supports("AudioContext") {
     @audio = AudioContext(latency_hint: :interactive)
-    for sound in [Sound.heel, :toe, :clap, :snap, :unravel, :applause] { record(sound) }
-    for i in 0..8 { record(:strum(i / 2, i % 2 == 1)) }
   }
 
   context = @audio else return
