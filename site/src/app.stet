@@ -92,7 +92,7 @@ view Welcome() {
     <button class="primary" autofocus on.click={game.start([])}>"Two players"</button>
     <button on.click={game.start([:mateo])}>"Solo as Lola"</button>
     <button on.click={game.start([:lola])}>"Solo as Mateo"</button>
-    <button on.click={open_help()}>"How to play"</button>
+    <button class="wide-only" on.click={open_help()}>"How to play"</button>
   </div>
 }
 
