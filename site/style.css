@@ -21,6 +21,7 @@ body { background: var(--night) }
   display: grid;
   grid-template: 3.6rem minmax(9rem, 1fr) 7.5rem / minmax(0, 1fr);
   height: 100dvh;
+  outline: none;
   background: var(--night);
   color: var(--ivory);
   font-variant-numeric: lining-nums;

@@ -15,9 +15,18 @@ fn open_help() {
   @shows_help = true
 }
 
+// A key that's pressed while nothing has the focus is passed on with a later time than its own.
+task hold_focus {
+  run while game.is_under_way
+
+  Window.focus("tablao")
+}
+
 view Page() {
   <main
+    id="tablao"
     class="tablao dark"
+    tabindex="-1"
     on.keydown={if event.key == "Escape" { game.pause() } else { pads.hear_key(event) }}
   >
     <header>
@@ -56,7 +65,7 @@ view Tools() {
     <button
       class="ghost icon"
       aria-label="Pause"
-      disabled={not game.can_pause}
+      disabled={not game.is_under_way}
       on.click={game.pause()}
     >
       <Icon name={icons.pause}/>

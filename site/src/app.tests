@@ -13,7 +13,7 @@ test "a black shawl hangs in the middle of a lit stage" {
 
 test "a repeat scores its tight stitches for the guitar and its loops for the dancer" {
   tab = begin("Two players")
-  expect headline(tab) == "Lola, invent a phrase"
+  expect headline(tab) == "Lola, invent a phrase" and tab.is_focused(css("main"))
   invent(tab, "d f d")
   expect headline(tab) == "Petal 1 of 8"
   first_repeat(tab, "dj f dk")

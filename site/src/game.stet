@@ -47,11 +47,11 @@ task pause_when_left {
   }
 }
 
-pub live can_pause =
+pub live is_under_way =
   @screen is :playing | :resuming(_) and @session.show.dance.phase is not :over(_, _)
 
 pub fn pause() {
-  if not @can_pause { return }
+  if not @is_under_way { return }
   resume.stop()
   @screen = :paused
 }
