@@ -134,3 +134,22 @@ test "two people can play on a phone, with their fingers down at once" {
   wait(300ms)
   expect scores(tab) == ["0", "3"] and not tab.overflows_horizontally(css("html"))
 }
+
+test "the caption signals a raised arm, which can be lowered only before the repeats" {
+  tab = begin("Two players")
+  tab.press("e")
+  expect tab.is_visible("A raised arm stops the dance after one petal. E lowers it.")
+  tab.press("e")
+  invent(tab, "d f d")
+  tab.press("i")
+  expect tab.is_visible("Lola can raise an arm with E to call a stop.")
+  play(tab, "e e", 50ms)
+  expect tab.is_visible("The arm is up. Finish the phrase, then not a sound.")
+}
+
+test "nothing that's clicked at random breaks the page" {
+  set_time_limit(180s)
+  tab = begin("Solo as Mateo")
+  tab.run_random_steps(25)
+  expect tab.count(css(".score")) == 2
+}
