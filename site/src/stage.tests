@@ -2,7 +2,7 @@
 import test_tabs { BrowserTab, TestColor, css, wait }
 import ./art/carnation
 import ./art/geometry { Point, polar }
-import ./playing { begin, first_repeat, invent, play }
+import ./playing { begin, first_repeat, invent, play, scores }
 
 with test_tabs
 
@@ -53,6 +53,17 @@ test "the shawl records which stitches were met, and which petal was unraveled" 
   wait(2s)
   expect filled_ribs(tab, 0) == [true, true, false]
   expect filled_ribs(tab, 1) == [false, false, false]
+}
+
+test "a strum on a quick step that the dancer drops is sewn tight, and scores" {
+  set_time_limit(120s)
+  tab = begin("Two players")
+  play(tab, "d f d", 200ms)
+  wait(900ms + 1200ms + 376ms)
+  play(tab, "dj j dj", 188ms)
+  wait(800ms)
+  expect scores(tab) == ["0", "3"]
+  expect filled_ribs(tab, 0) == [true, true, true]
 }
 
 test "the dancer's raised arm shows well within the warning" {

@@ -1,3 +1,5 @@
+import ./lap { Lap }
+import ./phrase { Phrase, Round }
 import ./samples { heel, toe }
 
 fn three_steps() -> List<Step> { [heel(1000), toe(1500), heel(2000)] }
@@ -57,4 +59,63 @@ test "each strum too many is a snag that costs a point, down to nothing" {
 test "partway through a repeat, a step is only missed once its allowance has run out" {
   repeat = Repeat { due: three_steps(), stamps: [heel(1000)] }
   expect repeat.is_kept_so_far(1600) and not repeat.is_kept_so_far(1601)
+}
+
+// When the steps of a phrase that was invented with these gaps are due, timed from the first.
+fn due_in(round: Round, gaps: [Int]) -> List<Int> {
+  invented = List.filled_by(gaps.size + 1, i => heel(gaps[..i].sum()))
+  lap = Lap(Phrase.of(invented) else panic("that's no phrase"), round, 0)
+  lap.repeat.due.map(step => step.at - lap.first_step_at())
+}
+
+fn on_heels(due: [Int], stamps: [Int], strums: [Int]) -> Repeat {
+  Repeat { due: due.map(heel), stamps: stamps.map(heel), strums }
+}
+
+test "a strum on a dropped step scores, in a quick phrase as in a slow one" {
+  (gap, due) = each((200, [0, 188, 376]), (400, [0, 376, 752]))
+  expect due_in(1, [gap, gap]) == due
+  petal = sew(on_heels(due, [due[0], due[2]], due))
+  expect kinds(petal) == [:tight, :tight, :tight] and petal.snags == 0
+  expect points(petal) == (0, 3)
+}
+
+test "a dropped step that nobody strums scores for neither" {
+  petal = sew(on_heels([0, 188, 376], [0, 376], [0, 376]))
+  expect kinds(petal) == [:tight, :tight, :gap] and petal.snags == 0
+  expect points(petal) == (0, 2)
+}
+
+test "a strum too many is still a snag when a step is dropped" {
+  petal = sew(on_heels([0, 188, 376], [0, 376], [0, 188, 376, 560]))
+  expect kinds(petal) == [:tight, :tight, :tight] and petal.snags == 1
+  expect points(petal) == (0, 2)
+}
+
+test "three stamps can't stand for eight steps" {
+  due = due_in(1, [200; 7])
+  expect due == List.filled_by(8, i => i * 188)
+  petal = sew(on_heels(due, [188, 752, 1316], due))
+  expect petal.count(:tight) == 8 and points(petal) == (0, 8)
+}
+
+test "a dropped step still scores once a slower phrase has quickened" {
+  due = due_in(6, [300; 3])
+  expect due == [0, 192, 384, 576]
+  expect points(sew(on_heels(due, due[..3], due))) == (0, 4)
+}
+
+test "a stamp that's out of time still stands for its step" {
+  petal = sew(on_heels([0, 376, 752], [0, 526, 752], [0, 376, 752]))
+  expect kinds(petal) == [:tight, :loose, :tight] and not petal.is_kept
+  expect points(petal) == (0, 2)
+}
+
+test "a dancer who's late by more than a quick step drops nothing" {
+  due = due_in(1, [100; 7])
+  expect due == List.filled_by(8, i => i * 94)
+  late = due.map(at => at + 100)
+  petal = sew(on_heels(due, late, late))
+  expect petal.is_kept and kinds(petal) == List.filled(8, Kind.tight)
+  expect points(petal) == (0, 8)
 }
