@@ -63,6 +63,9 @@ pub fn sew(repeat: Repeat) -> Petal {
     every stitch in result.stitches { stitch.kind == :tight }
   }
 
+  // Whatever the dancer does, a strum for each step of the phrase is never too many.
+  claim if repeat.strums.size <= repeat.due.size { result.snags == 0 }
+
   // The guitar may carry a step that the dancer drops, so she gains nothing by standing still.
   beats = repeat.stamps.map(stamp => stamp.at) + dropped_steps(repeat)
   pairs = pair_up(beats, repeat.strums)

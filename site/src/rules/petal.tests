@@ -119,3 +119,36 @@ test "a dancer who's late by more than a quick step drops nothing" {
   expect petal.is_kept and kinds(petal) == List.filled(8, Kind.tight)
   expect points(petal) == (0, 8)
 }
+
+test "an exact guitarist gets every point, whichever steps an exact dancer drops" {
+  gaps = each([100; 7], [200; 7], [300; 7], [100, 100, 400, 150, 100, 899, 210])
+  due = due_in(each(1..=8), gaps)
+  for chosen in 0..256 {
+    var stamps = List<Int>()
+    for i, at in due {
+      if (chosen >> i) % 2 == 1 { stamps.push(at) }
+    }
+
+    expect points(sew(on_heels(due, stamps, due))) == (0, 8)
+  }
+}
+
+// These gaps quicken to between 52 and 282 ms, so that a press is often near several steps.
+type QuickGap = Int where 100 <= it <= 300
+type Lag = Int where -100 <= it <= 100
+data ExactStep { gap: QuickGap, is_stamped: Bool, lag: Lag }
+type ExactSteps = List<ExactStep> where 3 <= it.size <= 8
+
+test "so does one who's only within the allowance, in any phrase" (
+  round: Round,
+  steps: ExactSteps,
+) {
+  due = due_in(round, steps[1..].map(step => Int(step.gap)))
+  var stamps = List<Int>(), strums = List<Int>()
+  for i, step in steps {
+    if step.is_stamped { stamps.push(due[i]) }
+    strums.push(due[i] + step.lag)
+  }
+
+  expect points(sew(on_heels(due, stamps, strums.sorted()))) == (0, due.size)
+}
