@@ -20,3 +20,11 @@ test "each tally says where the petal's points came from" {
   expect tallies(after_one_repeat([3676], [])) == ["Off the phrase", "0 tight  +0"]
   expect tallies(Show()) == ["", ""]
 }
+
+test "the tally counts a strum on a quick step that the dancer drops" {
+  var show = Show()
+  for at in [0, 200, 400, 2876, 3252] { _ = show.press(:lola, :first, at) }
+  for at in [2876, 3064, 3252] { _ = show.press(:mateo, :first, at) }
+  show.advance(3700)
+  expect tallies(show) == ["Off the phrase", "3 tight  +3"]
+}

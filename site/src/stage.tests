@@ -60,7 +60,9 @@ test "a strum on a quick step that the dancer drops is sewn tight, and scores" {
   tab = begin("Two players")
   play(tab, "d f d", 200ms)
   wait(900ms + 1200ms + 376ms)
-  play(tab, "dj j dj", 188ms)
+
+  // The arm ends the dance here, so that no needle lies across the petal.
+  play(tab, "dje j dj", 188ms)
   wait(800ms)
   expect scores(tab) == ["0", "3"]
   expect filled_ribs(tab, 0) == [true, true, true]

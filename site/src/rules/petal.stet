@@ -1,6 +1,6 @@
 // How one repeat of the phrase becomes a petal, and what the petal is worth to each player.
 import ./phrase { Step }
-import ./timing { allowance, is_in_time, pair_up }
+import ./timing { allowance, can_meet_all, is_in_time, pair_up }
 
 // A loop is harder to come by than a tight stitch, which is worth one point.
 pub const points_for_a_loop = 3
@@ -65,29 +65,67 @@ pub fn sew(repeat: Repeat) -> Petal {
 
   // Whatever the dancer does, a strum for each step of the phrase is never too many.
   claim if repeat.strums.size <= repeat.due.size { result.snags == 0 }
+  claim result.snags == max(repeat.strums.size - result.stitches.size, 0)
 
-  // The guitar may carry a step that the dancer drops, so she gains nothing by standing still.
-  beats = repeat.stamps.map(stamp => stamp.at) + dropped_steps(repeat)
-  pairs = pair_up(beats, repeat.strums)
-  stitches = List.filled_by(beats.size, i => Stitch {
-    kind: kind_of(i < repeat.stamps.size, pairs[i] is not none),
-    at: beats[i],
+  // One stamp for each step, in order and within 200 ms, drops nothing.
+  spec is_all_there = repeat.stamps.size == repeat.due.size
+    and every i in 0..repeat.due.size { -200 <= repeat.stamps[i].at - repeat.due[i].at <= 200 }
+  claim if is_all_there { result.stitches.size == repeat.stamps.size }
+
+  // After the stamps come the dropped steps. Each is a gap unless a strum was in time with it, and
+  // its repeat pays the dancer nothing.
+  claim every i in repeat.stamps.size..result.stitches.size {
+    result.stitches[i].kind == :gap
+      or (result.stitches[i].kind == :tight
+        and any strum in repeat.strums { is_in_time(strum, result.stitches[i].at) })
+  }
+
+  claim if result.stitches.size > repeat.stamps.size { result.dancer_points() == 0 }
+
+  pairs = pair_up(times_of(repeat.stamps), repeat.strums)
+  var stitches = List.filled_by(repeat.stamps.size, i => Stitch {
+    kind: if pairs[i] is none { :loose } else { :tight },
+    at: repeat.stamps[i].at,
   })
 
-  Petal { stitches, snags: max(repeat.strums.size - beats.size, 0), is_kept: repeat.is_kept() }
+  // The guitar may carry a step that the dancer drops, so she gains nothing by standing still.
+  // A strum may be in time with several stitches, and any that's tight already has to keep one.
+  for at in dropped_steps(repeat) {
+    locked = stitches.filter(stitch => stitch.kind == :tight).map(stitch => stitch.at)
+    is_carried = can_meet_all(locked + [at], repeat.strums)
+    stitches.push(Stitch { kind: if is_carried { :tight } else { :gap }, at })
+  }
+
+  Petal { snags: max(repeat.strums.size - stitches.size, 0), stitches, is_kept: repeat.is_kept() }
 }
 
-table kind_of(is_stamped: Bool, is_strummed: Bool) -> Kind {
-  _     | true  => :tight
-  true  | false => :loose
-  false | false => :gap
-}
+fn times_of(steps: [Step]) -> List<Int> { steps.map(step => step.at) }
 
-// A stamp that's only a little out of time still stands for its step.
+// A stamp stands for the step that's nearest to it, unless every step has its own stamp in turn.
 fn dropped_steps(repeat: Repeat) -> List<Int> {
-  times = repeat.due.map(step => step.at)
-  times.filter(at => repeat.stamps.all(stamp => (stamp.at - at).abs() > 2 * allowance))
+  (due, stamps) = (times_of(repeat.due), times_of(repeat.stamps))
+  if stand_in_turn(stamps, due) { return [] }
+
+  var dropped = due
+  for stamp in stamps {
+    nearest = due.min_by(at => (stamp - at).abs()) else continue
+    if is_in_reach(stamp, nearest) and dropped.find(nearest) is some(i) { dropped.remove(i) }
+  }
+
+  dropped
 }
+
+fn stand_in_turn(stamps: [Int], due: [Int]) -> Bool {
+  if stamps.size != due.size { return false }
+  for i, stamp in stamps {
+    if not is_in_reach(stamp, due[i]) { return false }
+  }
+
+  true
+}
+
+// A stamp that's only a little out of time can still stand for its step.
+fn is_in_reach(stamp: Int, due: Int) -> Bool { (stamp - due).abs() <= 2 * allowance }
 
 pub fn Petal.count(self, kind: Kind) -> Int { @stitches.count(stitch => stitch.kind == kind) }
 

@@ -120,6 +120,28 @@ test "a dancer who's late by more than a quick step drops nothing" {
   expect points(petal) == (0, 8)
 }
 
+fn dropped_by(stamps: [Int]) -> List<Int> { dropped_steps(on_heels([0, 188, 376], stamps, [])) }
+
+test "a stamp stands for the nearest step within 200 ms, or the earlier of two" {
+  expect dropped_by([94]) == [188, 376] and dropped_by([95]) == [0, 376]
+  expect dropped_by([-200, 576]) == [188] and dropped_by([-201, 577]) == [0, 188, 376]
+}
+
+test "both feet at once don't stand for the next step too" {
+  expect dropped_by([0, 0]) == [188, 376]
+}
+
+test "a stamp for each step drops nothing, while they're all within 200 ms" {
+  expect dropped_by([200, 388, 576]) == [] and dropped_by([-200, -12, 176]) == []
+  expect dropped_by([201, 388, 576]) == [0]
+}
+
+test "a dropped step takes a stamp's strum only if the stamp has another" {
+  due = [0, 94, 188]
+  expect kinds(sew(on_heels(due, [94, 188], [94, 188]))) == [:tight, :tight, :gap]
+  expect kinds(sew(on_heels(due, [94, 188], [94, 188, 288]))) == [:tight, :tight, :tight]
+}
+
 test "an exact guitarist gets every point, whichever steps an exact dancer drops" {
   gaps = each([100; 7], [200; 7], [300; 7], [100, 100, 400, 150, 100, 899, 210])
   due = due_in(each(1..=8), gaps)
@@ -151,4 +173,34 @@ test "so does one who's only within the allowance, in any phrase" (
   }
 
   expect points(sew(on_heels(due, stamps, strums.sorted()))) == (0, due.size)
+}
+
+type Time = Int where -250 <= it <= 850
+type Times = List<Time> where it.size <= 6
+
+// The most beats that can each have a strum of their own, found by trying every way.
+fn most_met(beats: [Int], strums: [Int]) -> Int {
+  beat = beats.first() else return 0
+  var most = most_met(beats[1..], strums)
+  for i, strum in strums {
+    if -100 <= strum - beat <= 100 {
+      most = max(most, 1 + most_met(beats[1..], strums[..i] + strums[i + 1..]))
+    }
+  }
+
+  most
+}
+
+test "however wildly both play, no strum counts twice, and none is wasted" (
+  round: Round,
+  stamped: Times,
+  strummed: Times,
+) {
+  (stamps, strums) = (stamped.map(at => Int(at)).sorted(), strummed.map(at => Int(at)).sorted())
+  petal = sew(on_heels(due_in(round, [100, 100, 250, 150]), stamps, strums))
+  expect petal.count(:tight) == most_met(petal.stitches.map(stitch => stitch.at), strums)
+  expect petal.count(:loose) == stamps.size - most_met(stamps, strums)
+
+  tight = petal.stitches.filter(stitch => stitch.kind == :tight)
+  expect most_met(tight.map(stitch => stitch.at), strums) == tight.size
 }

@@ -51,3 +51,9 @@ fn first_spare(strums: [Int], beat: Int, used: [Int?]) -> Int? {
 
   none
 }
+
+// Whether the strums can be shared out so that every beat has its own. If they can, pairing them
+// up in order of time does it, since each beat then takes the strum that later ones need least.
+pub fn can_meet_all(beats: [Int], strums: [Int]) -> Bool {
+  pair_up(beats.sorted(), strums.sorted()).all(pair => pair is not none)
+}
