@@ -1,6 +1,6 @@
 // One dance's carnation, and the needle that's sewing it.
 import ../rules/dance { Dance }
-import ../rules/petal { Petal, sew }
+import ../rules/petal { Petal, sew_so_far }
 import ./brush { Brush }
 import ./geometry { Point, mix, progress, xy }
 import ./needlework { Fan }
@@ -49,7 +49,7 @@ pub fn paint(brush: Brush, dance: Dance, silk: Silk, now: Int) {
 fn growing_petal(dance: Dance, now: Int) -> Petal? {
   :dancing(lap) = dance.phase else return none
   if lap.is_count_in() { return none }
-  Petal { ..sew(lap.repeat), is_kept: lap.repeat.is_kept_so_far(now) }
+  sew_so_far(lap.repeat, now)
 }
 
 fn stem(brush: Brush) {

@@ -26,7 +26,7 @@ pub fn Repeat.is_kept(self) -> Bool {
 }
 
 // The same for a repeat that's still going on, whose later steps can't be held against her yet.
-pub fn Repeat.is_kept_so_far(self, now: Int) -> Bool {
+fn Repeat.is_kept_so_far(self, now: Int) -> Bool {
   overdue = @due.count(step => step.at + allowance < now)
   steps = min(max(@stamps.size, overdue), @due.size)
   Repeat { due: @due[..steps], stamps: @stamps }.is_kept()
@@ -82,6 +82,18 @@ pub fn sew(repeat: Repeat) -> Petal {
 
   claim if result.stitches.size > repeat.stamps.size { result.dancer_points() == 0 }
 
+  sew_with(repeat, dropped_steps(repeat))
+}
+
+// The petal of a repeat that's still going on. While she keeps to the phrase, each stamp stands for
+// its own step, even if it's nearer to the next.
+pub fn sew_so_far(repeat: Repeat, now: Int) -> Petal {
+  if not repeat.is_kept_so_far(now) { return sew(repeat) }
+  Petal { ..sew_with(repeat, times_of(repeat.due[repeat.stamps.size..])), is_kept: true }
+}
+
+// `unstamped` has the times of the steps that no stamp stands for.
+fn sew_with(repeat: Repeat, unstamped: [Int]) -> Petal {
   pairs = pair_up(times_of(repeat.stamps), repeat.strums)
   var stitches = List.filled_by(repeat.stamps.size, i => Stitch {
     kind: if pairs[i] is none { :loose } else { :tight },
@@ -90,7 +102,7 @@ pub fn sew(repeat: Repeat) -> Petal {
 
   // The guitar may carry a step that the dancer drops, so she gains nothing by standing still.
   // A strum may be in time with several stitches, and any that's tight already has to keep one.
-  for at in dropped_steps(repeat) {
+  for at in unstamped {
     locked = stitches.filter(stitch => stitch.kind == :tight).map(stitch => stitch.at)
     is_carried = can_meet_all(locked + [at], repeat.strums)
     stitches.push(Stitch { kind: if is_carried { :tight } else { :gap }, at })

@@ -120,6 +120,16 @@ test "a dancer who's late by more than a quick step drops nothing" {
   expect points(petal) == (0, 8)
 }
 
+test "a petal that's being sewn shows no gap behind a dancer who's only late" {
+  repeat = on_heels([0, 94, 188, 282], [80, 174], [80])
+  growing = sew_so_far(repeat, 180)
+  expect growing.is_kept and kinds(growing) == [:tight, :loose, :gap, :gap]
+  expect growing.stitches.map(stitch => stitch.at) == [80, 174, 188, 282]
+
+  // Once she has missed a step, it's shown as it would be scored.
+  expect sew_so_far(repeat, 289) == sew(repeat)
+}
+
 fn dropped_by(stamps: [Int]) -> List<Int> { dropped_steps(on_heels([0, 188, 376], stamps, [])) }
 
 test "a stamp stands for the nearest step within 200 ms, or the earlier of two" {
