@@ -8,6 +8,9 @@ import ./rules/show { Player, dances_in_a_show }
 import ./sound/speaker
 import ./stage { Stage }
 
+// Every press comes by one of these two, which pass on its event's own time.
+claim never uses game.press except [pads.hear_key, pads.hear_pad]
+
 var shows_help = false
 
 fn open_help() {

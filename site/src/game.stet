@@ -103,6 +103,11 @@ fn keep_demonstrating() {
 
 // A press is judged by its event's time, which doesn't depend on the frame rate.
 pub fn press(player: Player, key: Key, time_stamp: F64) {
+  claim before session_time(browser_time) { identical(browser_time, time_stamp) }
+  claim before Session.press(_, made) {
+    made.player == player and made.key == key and last session_time returned at and made.at == at
+  }
+
   if @screen != :playing { return }
   @session.press(Press { player, key, at: session_time(time_stamp) })
   make_sounds()

@@ -12,12 +12,20 @@ table meaning(is_dancer: Bool, key: Key) -> Str {
 }
 
 pub fn hear_key(event: KeyEvent) {
+  claim before game.press(_, _, time_stamp) { identical(time_stamp, event.time_stamp) }
+
   if event.repeat or event.ctrl or event.alt or event.meta { return }
   for player in Player.all {
     for key in Key.all {
       if event.code == "Key{letter(player, key)}" { game.press(player, key, event.time_stamp) }
     }
   }
+}
+
+pub fn hear_pad(player: Player, key: Key, event: PointerEvent) {
+  claim before game.press(_, _, time_stamp) { identical(time_stamp, event.time_stamp) }
+
+  game.press(player, key, event.time_stamp)
 }
 
 pub view Pads(player: Player) {
@@ -31,7 +39,7 @@ pub view Pads(player: Player) {
         class.struck={game.session.time_since(player, key) is some(age) and age < 110}
         tabindex="-1"
         disabled={@is_taken or (key == :arm and not @is_dancer)}
-        on.pointerdown={game.press(player, key, event.time_stamp)}
+        on.pointerdown={hear_pad(player, key, event)}
       >
         <b>{letter(player, key)}</b>
         <span>{meaning(@is_dancer, key)}</span>

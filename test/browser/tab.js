@@ -1,0 +1,86 @@
+// The built page in an iframe. Times are in milliseconds from the start of the show.
+
+// Frames are further apart than the whole allowance, so a frame's time is no use for judging.
+const frameGap = 250;
+
+// The browser's clock doesn't begin with the show.
+const showStart = 5000;
+
+const pads = { d: ".lola .first", e: ".lola .arm", j: ".mateo .first", i: ".mateo .arm" };
+
+const settle = () => new Promise((resolve) => setTimeout(resolve));
+
+export class Tab {
+  lastFrame = 0;
+
+  static async begin() {
+    const iframe = Object.assign(document.createElement("iframe"), { src: "/", width: 700, height: 500 });
+    await new Promise((resolve) => {
+      iframe.onload = resolve;
+      document.body.replaceChildren(iframe);
+    });
+
+    const tab = new Tab(iframe.contentWindow);
+    while (!tab.texts("button").includes("Two players")) await tab.frame(0);
+    await tab.frame(0);
+    await tab.click("Two players");
+    return tab;
+  }
+
+  constructor(page) {
+    this.page = page;
+  }
+
+  async frame(at) {
+    this.lastFrame = at;
+    this.page.runFrame(showStart + at);
+    await settle();
+  }
+
+  async runUntil(at) {
+    while (this.lastFrame + frameGap <= at) await this.frame(this.lastFrame + frameGap);
+  }
+
+  // Tells the page of a press that was made at this time, and gives it no frame.
+  async report(letter, at, device = "keys") {
+    const [target, event] = device === "keys"
+      ? ["main", new this.page.KeyboardEvent("keydown", { key: letter, code: `Key${letter.toUpperCase()}`, bubbles: true })]
+      : [pads[letter], new this.page.PointerEvent("pointerdown", { pointerType: "touch", bubbles: true })];
+    Object.defineProperty(event, "timeStamp", { value: showStart + at });
+    this.all(target)[0].dispatchEvent(event);
+    await settle();
+  }
+
+  // Takes the times for each letter, and makes those presses in order, between the frames.
+  async play(times, { device, from = 0 } = {}) {
+    const presses = Object.entries(times).flatMap(([letter, list]) => list.map((at) => [letter, from + at]));
+    for (const [letter, at] of presses.sort((a, b) => a[1] - b[1])) {
+      await this.runUntil(at);
+      await this.report(letter, at, device);
+    }
+  }
+
+  async click(label) {
+    this.all("button").find((button) => button.textContent === label).click();
+    await this.frame(this.lastFrame);
+  }
+
+  all(selector) {
+    return [...this.page.document.querySelectorAll(selector)];
+  }
+
+  texts(selector) {
+    return this.all(selector).map((element) => element.textContent);
+  }
+
+  // The page draws what one frame has changed in the next.
+  async read(selector) {
+    await this.frame(this.lastFrame);
+    return this.texts(selector);
+  }
+
+  async scoresAt(at) {
+    await this.runUntil(at);
+    return (await this.read(".score strong")).map(Number);
+  }
+}
