@@ -109,6 +109,13 @@ pub fn press(player: Player, key: Key, time_stamp: F64) {
   }
 
   if @screen != :playing { return }
+
+  // A key that wakes the device can arrive before the first frame does.
+  if @is_under_way and time_stamp - @frame_time > longest_frame {
+    @screen = :paused
+    return
+  }
+
   @session.press(Press { player, key, at: session_time(time_stamp) })
   make_sounds()
 }

@@ -49,4 +49,12 @@ for (const device of ["keys", "pads"]) {
   });
 }
 
+await test("a key that beats the first frame after a long freeze pauses the dance, and skips none of it", async (tab) => {
+  await tab.play({ d: phrase });
+  await tab.runUntil(3500);
+  await tab.report("j", 60_000);
+  await tab.frame(60_010);
+  expectEqual(await tab.read(".prompt h2"), ["Paused"]);
+});
+
 await fetch("/report", { method: "POST", body: report.join("\n") });
