@@ -129,7 +129,7 @@ pub fn Dance.play(edit self, move: Move, at: Int) {
 fn Dance.stamp(edit self, step: Step) {
   match edit @phase {
     :inventing(stamps) => if has_room(stamps, step.at) { stamps.push(step) }
-    :dancing(lap) => if step.at >= lap.start { lap.repeat.stamps.push(step) }
+    :dancing(lap) => if step.at >= lap.start { lap.repeat.add_stamp(step) }
     :silent(_, from) => if step.at >= from { @phase = :over(:spoiled, step.at) }
     :over(_, _) => return
   }
@@ -142,7 +142,7 @@ fn has_room(stamps: [Step], at: Int) -> Bool {
 
 fn Dance.strum(edit self, at: Int) {
   match edit @phase {
-    :dancing(lap) => if at >= lap.start { lap.repeat.strums.push(at) }
+    :dancing(lap) => if at >= lap.start { lap.repeat.add_strum(at) }
     :silent(_, from) => if at >= from { @phase = :over(:caught, at) }
     else => return
   }

@@ -164,3 +164,20 @@ test "two players within the allowance sew a perfect carnation" (
   expect dance.petals.all(petal => petal.is_kept) and dance.phase is :over(:held, _)
   expect (dance.dancer_points(), dance.guitarist_points()) == (0, 8 * steps)
 }
+
+test "presses score by their times, in whatever order they're reported" {
+  var dance = Dance()
+  for step in [heel(0), toe(160), heel(639)] { dance.make(:stamp(step.foot), step.at) }
+  dance.advance(3200)
+  start = dance.lap().first_step_at()
+  expect dance.lap().repeat.due.map(step => step.at - start) == [0, 150, 600]
+
+  for step in each([heel(0), toe(150), heel(600)], [toe(150), heel(0), heel(600)]) {
+    dance.make(:stamp(step.foot), start + step.at)
+  }
+
+  for at in each([0, 80, 600], [80, 0, 600], [600, 80, 0]) { dance.make(:strum, start + at) }
+  dance.advance(dance.lap().end())
+  expect dance.petals[0].is_kept
+  expect (dance.dancer_points(), dance.guitarist_points()) == (0, 3)
+}

@@ -7,7 +7,7 @@ pub data Lap { phrase: Phrase, round: Round, start: Int, repeat: Repeat }
 pub fn Lap.new(take phrase: Phrase, round: Round, start: Int) -> Lap {
   first = start + quickened(phrase.rest / 2, round)
   due = phrase.steps.map(step => Step { ..step, at: first + quickened(step.at, round) })
-  Lap { phrase, round, start, repeat: Repeat { due } }
+  Lap { phrase, round, start, repeat: Repeat(due) }
 }
 
 pub fn Lap.length(self) -> Int { @phrase.length(@round) }

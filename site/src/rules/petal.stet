@@ -1,12 +1,37 @@
 // How one repeat of the phrase becomes a petal, and what the petal is worth to each player.
 import ./phrase { Step }
-import ./timing { allowance, can_meet_all, is_in_time, pair_up }
+import ./timing { allowance, can_meet_all, is_in_order, is_in_time, pair_up }
 
 // A loop is harder to come by than a tight stitch, which is worth one point.
 pub const points_for_a_loop = 3
 
 // One repeat: the steps that were due, and what each player did.
-pub data Repeat { due: List<Step>, stamps: List<Step> = [], strums: List<Int> = [] }
+pub type Repeat {
+  pub readonly due: List<Step>,
+  pub readonly stamps: List<Step> = [],
+  pub readonly strums: List<Int> = [],
+}
+  // The presses are in order of time, though the browser may report a key and a pad out of turn.
+  claim every j in 0..@stamps.size {
+    every i in 0..j { @stamps[i].at <= @stamps[j].at }
+  }
+  claim is_in_order(@strums)
+
+pub fn Repeat.new(take due: List<Step>) -> Repeat { Repeat { due } }
+
+pub fn Repeat.add_stamp(edit self, stamp: Step) {
+  claim is_permutation(@stamps, old @stamps + [stamp])
+  claim @due == old @due and @strums == old @strums
+
+  @stamps.insert(@stamps.partition_point(other => other.at <= stamp.at), stamp)
+}
+
+pub fn Repeat.add_strum(edit self, at: Int) {
+  claim is_permutation(@strums, old @strums + [at])
+  claim @due == old @due and @stamps == old @stamps
+
+  @strums.insert(@strums.partition_point(other => other <= at), at)
+}
 
 // Whether the dancer made every step with the right foot and added none, whatever her timing.
 pub fn Repeat.is_finished(self) -> Bool {

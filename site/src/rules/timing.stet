@@ -9,6 +9,12 @@ pub fn is_in_time(at: Int, due: Int) -> Bool {
   (at - due).abs() <= allowance
 }
 
+pub spec fn is_in_order(times: [Int]) -> Bool {
+  every j in 0..times.size {
+    every i in 0..j { times[i] <= times[j] }
+  }
+}
+
 // Says for each beat which of the strums meets it, if any does.
 pub fn pair_up(beats: [Int], strums: [Int]) -> List<Int?> {
   claim result.size == beats.size
