@@ -1,6 +1,6 @@
 // How one repeat of the phrase becomes a petal, and what the petal is worth to each player.
 import ./phrase { Step }
-import ./timing { allowance, can_meet_all, is_in_order, is_in_time, pair_up }
+import ./timing { allowance, can_meet_all, is_in_order, is_in_time, is_sharing, pair_up, unmet }
 
 // A loop is harder to come by than a tight stitch, which is worth one point.
 pub const points_for_a_loop = 3
@@ -86,6 +86,13 @@ pub fn sew(repeat: Repeat) -> Petal {
     and every i in 0..repeat.stamps.size { is_in_time(repeat.strums[i], repeat.stamps[i].at) }
   claim if result.is_kept and is_followed {
     every stitch in result.stitches { stitch.kind == :tight }
+  }
+
+  // No way of sharing out the strums would leave fewer loops.
+  claim every other: List<Int?> {
+    if is_sharing(other, repeat.stamps.map(step => step.at), repeat.strums) {
+      result.count(:loose) <= unmet(other)
+    }
   }
 
   // Whatever the dancer does, a strum for each step of the phrase is never too many.

@@ -41,8 +41,30 @@ pub fn pair_up(beats: [Int], strums: [Int]) -> List<Int?> {
     every i in 0..beats.size { result[i] == some(i) }
   }
 
+  // No other way of sharing out the strums would meet more beats.
+  claim is_sharing(result, beats, strums)
+  claim if is_in_order(beats) and is_in_order(strums) {
+    every other: List<Int?> {
+      if is_sharing(other, beats, strums) { unmet(result) <= unmet(other) }
+    }
+  }
+
   var pairs = List<Int?>()
-  for beat in beats { pairs.push(first_spare(strums, beat, pairs)) }
+  for beat in beats {
+    invariant takes_first_spares(pairs, beats, strums)
+
+    pairs.push(first_spare(strums, beat, pairs))
+  }
+
+  prove is_sharing(pairs, beats, strums)
+  prove every other: List<Int?> {
+    if is_in_order(beats) and is_in_order(strums) and is_sharing(other, beats, strums) {
+      unmet(pairs) <= unmet(other)
+    }
+  } by {
+    no_sharing_is_better(beats, strums, pairs, other, 0)
+  }
+
   pairs
 }
 
@@ -62,4 +84,54 @@ fn first_spare(strums: [Int], beat: Int, used: [Int?]) -> Int? {
 // up in order of time does it, since each beat then takes the strum that later ones need least.
 pub fn can_meet_all(beats: [Int], strums: [Int]) -> Bool {
   pair_up(beats.sorted(), strums.sorted()).all(pair => pair is not none)
+}
+
+// Any way of giving beats a strum each, so that each is in time and none is given twice.
+pub spec fn is_sharing(pairs: [Int?], beats: [Int], strums: [Int]) -> Bool {
+  pairs.size == beats.size and every i in 0..beats.size {
+    if pairs[i] is some(s) {
+      0 <= s < strums.size
+        and -100 <= strums[s] - beats[i] <= 100
+        and every j in 0..beats.size { j == i or pairs[j] != pairs[i] }
+    }
+  }
+}
+
+pub spec fn unmet(pairs: [Int?]) -> Int { pairs.count(pair => pair is none) }
+
+// Each beat in turn has the first strum that's in time with it and still spare.
+spec fn takes_first_spares(pairs: [Int?], beats: [Int], strums: [Int]) -> Bool {
+  pairs.size <= beats.size and every i in 0..pairs.size {
+    every s in 0..strums.size {
+      if -100 <= strums[s] - beats[i] <= 100 and not pairs[..i].has(some(s)) {
+        pairs[i] is some(taken) and taken <= s
+      }
+    }
+  }
+}
+
+// Turns the other sharing into ours, a beat at a time, and never leaves it with more unmet. If it
+// gave our strum to a later beat, those two beats can trade.
+proof fn no_sharing_is_better(beats: [Int], strums: [Int], ours: [Int?], other: [Int?], done: Int) {
+  require is_in_order(beats) and is_in_order(strums)
+  require is_sharing(ours, beats, strums) and takes_first_spares(ours, beats, strums)
+  require is_sharing(other, beats, strums)
+  require 0 <= done <= beats.size and every i in 0..done { other[i] == ours[i] }
+  claim unmet(ours) <= unmet(other)
+  decreases beats.size - done
+
+  if done == beats.size {
+    prove other == ours
+  } else {
+    given = other.with_item_at(done, ours[done])
+    if ours[done] is not none and other.find(ours[done]) is some(rival) {
+      traded = given.with_item_at(rival, other[done])
+      prove rival >= done
+      prove unmet(traded) == unmet(other)
+      no_sharing_is_better(beats, strums, ours, traded, done + 1)
+    } else {
+      prove unmet(given) <= unmet(other)
+      no_sharing_is_better(beats, strums, ours, given, done + 1)
+    }
+  }
 }
