@@ -3,7 +3,7 @@
 import math { tau }
 import ../keys { letter }
 import ../rules/lap { Lap }
-import ../rules/phrase { Foot, Phrase, Step, closing_pause }
+import ../rules/phrase { Foot, Phrase, Step, are_spaced, closing_pause }
 import ../rules/show { Player, Show }
 import ../rules/timing { allowance }
 import ./brush { Brush }
@@ -32,6 +32,8 @@ pub fn paint(brush: Brush, show: Show, now: Int) {
 
 // The beads of a phrase that's being invented. As it closes, they slide to their final places.
 fn sketch(brush: Brush, dancer: Player, stamps: [Step], now: Int) {
+  proved require are_spaced(stamps)
+
   last = stamps.last() else return
   open_length = max(now - stamps[0].at + closing_pause, 4000)
   closed_length = Phrase.of(stamps)?.length(0) else open_length

@@ -1,7 +1,9 @@
 // One dance, from the first stamp of its phrase to the silence at its end.
 import ./lap { Lap }
 import ./petal { Petal, sew }
-import ./phrase { Foot, Phrase, Step, closing_pause, most_repeats, most_steps, shortest_gap }
+import ./phrase {
+  Foot, Phrase, Step, are_spaced, closing_pause, most_repeats, most_steps, shortest_gap,
+}
 import ./timing { allowance }
 
 // The arm is up for at least this long before a strum can unravel anything.
@@ -38,6 +40,7 @@ pub type Dance {
     :dancing(lap) => @petals.size == max(lap.round - 1, 0)
     :silent(_, _) | :over(_, _) => 1 <= @petals.size <= most_repeats
   }
+  claim if @phase is :inventing(stamps) { stamps.size <= 8 and are_spaced(stamps) }
 
 pub fn Dance.new() -> Dance {
   Dance { phase: :inventing([]), petals: [], arm_raised_at: none }
@@ -129,7 +132,7 @@ pub fn Dance.play(edit self, move: Move, at: Int) {
 fn Dance.stamp(edit self, step: Step) {
   match edit @phase {
     :inventing(stamps) => if has_room(stamps, step.at) { stamps.push(step) }
-    :dancing(lap) => if step.at >= lap.start { lap.repeat.add_stamp(step) }
+    :dancing(lap) => lap.hear_stamp(step)
     :silent(_, from) => if step.at >= from { @phase = :over(:spoiled, step.at) }
     :over(_, _) => return
   }
@@ -142,7 +145,7 @@ fn has_room(stamps: [Step], at: Int) -> Bool {
 
 fn Dance.strum(edit self, at: Int) {
   match edit @phase {
-    :dancing(lap) => if at >= lap.start { lap.repeat.add_strum(at) }
+    :dancing(lap) => lap.hear_strum(at)
     :silent(_, from) => if at >= from { @phase = :over(:caught, at) }
     else => return
   }

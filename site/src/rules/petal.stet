@@ -11,13 +11,22 @@ pub type Repeat {
   pub readonly stamps: List<Step> = [],
   pub readonly strums: List<Int> = [],
 }
+  claim every j in 0..@due.size {
+    every i in 0..j { @due[i].at < @due[j].at }
+  }
   // The presses are in order of time, though the browser may report a key and a pad out of turn.
   claim every j in 0..@stamps.size {
     every i in 0..j { @stamps[i].at <= @stamps[j].at }
   }
   claim is_in_order(@strums)
 
-pub fn Repeat.new(take due: List<Step>) -> Repeat { Repeat { due } }
+pub fn Repeat.new(take due: List<Step>) -> Repeat {
+  proved require every j in 0..due.size {
+    every i in 0..j { due[i].at < due[j].at }
+  }
+
+  Repeat { due }
+}
 
 pub fn Repeat.add_stamp(edit self, stamp: Step) {
   claim is_permutation(@stamps, old @stamps + [stamp])

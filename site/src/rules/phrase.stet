@@ -24,16 +24,31 @@ pub data Step { foot: Foot, at: Int }
 pub type Phrase { pub readonly steps: List<Step>, pub readonly span: Int, pub readonly rest: Int }
   claim fewest_steps <= @steps.size <= most_steps
   claim @span >= 0 and @rest >= shortest_rest
+  claim are_spaced(@steps) and @steps[0].at == 0 and @steps[@steps.size - 1].at == @span
 
-// Makes a phrase of stamps that are in order of time.
+// The steps are in order of time, and at least 100 ms apart.
+pub spec fn are_spaced(steps: [Step]) -> Bool {
+  every j in 0..steps.size {
+    every i in 0..j { steps[i].at + 100 <= steps[j].at }
+  }
+}
+
 pub fn Phrase.of(stamps: [Step]) -> Phrase? {
-  claim (result is not none) == (fewest_steps <= stamps.size <= most_steps)
+  proved require are_spaced(stamps)
+  claim (result is not none) == (3 <= stamps.size <= 8)
+
+  // It's the dancer's own phrase, with her feet and her timing.
+  claim if result is some(phrase) {
+    phrase.steps.size == stamps.size and every i, step in phrase.steps {
+      step.foot == stamps[i].foot and step.at == stamps[i].at - stamps[0].at
+    }
+  }
 
   if not (fewest_steps <= stamps.size <= most_steps) { return none }
   first = stamps[0].at
   Phrase {
     steps: stamps.map(stamp => Step { ..stamp, at: stamp.at - first }),
-    span: max(stamps[stamps.size - 1].at - first, 0),
+    span: stamps[stamps.size - 1].at - first,
     rest: rest_after(longest_gap(stamps)),
   }
 }
@@ -51,7 +66,14 @@ fn rest_after(gap: Int) -> Int {
 }
 
 // How long a part of the phrase takes in a round.
-pub fn quickened(time: Int, round: Round) -> Int { time * (100 - 6 * round) / 100 }
+pub fn quickened(time: Int, round: Round) -> Int {
+  claim result == at_pace(time, round)
+
+  time * (100 - 6 * round) / 100
+}
+
+// Each round takes off another 6% of the time that was invented.
+pub spec fn at_pace(time: Int, round: Round) -> Int { time * (100 - 6 * round) / 100 }
 
 // The time from a round's first step to where the next would fall at the same pace.
 pub fn Phrase.length(self, round: Round) -> Int { quickened(@span + @rest, round) }
