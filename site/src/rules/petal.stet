@@ -72,6 +72,33 @@ spec fn keeps_to(due: [Step], stamps: [Step]) -> Bool {
   }
 }
 
+spec fn is_all_there(repeat: Repeat) -> Bool {
+  repeat.stamps.size == repeat.due.size
+    and every i in 0..repeat.due.size { -200 <= repeat.stamps[i].at - repeat.due[i].at <= 200 }
+}
+
+// A stamp stands for its nearest step, or the earlier of two, if that's due within 200 ms.
+spec fn stands_for(stamp: Int, step: Int, due: [Step]) -> Bool {
+  distance = (stamp - step).abs()
+  distance <= 200 and every other in due {
+    distance < (stamp - other.at).abs()
+      or (distance == (stamp - other.at).abs() and step <= other.at)
+  }
+}
+
+// Whether `times` has just the steps that none of these stamps stands for, once each.
+spec fn are_left_out(times: [Int], due: [Step], stamps: [Step]) -> Bool {
+  (every j in 0..times.size {
+    every i in 0..j { times[i] < times[j] }
+  })
+    and (every at in times {
+      any step in due { step.at == at }
+    })
+    and every step in due {
+      times.has(step.at) == every stamp in stamps { not stands_for(stamp.at, step.at, due) }
+    }
+}
+
 // A gap is a step that neither player made.
 pub type Kind = tight | loose | gap
 pub data Stitch { kind: Kind, at: Int }
@@ -109,9 +136,14 @@ pub fn sew(repeat: Repeat) -> Petal {
   claim result.snags == max(repeat.strums.size - result.stitches.size, 0)
 
   // One stamp for each step, in order and within 200 ms, drops nothing.
-  spec is_all_there = repeat.stamps.size == repeat.due.size
-    and every i in 0..repeat.due.size { -200 <= repeat.stamps[i].at - repeat.due[i].at <= 200 }
-  claim if is_all_there { result.stitches.size == repeat.stamps.size }
+  claim if is_all_there(repeat) { result.stitches.size == repeat.stamps.size }
+
+  // Otherwise a step is dropped just if no stamp stands for it.
+  spec dropped = result.stitches[repeat.stamps.size..].map(stitch => stitch.at)
+  claim if not is_all_there(repeat) { are_left_out(dropped, repeat.due, repeat.stamps) }
+
+  // So stamps can't make steps vanish, and the guitarist has a stitch to aim at for each.
+  claim repeat.due.size <= result.stitches.size <= repeat.due.size + repeat.stamps.size
 
   // After the stamps come the dropped steps. Each is a gap unless a strum was in time with it, and
   // its repeat pays the dancer nothing.
@@ -135,6 +167,9 @@ pub fn sew_so_far(repeat: Repeat, now: Int) -> Petal {
 
 // `unstamped` has the times of the steps that no stamp stands for.
 fn sew_with(repeat: Repeat, unstamped: [Int]) -> Petal {
+  claim result.stitches.size == repeat.stamps.size + unstamped.size
+  claim result.stitches[repeat.stamps.size..].map(stitch => stitch.at) == unstamped
+
   pairs = pair_up(times_of(repeat.stamps), repeat.strums)
   var stitches = List.filled_by(repeat.stamps.size, i => Stitch {
     kind: if pairs[i] is none { :loose } else { :tight },
@@ -156,12 +191,27 @@ fn times_of(steps: [Step]) -> List<Int> { steps.map(step => step.at) }
 
 // A stamp stands for the step that's nearest to it, unless every step has its own stamp in turn.
 fn dropped_steps(repeat: Repeat) -> List<Int> {
+  claim repeat.due.size - repeat.stamps.size <= result.size <= repeat.due.size
+  claim if is_all_there(repeat) {
+    result.is_empty()
+  } else {
+    are_left_out(result, repeat.due, repeat.stamps)
+  }
+
   (due, stamps) = (times_of(repeat.due), times_of(repeat.stamps))
   if stand_in_turn(stamps, due) { return [] }
 
   var dropped = due
-  for stamp in stamps {
+  for done, stamp in stamps {
+    invariant are_left_out(dropped, repeat.due, repeat.stamps[..done])
+    invariant due.size - done <= dropped.size <= due.size
+
     nearest = due.min_by(at => (stamp - at).abs()) else continue
+    prove every step in repeat.due {
+      stands_for(stamp, step.at, repeat.due)
+        == (step.at == nearest and -200 <= stamp - nearest <= 200)
+    }
+
     if is_in_reach(stamp, nearest) and dropped.find(nearest) is some(i) { dropped.remove(i) }
   }
 
@@ -200,5 +250,13 @@ pub proof fn mashing_earns_nothing(repeat: Repeat) {
   claim if repeat.stamps.size > repeat.due.size { sew(repeat).dancer_points() == 0 }
   claim if repeat.strums.size >= 2 * sew(repeat).stitches.size {
     sew(repeat).guitarist_points() == 0
+  }
+}
+
+pub proof fn a_stamp_stands_for_one_step(due: [Step], stamp: Int) {
+  claim every one in due {
+    every other in due {
+      if stands_for(stamp, one.at, due) and stands_for(stamp, other.at, due) { one.at == other.at }
+    }
   }
 }
