@@ -1,4 +1,5 @@
 // One dance, from the first stamp of its phrase to the silence at its end.
+import ./course { deadline, has_waited, is_overdue, last_repeat }
 import ./lap { Lap }
 import ./petal { Petal, sew }
 import ./phrase {
@@ -72,11 +73,21 @@ pub fn Dance.advance(edit self, now: Int) {
   // Waiting never unravels anything.
   claim @is_caught() == old @is_caught()
 
-  while @next_change() is some(at) and at <= now { @change(at) }
+  // No phase ends early or outlasts its time, and the dance stops after the repeat that the arm
+  // chose.
+  claim has_waited(old self, self, now) and not is_overdue(self, now)
+
+  while @next_change() is some(at) and at <= now {
+    invariant has_waited(old self, self, now)
+
+    @change(at)
+  }
 }
 
 // When the phase will end by itself, if it will.
 fn Dance.next_change(self) -> Int? {
+  claim result == deadline(self)
+
   match @phase {
     :inventing(stamps) => (try stamps.last()).at + closing_pause
     :dancing(lap) => @stop_in(lap) else lap.end()
@@ -87,6 +98,22 @@ fn Dance.next_change(self) -> Int? {
 
 fn Dance.change(edit self, at: Int) {
   proved require @next_change() == some(at)
+  claim has_waited(old self, self, at)
+
+  // A lap runs straight into the next, unless it's the last. That sets a trap just if it was
+  // finished.
+  claim if (old @phase) is :dancing(lap) {
+    if last_repeat(old self) != lap.round {
+      @phase is :dancing(next)
+        and next.phrase == lap.phrase
+        and next.round == lap.round + 1
+        and next.start == at
+    } else if lap.repeat.stamps.map(stamp => stamp.foot) == lap.repeat.due.map(step => step.foot) {
+      @phase == :silent(lap, at)
+    } else {
+      @phase == :over(:spoiled, at)
+    }
+  }
 
   match copy @phase {
     :inventing(stamps) => if Phrase.of(stamps) is some(phrase) {
@@ -120,6 +147,15 @@ pub fn Dance.play(edit self, move: Move, at: Int) {
   claim @guitarist_points()
     == old @guitarist_points()
       - (if is_trapped { @petals[@petals.size - 1].guitarist_points() } else { 0 })
+
+  // Only the arm's key moves the arm, and once the repeats have begun it can't be lowered.
+  spec may_lower =
+    (old @phase) is :inventing(_) or ((old @phase) is :dancing(lap) and lap.round == 0)
+  claim @arm_raised_at == match (move, old @arm_raised_at) {
+    (:raise_arm, none) => some(at)
+    (:raise_arm, _) if may_lower => none
+    else => old @arm_raised_at
+  }
 
   match move {
     :stamp(foot) => @stamp(Step { foot, at })
