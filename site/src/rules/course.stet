@@ -1,8 +1,9 @@
 // The course that a dance has to take, for claims to use. None of this runs. It's written from the
 // rules in README.md, with its own numbers, so that a slip in the code can't change it too.
-import ./dance { Dance }
+import ./dance { Dance, Move }
 import ./lap { Lap }
-import ./phrase { at_pace }
+import ./petal { Repeat }
+import ./phrase { Step, at_pace }
 
 pub spec fn last_due(lap: Lap) -> Int { lap.repeat.due[lap.repeat.due.size - 1].at }
 
@@ -44,12 +45,67 @@ pub spec fn deadline(dance: Dance) -> Int? {
 
 pub spec fn is_overdue(dance: Dance, now: Int) -> Bool { deadline(dance) is some(at) and at <= now }
 
-// What the passing of time may do to a dance.
+// What the passing of time may do to a dance. The repeat that was under way is sewn as it stood,
+// and any that come after it have no presses.
 pub spec fn has_waited(before: Dance, after: Dance, now: Int) -> Bool {
   if identical(after, before) { return true }
+  begun = repeats_begun(before)
   is_overdue(before, now)
     and (last_repeat(before) is none or last_repeat(after) == last_repeat(before))
-    and if before.phase is :dancing(lap) { after.petals.size >= lap.round }
+    and after.is_caught() == before.is_caught()
+    and after.repeats.size >= begun.size
+    and (every i, repeat in after.repeats {
+      if i < begun.size { repeat == begun[i] } else { is_blank(repeat) }
+    })
+    and if after.phase is :dancing(lap) { lap.start <= now and is_blank(lap.repeat) }
+}
+
+spec fn repeats_begun(dance: Dance) -> [Repeat] {
+  if dance.phase is :dancing(lap) and lap.round > 0 {
+    dance.repeats + [lap.repeat]
+  } else {
+    dance.repeats
+  }
+}
+
+spec fn is_blank(repeat: Repeat) -> Bool { repeat.stamps.is_empty() and repeat.strums.is_empty() }
+
+// What a move does to a dance. It never changes a repeat that has been sewn.
+pub spec fn has_heard(before: Dance, after: Dance, move: Move, at: Int) -> Bool {
+  after.repeats == before.repeats
+    and after.arm_raised_at == arm_after(before, move, at)
+    and match (before.phase, move) {
+      (:inventing(stamps), :stamp(foot))
+        if stamps.size < 8 and every stamp in stamps { stamp.at + 100 <= at } =>
+          after.phase is :inventing(longer) and longer == stamps + [Step { foot, at }]
+      (:dancing(lap), _) if at >= lap.start =>
+        after.phase is :dancing(next) and has_added(lap, next, move, at)
+      (:silent(_, from), :stamp(_)) if at >= from => after.phase == :over(:spoiled, at)
+      (:silent(_, from), :strum) if at >= from => after.phase == :over(:caught, at)
+      else => after.phase == before.phase
+    }
+}
+
+// Only the arm's key moves the arm, and once the repeats have begun it can't be lowered.
+spec fn arm_after(dance: Dance, move: Move, at: Int) -> Int? {
+  if move != :raise_arm { return dance.arm_raised_at }
+  if dance.arm_raised_at is none { return at }
+  may_lower = dance.phase is :inventing(_) or (dance.phase is :dancing(lap) and lap.round == 0)
+  if may_lower { none } else { dance.arm_raised_at }
+}
+
+// The lap gains this one press, with its own time and foot, and nothing else about it changes.
+spec fn has_added(before: Lap, after: Lap, move: Move, at: Int) -> Bool {
+  (stamps, strums) = (before.repeat.stamps, before.repeat.strums)
+  after.phrase == before.phrase
+    and after.round == before.round
+    and after.start == before.start
+    and match move {
+      :stamp(foot) => is_permutation(after.repeat.stamps, stamps + [Step { foot, at }])
+        and after.repeat.strums == strums
+      :strum => is_permutation(after.repeat.strums, strums + [at]) and after.repeat.stamps == stamps
+      :raise_arm => after.repeat == before.repeat
+    }
 }
 
 // An arm that's up by a repeat's last step has stopped the dance 400 ms after that step.

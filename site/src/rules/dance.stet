@@ -1,7 +1,7 @@
 // One dance, from the first stamp of its phrase to the silence at its end.
-import ./course { deadline, has_waited, is_overdue, last_repeat }
+import ./course { deadline, has_heard, has_waited, is_overdue, last_repeat }
 import ./lap { Lap }
-import ./petal { Petal, sew }
+import ./petal { Petal, Repeat, sew }
 import ./phrase {
   Foot, Phrase, Step, are_spaced, closing_pause, most_repeats, most_steps, shortest_gap,
 }
@@ -28,7 +28,12 @@ pub type Dance {
   pub readonly phase: Phase,
   pub readonly petals: List<Petal>,
   pub readonly arm_raised_at: Int?,
+  // The repeats that have been danced, which only claims need.
+  pub readonly repeats: ProofOnly<List<Repeat>> = proof_only([]),
 }
+  // Every petal was sewn from what the players did in its repeat.
+  claim @petals.size == @repeats.size
+    and every i in 0..@petals.size { @petals[i] == sew(@repeats[i]) }
   // Every stop is signaled, and in good time.
   claim match @phase {
     :inventing(_) => true
@@ -123,7 +128,11 @@ fn Dance.change(edit self, at: Int) {
     }
     :dancing(lap) => {
       is_stopping = @stop_in(lap) is not none
-      if not lap.is_count_in() { @petals.push(sew(lap.repeat)) }
+      if not lap.is_count_in() {
+        @petals.push(sew(lap.repeat))
+        @repeats = proof_only(@repeats + [lap.repeat])
+      }
+
       if is_stopping {
         @phase = if lap.repeat.is_finished() { :silent(lap, at) } else { :over(:spoiled, at) }
         return
@@ -148,14 +157,7 @@ pub fn Dance.play(edit self, move: Move, at: Int) {
     == old @guitarist_points()
       - (if is_trapped { @petals[@petals.size - 1].guitarist_points() } else { 0 })
 
-  // Only the arm's key moves the arm, and once the repeats have begun it can't be lowered.
-  spec may_lower =
-    (old @phase) is :inventing(_) or ((old @phase) is :dancing(lap) and lap.round == 0)
-  claim @arm_raised_at == match (move, old @arm_raised_at) {
-    (:raise_arm, none) => some(at)
-    (:raise_arm, _) if may_lower => none
-    else => old @arm_raised_at
-  }
+  claim has_heard(old self, self, move, at)
 
   match move {
     :stamp(foot) => @stamp(Step { foot, at })
