@@ -32,8 +32,9 @@ pub type Dance {
   pub readonly repeats: ProofOnly<List<Repeat>> = proof_only([]),
 }
   // Every petal was sewn from what the players did in its repeat.
-  claim @petals.size == @repeats.size
-    and every i in 0..@petals.size { @petals[i] == sew(@repeats[i]) }
+  claim @petals.size == @repeats.size and every i in 0..@petals.size {
+    sew(@repeats[i]) returns _ and @petals[i] == sew(@repeats[i])
+  }
   // Every stop is signaled, and in good time.
   claim match @phase {
     :inventing(_) => true

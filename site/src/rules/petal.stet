@@ -66,7 +66,7 @@ fn Repeat.is_kept_so_far(self, now: Int) -> Bool {
   Repeat { due: @due[..steps], stamps: @stamps }.is_kept()
 }
 
-spec fn keeps_to(due: [Step], stamps: [Step]) -> Bool {
+pub spec fn keeps_to(due: [Step], stamps: [Step]) -> Bool {
   stamps.size == due.size and every i in 0..due.size {
     stamps[i].foot == due[i].foot and due[i].at - 100 <= stamps[i].at <= due[i].at + 100
   }

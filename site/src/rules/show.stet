@@ -1,5 +1,6 @@
 // A whole game: four dances, with the roles swapped after each.
 import ./dance { Dance, Move }
+import ./petal { keeps_to, sew }
 
 pub const dances_in_a_show = 4
 
@@ -41,16 +42,93 @@ pub fn Show.is_over(self) -> Bool {
 }
 
 pub fn Show.score(self, player: Player) -> Int {
+  claim result == range_list(0, @dances().size)
+    .sum(number => earned(@dances()[number], is_dancing_in(number, player)))
+
   var total = points_in(@dance, @dancer() == player)
-  for number, dance in @earlier { total += points_in(dance, dancer_of(number) == player) }
+  for number, dance in @earlier {
+    invariant total
+      == earned(@dance, is_dancing_in(@earlier.size, player))
+        + range_list(0, number).sum(n => earned(@dances()[n], is_dancing_in(n, player)))
+
+    total += points_in(dance, dancer_of(number) == player)
+  }
+
   total
 }
 
 pub fn points_in(dance: Dance, is_dancer: Bool) -> Int {
+  claim result == earned(dance, is_dancer)
+
   if is_dancer { dance.dancer_points() } else { dance.guitarist_points() }
 }
 
+spec fn Show.dances(self) -> [Dance] { @earlier + [@dance] }
+
+// Lola has the first and third dances, and Mateo the second and fourth.
+spec fn is_dancing_in(number: Int, player: Player) -> Bool {
+  (number == 0 or number == 2) == (player == :lola)
+}
+
+// A dancer has 3 for each loop of a kept repeat. A guitarist has each petal's tight stitches less
+// its snags, but nothing for one that was unraveled.
+spec fn earned(dance: Dance, is_dancer: Bool) -> Int {
+  if is_dancer {
+    return dance.petals.sum(petal => if petal.is_kept {
+      3 * petal.stitches.count(stitch => stitch.kind == :loose)
+    } else {
+      0
+    })
+  }
+
+  whole = dance.petals.size - (if dance.phase is :over(:caught, _) { 1 } else { 0 })
+  dance.petals[..whole].sum(
+    petal => max(petal.stitches.count(stitch => stitch.kind == :tight) - petal.snags, 0)
+  )
+}
+
+// Someone who never keeps to the phrase, and strums twice for each stitch, has no score at all.
+pub proof fn mashing_scores_nothing(show: Show, player: Player) {
+  require every number, dance in show.dances() { has_mashed(dance, is_dancing_in(number, player)) }
+  claim show.score(player) == 0
+
+  prove every number, dance in show.dances() {
+    earned(dance, is_dancing_in(number, player)) == 0
+  } by {
+    a_mashed_dance_earns_nothing(dance, is_dancing_in(number, player))
+  }
+}
+
+spec fn has_mashed(dance: Dance, is_dancer: Bool) -> Bool {
+  every repeat in dance.repeats {
+    if is_dancer {
+      not keeps_to(repeat.due, repeat.stamps)
+    } else {
+      repeat.strums.size >= 2 * sew(repeat).stitches.size
+    }
+  }
+}
+
+proof fn a_mashed_dance_earns_nothing(dance: Dance, is_dancer: Bool) {
+  require has_mashed(dance, is_dancer)
+  claim earned(dance, is_dancer) == 0
+
+  prove every i, petal in dance.petals {
+    if is_dancer {
+      not petal.is_kept
+    } else {
+      petal.stitches.count(stitch => stitch.kind == :tight) <= petal.snags
+    }
+  } by {
+    prove petal == sew(dance.repeats[i])
+  }
+}
+
 pub fn Show.leader(self) -> Player? {
+  spec lead = @score(:lola) - @score(:mateo)
+  claim result
+    == if lead > 0 { some(Player.lola) } else if lead < 0 { some(Player.mateo) } else { none }
+
   Player.all.first_where(player => @score(player) > @score(player.other()))
 }
 
