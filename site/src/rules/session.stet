@@ -1,4 +1,6 @@
 // A show as it's being played: its clock, and the presses that the stage has to act out.
+import ./course { has_heard, has_waited, is_overdue }
+import ./dance { Dance }
 import ./partner
 import ./show { Key, Player, Show }
 
@@ -17,10 +19,21 @@ pub type Session {
   pub readonly began_at: Int = 0,
   pub readonly presses: List<Press> = [],
 }
+  // The dance is never ahead of the clock, so only a press that's reported late can miss its lap.
+  claim if @show.dance.phase is :dancing(lap) { lap.start <= @now }
 
 pub fn Session.new(house: [Player], seed: Int) -> Session { Session { show: Show(), house, seed } }
 
 pub fn Session.advance(edit self, now: Int) {
+  claim @now == max(old @now, now)
+    and @house == old @house
+    and identical(@show.earlier, old @show.earlier)
+  claim if now > old @now { not is_overdue(@show.dance, now) }
+
+  // The house never presses a person's keys, and between two people a frame only lets time pass.
+  claim before Show.press(_, player, _, _) { (old @house).has(player) }
+  claim if @house.is_empty() { has_waited(old @show.dance, @show.dance, @now) }
+
   while @now < now {
     next = min(@now + house_glance, now)
     due = @house_plans().filter(press => @now < press.at <= next)
@@ -45,15 +58,43 @@ fn Session.house_plans(self) -> List<Press> {
 
 // Takes a person's press.
 pub fn Session.press(edit self, press: Press) {
+  claim @now == max(old @now, press.at)
+    and @house == old @house
+    and identical(@show.earlier, old @show.earlier)
+
+  // It's heard once, at its own time, whatever the clock says.
+  claim if not @house.has(press.player) and @show.meaning(press.player, press.key) is some(move) {
+    any waited: Dance {
+      (if @house.is_empty() { has_waited(old @show.dance, waited, @now) })
+        and not is_overdue(waited, press.at)
+        and has_heard(waited, @show.dance, move, press.at)
+    }
+  }
+
+  // The guitarist's arm key only lets time pass.
+  claim if @house.is_empty() and @show.meaning(press.player, press.key) is none {
+    has_waited(old @show.dance, @show.dance, @now)
+  }
+
   @advance(press.at)
   if not @house.has(press.player) { @make(press) }
 }
 
 fn Session.make(edit self, press: Press) {
+  @now = max(@now, press.at)
   if @show.press(press.player, press.key, press.at) { @presses.push(press) }
 }
 
 pub fn Session.swap_roles(edit self) {
+  claim @now == old @now and @house == old @house
+  claim if (old @show.dance.phase) is :over(_, _) and old @show.earlier.size < 3 {
+    identical(@show.earlier, old @show.earlier + [old @show.dance])
+      and @show.dance.phase == :inventing([])
+      and @show.dance.arm_raised_at is none
+  } else {
+    identical(self, old self)
+  }
+
   if not @show.swap_roles() { return }
   @began_at = @now
   @presses.clear()

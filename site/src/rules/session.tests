@@ -30,3 +30,37 @@ test "the house leaves a person's part alone, and a person can't play the house'
   session.advance(5000)
   expect session.presses.is_empty()
 }
+
+type Seed = Int where 0 <= it < 1_000_000
+type Wait = Int where 0 <= it <= 500
+data Touch { wait: Wait, key: Key, has_frame: Bool }
+type Touches = List<Touch> where 1 <= it.size <= 12
+
+// Most of a session's claims are about two people, so this holds a solo dance to the same.
+test "a dance against the house goes just as it would if a person made the house's presses" (
+  person: Player,
+  seed: Seed,
+  touches: Touches,
+) {
+  var solo = Session([person.other()], seed), made = List<Press>()
+  for at in [0, 300, 600] { made.push(Press { player: person, key: :first, at }) }
+  for press in made { solo.press(press) }
+
+  var now = 2500
+  for i in 0..60 {
+    touch = touches[i % touches.size]
+    if touch.has_frame { solo.advance(now + touch.wait / 2) }
+    now += touch.wait
+    press = Press { player: person, key: touch.key, at: now }
+    solo.press(press)
+    made.push(press)
+  }
+
+  solo.advance(40_000)
+  var duet = Session([], 0)
+  both = solo.presses.filter(press => press.player != person) + made
+  for press in both.sorted_by(press => press.at) { duet.press(press) }
+  duet.advance(40_000)
+  expect solo.show.dance.phase is :over(_, _) and solo.show.dance.phase == duet.show.dance.phase
+  expect solo.show.dance.petals == duet.show.dance.petals
+}

@@ -1,4 +1,5 @@
 // A whole game: four dances, with the roles swapped after each.
+import ./course { has_heard, has_waited, is_overdue }
 import ./dance { Dance, Move }
 import ./petal { keeps_to, sew }
 
@@ -134,10 +135,35 @@ pub fn Show.leader(self) -> Player? {
 
 pub fn Show.advance(edit self, now: Int) { @dance.advance(now) }
 
+// What a key has to do for a player in this dance.
+pub spec fn Show.meaning(self, player: Player, key: Key) -> Move? {
+  if not is_dancing_in(@earlier.size, player) {
+    return if key == :arm { none } else { :strum }
+  }
+
+  if key == :arm {
+    :raise_arm
+  } else {
+    :stamp(if key == :first { :heel } else { :toe })
+  }
+}
+
 // Returns false if the key means nothing in the player's role.
 pub fn Show.press(edit self, player: Player, key: Key, at: Int) -> Bool {
   // Nothing that the dancer presses can count as the guitarist's blunder.
   claim if player == @dancer() { @dance.is_caught() == old @dance.is_caught() }
+
+  // The dance is brought up to the press's time, and then hears it.
+  claim result == (@meaning(player, key) is not none) and identical(@earlier, old @earlier)
+  claim if @meaning(player, key) is some(meant) {
+    any waited: Dance {
+      has_waited(old @dance, waited, at)
+        and not is_overdue(waited, at)
+        and has_heard(waited, @dance, meant, at)
+    }
+  } else {
+    identical(self, old self)
+  }
 
   move = move_for(player == @dancer(), key) else return false
   @dance.advance(at)
