@@ -2,7 +2,8 @@
 import test_tabs { BrowserTab, TestColor, css, wait }
 import ./art/carnation
 import ./art/geometry { Point, polar }
-import ./playing { begin, first_repeat, invent, play, scores }
+import ./playing { begin, first_repeat, headline, invent, play, scores }
+import ./rules/show { Player }
 
 with test_tabs
 
@@ -76,6 +77,79 @@ test "the dancer's raised arm shows well within the warning" {
   tab.press("e")
   wait(350ms)
   expect color_at(tab, above_her_head).a == 255
+}
+
+// `feet` is where Mateo stands on such a screen, and Lola stands opposite.
+table Device     | width: Int | height: Int | feet: Point {
+  laptop         | 1280       | 800         | xy(450, 358)
+  upright_phone  | 360        | 700         | xy(235, 765)
+  sideways_phone | 700        | 360         | xy(450, 358)
+}
+
+// Gets as far as the first step of this player's first repeat.
+fn begin_dancing(dancer: Player, device: Device) -> BrowserTab {
+  tab = begin("Two players")
+  tab.resize(device.width, device.height, pixel_ratio: if device == :laptop { 1.0 } else { 2.0 })
+  tab.set_frame_rate(2)
+  invent(tab, "d d d")
+  if dancer == :mateo {
+    first_repeat(tab, "e - -")
+    tab.click("Swap roles")
+    invent(tab, "j j j")
+  }
+
+  tab
+}
+
+// Whether there's a pale forearm beside the dancer's head, and a red fan or a black hat above it.
+fn signal(tab: BrowserTab, dancer: Player, device: Device) -> (Bool, Bool) {
+  side = if dancer == :lola { -1.0 } else { 1.0 }
+  wrist = device.feet - xy(46, 432)
+  prop = device.feet - (if dancer == :lola { xy(28, 505) } else { xy(3, 491) })
+  arm = color_at(tab, xy(side * wrist.x, wrist.y))
+  held = color_at(tab, xy(side * prop.x, prop.y))
+
+  // The seams between the fan's leaves aren't quite opaque.
+  is_held_up = held.a > 240 and held.g < 60 and (held.r > 120) == (dancer == :lola)
+  (arm.a == 255 and arm.r > 200 and arm.g > 150, is_held_up)
+}
+
+test "either dancer's arm shows within the warning, on any screen" {
+  set_time_limit(180s)
+  (dancer, device) = (
+    each(Player.lola, Player.mateo),
+    each(Device.laptop, Device.upright_phone, Device.sideways_phone),
+  )
+  tab = begin_dancing(dancer, device)
+  expect signal(tab, dancer, device) == (false, false)
+  if device == :laptop {
+    tab.press(if dancer == :lola { "e" } else { "i" })
+  } else {
+    tab.tap(css(".{dancer.name} .arm"))
+  }
+
+  wait(250ms)
+  expect signal(tab, dancer, device) == (true, true)
+
+  // All of the canvas is in the window, and clear of the scores and the pads.
+  canvas = tab.bounding_box(css("canvas[role=img]"))
+  (above, below) = (tab.bounding_box(css("header")), tab.bounding_box(css("footer")))
+  expect canvas.x == 0.0 and canvas.width == F64(device.width)
+  expect 0.0 <= above.y + above.height <= canvas.y
+  expect canvas.y + canvas.height <= below.y <= F64(device.height)
+}
+
+test "so does the arm that goes up by itself, just under the seventh petal's tally on a phone" {
+  set_time_limit(180s)
+  dancer = each(Player.lola, Player.mateo)
+  tab = begin_dancing(dancer, :upright_phone)
+
+  // Seven repeats take 8512 ms, and the first began 376 ms ago.
+  wait(8135ms)
+  expect headline(tab) == "Petal 7 of 8" and signal(tab, dancer, :upright_phone) == (false, false)
+  wait(1ms + 250ms)
+  expect headline(tab) == "Petal 8 of 8" and signal(tab, dancer, :upright_phone) == (true, true)
+  expect tab.is_visible("The arm is up. Finish the phrase, then not a sound.")
 }
 
 test "a finished flower stays in the shawl's corner until the show is left" {
