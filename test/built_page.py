@@ -2,7 +2,7 @@
 """Runs the tests in test/browser on the built site, in Chromium.
 
 They cover what a page test can't. Its tab runs a frame at the very moment of each press, so the
-two times never differ.
+two times never differ, and it has no way to decode the picture that's saved.
 """
 import http.server
 import os

@@ -56,6 +56,42 @@ test "the shawl records which stitches were met, and which petal was unraveled" 
   expect filled_ribs(tab, 1) == [false, false, false]
 }
 
+// Lola's first loops are pink if they score.
+type Thread = pink | gray | other
+
+fn thread_at(tab: BrowserTab, petal: Int, across: F64, along: F64) -> Thread {
+  color = color_at(tab, carnation.heart + carnation.fans[petal].point(across, along))
+  match (color.r, color.g, color.b, color.a) {
+    (255, 107, 116, 255) => :pink
+    (139, 135, 148, 255) => :gray
+    else => :other
+  }
+}
+
+// A loop sways, but its neck stays in the middle of its rib.
+fn necks(tab: BrowserTab, petal: Int) -> List<Thread> {
+  [1.0, 3.0, 5.0].map(sixths => thread_at(tab, petal, sixths / 6.0, 0.5))
+}
+
+test "a loop is in the dancer's color if it scores, and gray if it doesn't" {
+  set_time_limit(180s)
+  tab = begin("Two players")
+  tab.resize(1280, 800, pixel_ratio: 2.0)
+  tab.set_frame_rate(2)
+  invent(tab, "d f d")
+  first_repeat(tab, "d fj d")
+
+  // The wrong foot on the last step turns the earlier loop gray too.
+  play(tab, "d fje -", 352ms)
+  expect thread_at(tab, 1, 1.0 / 6.0, 0.5) == :pink
+  tab.press("f")
+  wait(600ms)
+  expect scores(tab) == ["6", "2"]
+  expect necks(tab, 0) == [:pink, :other, :pink]
+  expect necks(tab, 1) == [:gray, :other, :gray]
+  expect necks(tab, 2) == [:other, :other, :other]
+}
+
 test "a strum on a quick step that the dancer drops is sewn tight, and scores" {
   set_time_limit(120s)
   tab = begin("Two players")

@@ -61,6 +61,7 @@ export class Tab {
   }
 
   async click(label) {
+    await this.frame(this.lastFrame);
     this.all("button").find((button) => button.textContent === label).click();
     await this.frame(this.lastFrame);
   }

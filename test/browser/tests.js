@@ -1,3 +1,4 @@
+import { savePicture } from "./picture.js";
 import { Tab } from "./tab.js";
 
 const report = [];
@@ -55,6 +56,36 @@ await test("a key that beats the first frame after a long freeze pauses the danc
   await tab.report("j", 60_000);
   await tab.frame(60_010);
   expectEqual(await tab.read(".prompt h2"), ["Paused"]);
+});
+
+await test("the saved picture has each dance's stitches and slips, and the final scores", async (tab) => {
+  const [first, second, third] = due[0];
+  const stamps = [...phrase, ...due[0]];
+  const dances = [
+    { d: stamps, e: [3400], j: [second] },
+    { j: stamps, i: [3400], d: [first, second] },
+    // Lola's last stamp is late, so her loops are gray.
+    { d: [...phrase, first, second, third + 150], e: [3400], j: [first] },
+    // She strums into the silence, and the shawl is saved before that petal has come undone.
+    { j: stamps, i: [3400], d: [...due[0], 5000] },
+  ];
+
+  for (const [number, presses] of dances.entries()) {
+    const from = number * 7000;
+    await tab.runUntil(from);
+    if (number > 0) await tab.click("Swap roles");
+    await tab.play(presses, { from });
+  }
+
+  const picture = await savePicture(tab);
+  expectEqual([picture.width, picture.height, picture.flowerCount], [1760, 1300, 4]);
+  expectEqual([0, 1, 2, 3].map((flower) => picture.firstPetal(flower)), [
+    ["loop", "tight", "loop"],
+    ["tight", "tight", "loop"],
+    ["tight", "gray loop", "gray loop"],
+    ["bare", "bare", "bare"],
+  ]);
+  expectEqual(picture.words, ["Lola 8", "Mateo 5"]);
 });
 
 await fetch("/report", { method: "POST", body: report.join("\n") });
