@@ -83,11 +83,7 @@ pub fn Dance.advance(edit self, now: Int) {
   // chose.
   claim has_waited(old self, self, now) and not is_overdue(self, now)
 
-  while @next_change() is some(at) and at <= now {
-    invariant has_waited(old self, self, now)
-
-    @change(at)
-  }
+  while @next_change() is some(at) and at <= now { @change(at) }
 }
 
 // When the phase will end by itself, if it will.

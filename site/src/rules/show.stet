@@ -113,16 +113,6 @@ spec fn has_mashed(dance: Dance, is_dancer: Bool) -> Bool {
 proof fn a_mashed_dance_earns_nothing(dance: Dance, is_dancer: Bool) {
   require has_mashed(dance, is_dancer)
   claim earned(dance, is_dancer) == 0
-
-  prove every i, petal in dance.petals {
-    if is_dancer {
-      not petal.is_kept
-    } else {
-      petal.stitches.count(stitch => stitch.kind == :tight) <= petal.snags
-    }
-  } by {
-    prove petal == sew(dance.repeats[i])
-  }
 }
 
 pub fn Show.leader(self) -> Player? {

@@ -120,13 +120,12 @@ proof fn no_sharing_is_better(beats: [Int], strums: [Int], ours: [Int?], other: 
   claim unmet(ours) <= unmet(other)
   decreases beats.size - done
 
-  if done == beats.size {
-    prove other == ours
-  } else {
+  if done < beats.size {
     given = other.with_item_at(done, ours[done])
     if ours[done] is not none and other.find(ours[done]) is some(rival) {
       traded = given.with_item_at(rival, other[done])
-      prove rival >= done
+
+      // A trade meets just as many beats.
       prove unmet(traded) == unmet(other)
       no_sharing_is_better(beats, strums, ours, traded, done + 1)
     } else {
