@@ -102,6 +102,18 @@ fn Dance.change(edit self, at: Int) {
   proved require @next_change() == some(at)
   claim has_waited(old self, self, at)
 
+  // The pause makes her stamps the phrase, which is counted in at once, unless they're too few.
+  claim if (old @phase) is :inventing(stamps) {
+    if stamps.size < 3 {
+      @phase == :inventing([]) and @arm_raised_at is none
+    } else {
+      @phase is :dancing(lap)
+        and Phrase.of(stamps) == lap.phrase
+        and lap.round == 0
+        and lap.start == at
+    }
+  }
+
   // A lap runs straight into the next, unless it's the last. That sets a trap just if it was
   // finished.
   claim if (old @phase) is :dancing(lap) {
@@ -116,6 +128,14 @@ fn Dance.change(edit self, at: Int) {
       @phase == :over(:spoiled, at)
     }
   }
+
+  // The arm goes up by itself as the eighth repeat begins, and no sooner.
+  claim if (old @phase) is :dancing(lap) {
+    @arm_raised_at
+      == if lap.round == 7 and (old @arm_raised_at) is none { some(at) } else { old @arm_raised_at }
+  }
+
+  claim if (old @phase) is :silent(_, _) { @phase == :over(:held, at) }
 
   match copy @phase {
     :inventing(stamps) => if Phrase.of(stamps) is some(phrase) {
