@@ -60,6 +60,15 @@ pub spec fn has_waited(before: Dance, after: Dance, now: Int) -> Bool {
     and if after.phase is :dancing(lap) { lap.start <= now and is_blank(lap.repeat) }
 }
 
+// Two waits are like one, so the frames may cut the time up as they like.
+pub proof fn waits_add_up(first: Dance, second: Dance, third: Dance, earlier: Int, later: Int) {
+  claim if earlier <= later
+      and has_waited(first, second, earlier)
+      and has_waited(second, third, later) {
+    has_waited(first, third, later)
+  }
+}
+
 spec fn repeats_begun(dance: Dance) -> [Repeat] {
   if dance.phase is :dancing(lap) and lap.round > 0 {
     dance.repeats + [lap.repeat]

@@ -1,5 +1,5 @@
 // A show as it's being played: its clock, and the presses that the stage has to act out.
-import ./course { has_heard, has_waited, is_overdue }
+import ./course { has_heard, has_waited, is_overdue, waits_add_up }
 import ./dance { Dance }
 import ./partner
 import ./show { Key, Player, Show }
@@ -35,11 +35,13 @@ pub fn Session.advance(edit self, now: Int) {
   claim if @house.is_empty() { has_waited(old @show.dance, @show.dance, @now) }
 
   while @now < now {
+    spec before = self
     next = min(@now + house_glance, now)
     due = @house_plans().filter(press => @now < press.at <= next)
     for press in due.sorted_by(press => press.at) { @make(press) }
     @now = next
     @show.advance(next)
+    proof waits_add_up(old @show.dance, before.show.dance, @show.dance, before.now, next)
   }
 }
 
