@@ -102,6 +102,25 @@ test "the latest strum that could meet the last stamp isn't in the silence" {
   expect dance.phase is :over(:held, _) and dance.guitarist_points() == 3
 }
 
+test "a strum that meets a late last stamp locks its stitch, and unravels nothing" {
+  var dance = invented()
+  dance.make(:raise_arm, 3400)
+  dance.play_together([heel(3676), toe(4052)])
+  dance.make(:stamp(:heel), 4600)
+  (strum, points) = each((4640, 3), (4700, 3), (4701, 0))
+  dance.make(:strum, strum)
+  dance.advance(60_000)
+  expect dance.guitarist_points() == points
+}
+
+test "if both play on, a strum that's just ahead of the stamp unravels nothing" {
+  var dance = stopped(4100)
+  dance.make(:strum, 5150)
+  (stamp, outcome) = each((5156, Outcome.spoiled), (5250, Outcome.spoiled), (5251, Outcome.caught))
+  dance.make(:stamp(:heel), stamp)
+  expect dance.phase == :over(outcome, 5150)
+}
+
 test "a strum from before the silence isn't caught by being reported late" {
   var dance = stopped(4100)
   dance.advance(4640)
