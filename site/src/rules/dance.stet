@@ -41,6 +41,10 @@ pub type Dance {
     :dancing(lap) => lap.round < most_repeats or @arm_raised_at is not none
     :silent(_, at) | :over(_, at) => @arm_raised_at is some(raised) and raised + 400 <= at
   }
+  // No strum in the silence is in time with a stamp that she has made.
+  claim if @phase is :silent(lap, from) {
+    every stamp in lap.repeat.stamps { stamp.at + 100 < from }
+  }
   // There's one petal for each repeat that has been danced.
   claim match @phase {
     :inventing(_) => @petals.size == 0
@@ -173,6 +177,9 @@ pub fn Dance.play(edit self, move: Move, at: Int) {
   claim @guitarist_points()
     == old @guitarist_points()
       - (if is_trapped { @petals[@petals.size - 1].guitarist_points() } else { 0 })
+
+  // Nor is the guitarist left caught by a strum that was in time with the stamp after it.
+  claim if move is :stamp(_) and @phase is :over(:caught, strum) { (strum - at).abs() > 100 }
 
   claim has_heard(old self, self, move, at)
 
