@@ -7,6 +7,12 @@ import ./phrase { Step, at_pace }
 
 pub spec fn last_due(lap: Lap) -> Int { lap.repeat.due[lap.repeat.due.size - 1].at }
 
+// The last step's time, or that of the stamp which made up the phrase's number if that's later.
+pub spec fn finish_of(lap: Lap) -> Int {
+  (stamps, steps) = (lap.repeat.stamps, lap.repeat.due.size)
+  if stamps.size < steps { last_due(lap) } else { max(last_due(lap), stamps[steps - 1].at) }
+}
+
 pub spec fn end_of(lap: Lap) -> Int {
   lap.start + at_pace(lap.phrase.span + lap.phrase.rest, lap.round)
 }
@@ -34,7 +40,7 @@ pub spec fn deadline(dance: Dance) -> Int? {
   match dance.phase {
     :inventing(stamps) => (try stamps.last()).at + 900
     :dancing(lap) => if last_repeat(dance) == lap.round and dance.arm_raised_at is some(raised) {
-      max(last_due(lap) + 201, raised + 400)
+      max(max(last_due(lap) + 201, finish_of(lap) + 101), raised + 400)
     } else {
       end_of(lap)
     }
@@ -91,6 +97,8 @@ pub spec fn has_heard(before: Dance, after: Dance, move: Move, at: Int) -> Bool 
         after.phase is :dancing(next) and has_added(lap, next, move, at)
       (:silent(_, from), :stamp(_)) if at >= from => after.phase == :over(:spoiled, at)
       (:silent(_, from), :strum) if at >= from => after.phase == :over(:caught, at)
+      (:over(:caught, strum), :stamp(_)) if -100 <= at - strum <= 100 =>
+        after.phase == :over(:spoiled, strum)
       else => after.phase == before.phase
     }
 }
@@ -117,14 +125,15 @@ spec fn has_added(before: Lap, after: Lap, move: Move, at: Int) -> Bool {
     }
 }
 
-// An arm that's up by a repeat's last step has stopped the dance 400 ms after that step.
+// An arm that's up by a repeat's last step has stopped the dance 400 ms after that step, or 101 ms
+// after she stamps it if that's later.
 pub proof fn a_raised_arm_stops_the_dance(before: Dance, after: Dance, now: Int) {
   require has_waited(before, after, now) and not is_overdue(after, now)
   claim if before.phase is :dancing(lap)
       and lap.round > 0
       and before.arm_raised_at is some(raised)
       and raised <= last_due(lap)
-      and now >= last_due(lap) + 400 {
+      and now >= max(last_due(lap) + 400, finish_of(lap) + 101) {
     after.phase is :silent(_, _) | :over(_, _) and after.petals.size == lap.round
   }
 }

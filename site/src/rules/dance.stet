@@ -5,7 +5,7 @@ import ./petal { Petal, Repeat, sew }
 import ./phrase {
   Foot, Phrase, Step, are_spaced, closing_pause, most_repeats, most_steps, shortest_gap,
 }
-import ./timing { allowance }
+import ./timing { allowance, is_in_time }
 
 // The arm is up for at least this long before a strum can unravel anything.
 const warning = 400
@@ -75,7 +75,8 @@ pub fn Dance.stop_in(self, lap: Lap) -> Int? {
   if lap.is_count_in() or (raised > lap.last_step_at() and lap.round < most_repeats) { return none }
 
   // The last stamp may be late, and the strum that meets it later still.
-  max(lap.last_step_at() + 2 * allowance + 1, raised + warning)
+  last_stamp = max(lap.last_step_at() + allowance, lap.finish_at())
+  max(last_stamp + allowance + 1, raised + warning)
 }
 
 // Lets time pass.
@@ -170,13 +171,17 @@ fn Dance.change(edit self, at: Int) {
 
 // Makes a player's move. The dance should first be advanced to its time.
 pub fn Dance.play(edit self, move: Move, at: Int) {
-  // A strum into the silence unravels the guitarist's last petal, and nothing else does.
+  // A strum into the silence unravels the guitarist's last petal, and nothing else does. Only a
+  // stamp that's in time with that strum gives it back.
   spec is_trapped = move == :strum and (old @phase) is :silent(_, from) and at >= from
-  claim @is_caught() == (old @is_caught() or is_trapped)
+  spec is_let_off =
+    move is :stamp(_) and (old @phase) is :over(:caught, strum) and -100 <= at - strum <= 100
+  claim @is_caught() == ((old @is_caught() or is_trapped) and not is_let_off)
   claim @dancer_points() == old @dancer_points()
   claim @guitarist_points()
     == old @guitarist_points()
       - (if is_trapped { @petals[@petals.size - 1].guitarist_points() } else { 0 })
+      + (if is_let_off { @petals[@petals.size - 1].guitarist_points() } else { 0 })
 
   // Nor is the guitarist left caught by a strum that was in time with the stamp after it.
   claim if move is :stamp(_) and @phase is :over(:caught, strum) { (strum - at).abs() > 100 }
@@ -196,6 +201,9 @@ fn Dance.stamp(edit self, step: Step) {
     :inventing(stamps) => if has_room(stamps, step.at) { stamps.push(step) }
     :dancing(lap) => lap.hear_stamp(step)
     :silent(_, from) => if step.at >= from { @phase = :over(:spoiled, step.at) }
+
+    // She hadn't stopped after all, and the strum was only a little ahead of her.
+    :over(:caught, strum) => if is_in_time(strum, step.at) { @phase = :over(:spoiled, strum) }
     :over(_, _) => return
   }
 }

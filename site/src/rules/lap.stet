@@ -40,6 +40,12 @@ pub fn Lap.first_step_at(self) -> Int { @start + quickened(@phrase.rest / 2, @ro
 
 pub fn Lap.last_step_at(self) -> Int { @first_step_at() + quickened(@phrase.span, @round) }
 
+// The phrase finishes when its last step is due, unless she turns out to stamp that step later.
+pub fn Lap.finish_at(self) -> Int {
+  stamp = @repeat.stamps.get(@phrase.steps.size - 1) else return @last_step_at()
+  max(@last_step_at(), stamp.at)
+}
+
 // In the first lap the phrase is clapped back, so that both players can learn it.
 pub fn Lap.is_count_in(self) -> Bool { @round == 0 }
 

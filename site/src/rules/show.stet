@@ -141,7 +141,7 @@ pub spec fn Show.meaning(self, player: Player, key: Key) -> Move? {
 // Returns false if the key means nothing in the player's role.
 pub fn Show.press(edit self, player: Player, key: Key, at: Int) -> Bool {
   // Nothing that the dancer presses can count as the guitarist's blunder.
-  claim if player == @dancer() { @dance.is_caught() == old @dance.is_caught() }
+  claim if player == @dancer() and @dance.is_caught() { old @dance.is_caught() }
 
   // The dance is brought up to the press's time, and then hears it.
   claim result == (@meaning(player, key) is not none) and identical(@earlier, old @earlier)
