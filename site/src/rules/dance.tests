@@ -92,6 +92,22 @@ test "an arm raised after the last step stops the next repeat" {
   expect dance.petals.size == 2
 }
 
+test "an arm raised before a last stamp that leans late stops that repeat, and one after it doesn't" {
+  var before = invented()
+  before.play_together([heel(3676), toe(4052)])
+  var after = copy before
+
+  before.make(:raise_arm, 4450)
+  before.play_together([heel(4480)])
+  before.advance(5000)
+  expect before.phase is :silent(_, 4850)
+
+  after.play_together([heel(4480)])
+  after.make(:raise_arm, 4481)
+  after.advance(5000)
+  expect after.lap().round == 2
+}
+
 test "the latest strum that could meet the last stamp isn't in the silence" {
   var dance = invented()
   dance.make(:raise_arm, 3400)
