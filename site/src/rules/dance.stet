@@ -186,6 +186,16 @@ pub fn Dance.play(edit self, move: Move, at: Int) {
   // Nor is the guitarist left caught by a strum that was in time with the stamp after it.
   claim if move is :stamp(_) and @phase is :over(:caught, strum) { (strum - at).abs() > 100 }
 
+  // A dancer who finishes the phrase with her arm up is never made to dance it again.
+  claim if move is :stamp(_)
+      and @phase is :dancing(lap)
+      and @arm_raised_at is some(raised)
+      and lap.round > 0
+      and at >= max(lap.start, raised)
+      and lap.repeat.stamps.size == lap.repeat.due.size {
+    last_repeat(self) == lap.round
+  }
+
   claim has_heard(old self, self, move, at)
 
   match move {
