@@ -72,7 +72,7 @@ pub fn Dance.unraveled_points(self) -> Int {
 // When the dancer stops dead, if that's at the end of this lap.
 pub fn Dance.stop_in(self, lap: Lap) -> Int? {
   raised = try @arm_raised_at
-  if lap.is_count_in() or (raised > lap.last_step_at() and lap.round < most_repeats) { return none }
+  if lap.is_count_in() or (raised > lap.finish_at() and lap.round < most_repeats) { return none }
 
   // The last stamp may be late, and the strum that meets it later still.
   last_stamp = max(lap.last_step_at() + allowance, lap.finish_at())
