@@ -80,6 +80,14 @@ export class Tab {
     return this.texts(selector);
   }
 
+  // Whether the canvas has anything above Lola's head, where her raised fan goes.
+  showsArm() {
+    const [canvas] = this.all("canvas[role=img]");
+    const scale = Math.min(canvas.width / 1240, canvas.height / 628);
+    const [x, y] = [canvas.width / 2 - 415 * scale, canvas.height / 2 - 238 * scale];
+    return canvas.getContext("2d").getImageData(x, y, 1, 1).data[3] > 200;
+  }
+
   async scoresAt(at) {
     await this.runUntil(at);
     return (await this.read(".score strong")).map(Number);

@@ -68,6 +68,34 @@ for (const [first, headline] of [["keys", "Paused"], ["frame", "Petal 1 of 8"]])
   });
 }
 
+// Lola calls a stop, and Mateo strums into it. No frames come between 4090 and `thaw`.
+async function playThroughFreeze(tab, thaw, first) {
+  await tab.play({ d: [...phrase, 3676, 4052] });
+  await tab.frame(4090);
+  expectEqual(tab.showsArm(), false);
+
+  const presses = [["e", 4400], ["d", 4428], ["j", 4800]];
+  let wasWarned = false;
+  for (let now = thaw; now <= 5200; now += 50) {
+    if (first === "frame") await tab.frame(now);
+    while (presses[0]?.[1] <= now) await tab.report(...presses.shift());
+    if (first === "keys") await tab.frame(now);
+    wasWarned ||= now <= 4650 && tab.showsArm();
+  }
+
+  return { wasWarned, isCaught: (await tab.read(".prompt h2"))[0] === "Caught!" };
+}
+
+for (const first of ["keys", "frame"]) {
+  await test(`whatever the freeze, only a guitarist who saw the arm is caught, with the ${first} first`, async (tab) => {
+    expectEqual(await playThroughFreeze(tab, 4100, first), { wasWarned: true, isCaught: true });
+    for (let thaw = 4200; thaw <= 5200; thaw += 100) {
+      const { wasWarned, isCaught } = await playThroughFreeze(await Tab.begin(), thaw, first);
+      if (isCaught && !wasWarned) throw new Error(`he was caught unwarned by a freeze until ${thaw}`);
+    }
+  });
+}
+
 await test("the saved picture has each dance's stitches and slips, and the final scores", async (tab) => {
   const [first, second, third] = due[0];
   const stamps = [...phrase, ...due[0]];
