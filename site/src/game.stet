@@ -4,9 +4,6 @@ import ./rules/show { Key, Player }
 import ./sound/cues
 import ./sound/speaker
 
-// A longer wait for a frame means that the tab was hidden or the device asleep.
-const longest_frame = 1000.0
-
 // Timed sounds are booked this far ahead, so that they fall between frames.
 const sound_lead = 60
 
@@ -31,7 +28,7 @@ task keep_time {
   loop {
     last_frame = @frame_time
     @frame_time = await Window.next_frame()
-    was_away = @frame_time - last_frame > longest_frame
+    was_away = @frame_time - last_frame > @longest_frame
     if was_away { pause() }
     if was_away or @screen is :paused | :resuming(_) { hold_clock() }
     @session.advance(session_time(@frame_time))
@@ -49,6 +46,14 @@ task pause_when_left {
 
 pub live is_under_way =
   @screen is :playing | :resuming(_) and @session.show.dance.phase is not :over(_, _)
+
+// A second's wait for a frame means that the tab was hidden or the device asleep. Once the repeats
+// have begun, a much shorter one could hide the arm's whole warning.
+live longest_frame = if @is_under_way and not @session.show.dance.is_warming_up() {
+  250.0
+} else {
+  1000.0
+}
 
 pub fn pause() {
   if not @is_under_way { return }
@@ -111,7 +116,7 @@ pub fn press(player: Player, key: Key, time_stamp: F64) {
   if @screen != :playing { return }
 
   // A key that wakes the device can arrive before the first frame does.
-  if @is_under_way and time_stamp - @frame_time > longest_frame {
+  if @is_under_way and time_stamp - @frame_time > @longest_frame {
     @screen = :paused
     return
   }

@@ -31,6 +31,16 @@ test "a hidden tab comes back paused, with nothing missed" {
   expect headline(tab) == "Petal 1 of 8"
 }
 
+test "a stutter pauses the computer's dance too, but only once the repeats have begun" {
+  set_time_limit(120s)
+  tab = begin("Solo as Mateo")
+  tab.set_frame_rate(3)
+  wait(5s)
+  expect headline(tab) == "Listen to it once"
+  wait(4s)
+  expect headline(tab) == "Paused"
+}
+
 test "a countdown that's interrupted doesn't start a show that has been left" {
   tab = begin("Solo as Lola")
   tab.click("Pause")

@@ -77,7 +77,7 @@ test "a loop is in the dancer's color if it scores, and gray if it doesn't" {
   set_time_limit(180s)
   tab = begin("Two players")
   tab.resize(1280, 800, pixel_ratio: 2.0)
-  tab.set_frame_rate(2)
+  tab.set_frame_rate(4)
   invent(tab, "d f d")
   first_repeat(tab, "d fj d")
 
@@ -126,7 +126,7 @@ table Device     | width: Int | height: Int | feet: Point {
 fn begin_dancing(dancer: Player, device: Device) -> BrowserTab {
   tab = begin("Two players")
   tab.resize(device.width, device.height, pixel_ratio: if device == :laptop { 1.0 } else { 2.0 })
-  tab.set_frame_rate(2)
+  tab.set_frame_rate(4)
   invent(tab, "d d d")
   if dancer == :mateo {
     first_repeat(tab, "e - -")

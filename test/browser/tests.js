@@ -58,13 +58,13 @@ await test("a key that beats the first frame after a long freeze pauses the danc
   expectEqual(await tab.read(".prompt h2"), ["Paused"]);
 });
 
-for (const [first, headline] of [["keys", "Paused"], ["frame", "Petal 1 of 8"]]) {
+for (const first of ["keys", "frame"]) {
   await test(`a stop that a freeze has hidden catches nobody, with the ${first} first after it`, async (tab) => {
     await tab.play({ d: [...phrase, 3676, 4052], j: [3676, 4052] });
     if (first === "frame") await tab.frame(4800);
     for (const [letter, at] of [["e", 4100], ["d", 4428], ["j", 4428], ["j", 4790]]) await tab.report(letter, at);
     await tab.frame(4800);
-    expectEqual(await tab.read(".prompt h2"), [headline]);
+    expectEqual(await tab.read(".prompt h2"), ["Paused"]);
   });
 }
 

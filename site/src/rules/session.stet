@@ -7,6 +7,10 @@ import ./show { Key, Player, Show }
 // The house partner looks at the dance at least this often, in milliseconds.
 const house_glance = 20
 
+// An arm's press dates from no longer than this before it's reported, since its warning can't
+// have been seen meanwhile.
+const longest_unseen_arm = 100
+
 pub data Press { player: Player, key: Key, at: Int }
 
 pub type Session {
@@ -64,12 +68,13 @@ pub fn Session.press(edit self, press: Press) {
     and @house == old @house
     and identical(@show.earlier, old @show.earlier)
 
-  // It's heard once, at its own time, whatever the clock says.
+  // It's heard once, at its own time, unless it's an arm's that was reported over 100 ms late.
+  spec heard_at = if press.key == :arm { max(press.at, (old @now) - 100) } else { press.at }
   claim if not @house.has(press.player) and @show.meaning(press.player, press.key) is some(move) {
     any waited: Dance {
       (if @house.is_empty() { has_waited(old @show.dance, waited, @now) })
-        and not is_overdue(waited, press.at)
-        and has_heard(waited, @show.dance, move, press.at)
+        and not is_overdue(waited, heard_at)
+        and has_heard(waited, @show.dance, move, heard_at)
     }
   }
 
@@ -79,7 +84,9 @@ pub fn Session.press(edit self, press: Press) {
   }
 
   @advance(press.at)
-  if not @house.has(press.player) { @make(press) }
+  if @house.has(press.player) { return }
+  at = if press.key == :arm { max(press.at, @now - longest_unseen_arm) } else { press.at }
+  @make(Press { ..press, at })
 }
 
 fn Session.make(edit self, press: Press) {

@@ -31,6 +31,31 @@ test "the house leaves a person's part alone, and a person can't play the house'
   expect session.presses.is_empty()
 }
 
+fn stamp(at: Int) -> Press { Press { player: :lola, key: :first, at } }
+fn arm(at: Int) -> Press { Press { player: :lola, key: :arm, at } }
+fn strum(at: Int) -> Press { Press { player: :mateo, key: :first, at } }
+
+// Two people have met on two steps of the first repeat, whose last is due at 4428.
+fn before_last_step() -> Session {
+  var session = Session([], 0)
+  for at in [0, 400, 800, 3676, 4052] {
+    session.press(stamp(at))
+    session.press(strum(at))
+  }
+
+  session
+}
+
+test "an arm that's reported late still gives its warning" {
+  var session = before_last_step()
+  session.press(stamp(4428))
+  session.advance(4500)
+  (pressed, raised) = each((4100, 4400), (4400, 4400), (4401, 4401))
+  session.press(arm(pressed))
+  session.press(strum(4790))
+  expect session.show.dance.arm_raised_at == raised and not session.show.dance.is_caught()
+}
+
 type Seed = Int where 0 <= it < 1_000_000
 type Wait = Int where 0 <= it <= 500
 data Touch { wait: Wait, key: Key, has_frame: Bool }
