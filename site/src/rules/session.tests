@@ -56,6 +56,22 @@ test "an arm that's reported late still gives its warning" {
   expect session.show.dance.arm_raised_at == raised and not session.show.dance.is_caught()
 }
 
+test "a strum in time locks its stitch, though a frame has ended the repeat before it's reported" {
+  var session = before_last_step()
+  for press in [arm(4100), stamp(4520)] { session.press(press) }
+  session.advance(4630)
+  session.press(strum(4615))
+  expect (session.show.score(:lola), session.show.score(:mateo)) == (0, 3)
+}
+
+test "a last stamp that's reported after the stop still sets the trap" {
+  var session = before_last_step()
+  session.press(arm(4100))
+  session.advance(4630)
+  for press in [stamp(4500), strum(5156)] { session.press(press) }
+  expect session.show.dance.phase == :over(:caught, 5156)
+}
+
 type Seed = Int where 0 <= it < 1_000_000
 type Wait = Int where 0 <= it <= 500
 data Touch { wait: Wait, key: Key, has_frame: Bool }
