@@ -105,3 +105,41 @@ test "a dance against the house goes just as it would if a person made the house
   expect solo.show.dance.phase is :over(_, _) and solo.show.dance.phase == duet.show.dance.phase
   expect solo.show.dance.petals == duet.show.dance.petals
 }
+
+type Delay = Int where 0 <= it <= 1200
+type Delays = List<Delay> where 1 <= it.size <= 12
+type DanceTime = Int where 0 <= it <= 25_000
+data Stray { player: Player, key: Key, at: DanceTime }
+type Strays = List<Stray> where it.size <= 12
+
+test "a dance goes by the times of its presses, however late each is reported" (
+  seed: Seed,
+  strays: Strays,
+  delays: Delays,
+) {
+  var made = house_dance(seed).presses
+  for stray in strays {
+    // Presses in the same millisecond have no order but that of their reports.
+    if made.any(press => press.at == stray.at) { continue }
+    made.push(Press { player: stray.player, key: stray.key, at: stray.at })
+  }
+
+  var prompt = Session([], 0), delayed = Session([], 0), reports = List<(Int, Press)>()
+  for i, press in made.sorted_by(press => press.at) {
+    prompt.press(press)
+
+    // An arm that's over 100 ms late has a rule of its own, which is tested above.
+    delay = delays[i % delays.size]
+    reports.push((press.at + (if press.key == :arm { min(delay, 100) } else { delay }), press))
+  }
+
+  for (now, press) in reports.sorted_by(((now, _)) => now) {
+    delayed.advance(now)
+    delayed.press(press)
+  }
+
+  prompt.advance(90_000)
+  delayed.advance(90_000)
+  expect delayed.show.dance.phase == prompt.show.dance.phase
+  expect delayed.show.dance.petals == prompt.show.dance.petals
+}
