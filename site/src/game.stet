@@ -1,6 +1,6 @@
 // The page's state, and everything that changes it.
-import ./rules/session { Press, Session }
-import ./rules/show { Key, Player }
+import ./rules/session { Session }
+import ./rules/show { Key, Player, Press }
 import ./sound/cues
 import ./sound/speaker
 

@@ -47,6 +47,10 @@ for (const device of ["keys", "pads"]) {
     for (const at of due[0]) await tab.report("d", at, device);
     await tab.report("j", due[0][0], device);
     expectEqual(await tab.scoresAt(5000), [6, 1]);
+
+    // That repeat has now been sewn.
+    await tab.report("j", due[0][2], device);
+    expectEqual(await tab.scoresAt(5000), [3, 2]);
   });
 }
 

@@ -2,7 +2,8 @@
 import ./course { has_heard, has_waited, is_overdue, waits_add_up }
 import ./dance { Dance }
 import ./partner
-import ./show { Key, Player, Show }
+import ./replay { comes_of, replay }
+import ./show { Key, Player, Press, Show }
 
 // The house partner looks at the dance at least this often, in milliseconds.
 const house_glance = 20
@@ -10,8 +11,6 @@ const house_glance = 20
 // An arm's press dates from no longer than this before it's reported, since its warning can't
 // have been seen meanwhile.
 const longest_unseen_arm = 100
-
-pub data Press { player: Player, key: Key, at: Int }
 
 pub type Session {
   pub readonly show: Show,
@@ -23,8 +22,9 @@ pub type Session {
   pub readonly began_at: Int = 0,
   pub readonly presses: List<Press> = [],
 }
-  // The dance is never ahead of the clock, so only a press that's reported late can miss its lap.
+  // Neither the dance nor a press is ever ahead of the clock.
   claim if @show.dance.phase is :dancing(lap) { lap.start <= @now }
+  claim every press in @presses { press.at <= @now }
 
 pub fn Session.new(house: [Player], seed: Int) -> Session { Session { show: Show(), house, seed } }
 
@@ -37,12 +37,13 @@ pub fn Session.advance(edit self, now: Int) {
   // The house never presses a person's keys, and between two people a frame only lets time pass.
   claim before Show.press(_, player, _, _) { (old @house).has(player) }
   claim if @house.is_empty() { has_waited(old @show.dance, @show.dance, @now) }
+  claim if @house.is_empty() or now <= old @now { @presses == old @presses }
 
   while @now < now {
     spec before = self
     next = min(@now + house_glance, now)
     due = @house_plans().filter(press => @now < press.at <= next)
-    for press in due.sorted_by(press => press.at) { @make(press) }
+    for press in due.sorted_by(press => press.at) { _ = @make(press) }
     @now = next
     @show.advance(next)
     proof waits_add_up(old @show.dance, before.show.dance, @show.dance, before.now, next)
@@ -68,14 +69,30 @@ pub fn Session.press(edit self, press: Press) {
     and @house == old @house
     and identical(@show.earlier, old @show.earlier)
 
-  // It's heard once, at its own time, unless it's an arm's that was reported over 100 ms late.
+  // It's kept with its own time, unless it's an arm's that was reported over 100 ms late.
+  spec move = if (old @house).has(press.player) {
+    none
+  } else {
+    old @show.meaning(press.player, press.key)
+  }
+
   spec heard_at = if press.key == :arm { max(press.at, (old @now) - 100) } else { press.at }
-  claim if not @house.has(press.player) and @show.meaning(press.player, press.key) is some(move) {
+  claim if move is not none and (@house.is_empty() or press.at < old @now) {
+    @presses == old @presses + [Press { ..press, at: heard_at }]
+  }
+
+  // One that's ahead of the clock is heard once.
+  claim if move is some(meant) and press.at >= old @now {
     any waited: Dance {
       (if @house.is_empty() { has_waited(old @show.dance, waited, @now) })
-        and not is_overdue(waited, heard_at)
-        and has_heard(waited, @show.dance, move, heard_at)
+        and not is_overdue(waited, press.at)
+        and has_heard(waited, @show.dance, meant, press.at)
     }
+  }
+
+  // After one that's behind it, the dance is what all its presses make in order of time.
+  claim if move is not none and press.at < old @now {
+    comes_of(@show, @presses.sorted_by(made => made.at), @now)
   }
 
   // The guitarist's arm key only lets time pass.
@@ -86,12 +103,17 @@ pub fn Session.press(edit self, press: Press) {
   @advance(press.at)
   if @house.has(press.player) { return }
   at = if press.key == :arm { max(press.at, @now - longest_unseen_arm) } else { press.at }
-  @make(Press { ..press, at })
+  if @make(Press { ..press, at }) and at < @now {
+    replay(edit @show, @presses.sorted_by(made => made.at), @now)
+  }
 }
 
-fn Session.make(edit self, press: Press) {
+// Returns false if the key means nothing in the player's role.
+fn Session.make(edit self, press: Press) -> Bool {
   @now = max(@now, press.at)
-  if @show.press(press.player, press.key, press.at) { @presses.push(press) }
+  if not @show.press(press.player, press.key, press.at) { return false }
+  @presses.push(press)
+  true
 }
 
 pub fn Session.swap_roles(edit self) {
@@ -100,6 +122,7 @@ pub fn Session.swap_roles(edit self) {
     identical(@show.earlier, old @show.earlier + [old @show.dance])
       and @show.dance.phase == :inventing([])
       and @show.dance.arm_raised_at is none
+      and @presses.is_empty()
   } else {
     identical(self, old self)
   }

@@ -21,6 +21,8 @@ pub fn dancer_of(dance: Int) -> Player {
 // Each player keeps the same three keys, whose meaning follows their role.
 pub type Key = first | second | arm
 
+pub data Press { player: Player, key: Key, at: Int }
+
 table move_for(is_dancer: Bool, key: Key) -> Move? {
   true  | :first  => :stamp(:heel)
   true  | :second => :stamp(:toe)
@@ -125,6 +127,8 @@ pub fn Show.leader(self) -> Player? {
 
 pub fn Show.advance(edit self, now: Int) { @dance.advance(now) }
 
+pub fn Show.restart_dance(edit self) { @dance = Dance() }
+
 // What a key has to do for a player in this dance.
 pub spec fn Show.meaning(self, player: Player, key: Key) -> Move? {
   if not is_dancing_in(@earlier.size, player) {
@@ -138,22 +142,23 @@ pub spec fn Show.meaning(self, player: Player, key: Key) -> Move? {
   }
 }
 
+// The dance is brought up to the press's time, and then hears it.
+pub spec fn has_taken(before: Show, after: Show, player: Player, key: Key, at: Int) -> Bool {
+  move = before.meaning(player, key) else return identical(after, before)
+  identical(after.earlier, before.earlier) and any waited: Dance {
+    has_waited(before.dance, waited, at)
+      and not is_overdue(waited, at)
+      and has_heard(waited, after.dance, move, at)
+  }
+}
+
 // Returns false if the key means nothing in the player's role.
 pub fn Show.press(edit self, player: Player, key: Key, at: Int) -> Bool {
   // Nothing that the dancer presses can count as the guitarist's blunder.
   claim if player == @dancer() and @dance.is_caught() { old @dance.is_caught() }
 
-  // The dance is brought up to the press's time, and then hears it.
-  claim result == (@meaning(player, key) is not none) and identical(@earlier, old @earlier)
-  claim if @meaning(player, key) is some(meant) {
-    any waited: Dance {
-      has_waited(old @dance, waited, at)
-        and not is_overdue(waited, at)
-        and has_heard(waited, @dance, meant, at)
-    }
-  } else {
-    identical(self, old self)
-  }
+  claim result == (@meaning(player, key) is not none)
+  claim has_taken(old self, self, player, key, at)
 
   move = move_for(player == @dancer(), key) else return false
   @dance.advance(at)

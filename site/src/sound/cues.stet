@@ -2,8 +2,7 @@
 import ../rules/dance { Dance }
 import ../rules/lap { Lap }
 import ../rules/phrase { most_repeats }
-import ../rules/session { Press }
-import ../rules/show { Show }
+import ../rules/show { Press, Show }
 import ./synth { Sound }
 
 pub data Cue { sound: Sound, at: Int, volume: F64 = 1.0 }

@@ -1,4 +1,4 @@
-import ../../rules/session { Press }
+import ../../rules/show { Press }
 
 test "the strumming hand follows the guitarist's own keys" {
   var session = Session([], 0)
