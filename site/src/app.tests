@@ -135,6 +135,13 @@ test "two people can play on a phone, with their fingers down at once" {
   expect scores(tab) == ["0", "3"] and not tab.overflows_horizontally(css("html"))
 }
 
+test "the pads are on the screen of a small phone that's on its side" {
+  tab = begin("Two players")
+  tab.resize(640, 360)
+  pads = tab.bounding_box(css(".pads.lola"))
+  expect pads.y + pads.height <= 360.0
+}
+
 test "the caption signals a raised arm, which can be lowered only before the repeats" {
   tab = begin("Two players")
   tab.press("e")
