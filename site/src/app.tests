@@ -1,4 +1,4 @@
-import test_tabs { becomes_true, css, open_tab, wait }
+import test_tabs { BrowserTab, becomes_true, css, open_tab, wait }
 import ./playing { begin, first_repeat, headline, invent, play, scores }
 
 with test_tabs
@@ -140,6 +140,47 @@ test "the pads are on the screen of a small phone that's on its side" {
   tab.resize(640, 360)
   pads = tab.bounding_box(css(".pads.lola"))
   expect pads.y + pads.height <= 360.0
+}
+
+// Phones held either way, with and without a browser's bars, and both sides of each breakpoint.
+const windows = [
+  (320, 460), (360, 700), (568, 280), (568, 320), (640, 280), (640, 360), (640, 480), (640, 481),
+  (641, 280), (641, 481), (667, 320), (844, 340), (1080, 481), (1081, 480), (1081, 481),
+]
+
+// The parts of the page that stick out of a window, or lie over the stage.
+fn misfits(tab: BrowserTab) -> List<Text> {
+  var found = List<Text>()
+  for (width, height) in windows {
+    tab.resize(width, height)
+    stage = tab.bounding_box(css(".stage"))
+    for part in [".score.lola", ".score.mateo", ".tools", ".pads.lola", ".pads.mateo", ".prompt"] {
+      box = tab.bounding_box(css(part))
+      (right, bottom) = (box.x + box.width, box.y + box.height)
+      is_inside = box.x >= 0.0 and box.y >= 0.0 and right <= F64(width) and bottom <= F64(height)
+      is_clear = bottom <= stage.y or box.y >= stage.y + stage.height
+      if not (is_inside and is_clear) { found.push("{part} at {width} by {height}") }
+    }
+  }
+
+  found
+}
+
+test "everything fits the window, from the title to the end of a show" {
+  set_time_limit(180s)
+  tab = open_tab("/")
+  tab.set_frame_rate(5)
+  var found = misfits(tab)
+  tab.click("Two players")
+  found += misfits(tab)
+  for i in 0..4 {
+    if i > 0 { tab.click("Swap roles") }
+    invent(tab, if i % 2 == 0 { "d d de" } else { "j j ji" })
+    wait(1200ms)
+    if i == 0 or i == 3 { found += misfits(tab) }
+  }
+
+  expect tab.is_visible("Play again") and found == []
 }
 
 test "the caption signals a raised arm, which can be lowered only before the repeats" {
