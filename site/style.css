@@ -105,8 +105,17 @@ body { background: var(--night) }
   .tablao { grid-template-rows: 2.6rem minmax(9rem, 1fr) 5.8rem }
 }
 
+/* A small phone on its side has just room for three buttons between the pads. */
+@media (min-width: 568px) and (max-width: 666px) and (max-height: 480px) {
+  .prompt h2 { font-size: 1rem }
+  .prompt p, .prompt button, .pad { font-size: 0.75rem }
+  .prompt button { padding: 0 0.3rem }
+  .choices { gap: 0.25rem }
+  .pad { width: 2.75rem }
+}
+
 /* An upright phone has the words above the pads, which share its width. */
-@media (max-width: 640px) {
+@media (max-width: 640px) and (min-height: 481px), (max-width: 567px) {
   .tablao { grid-template-rows: 4.6rem minmax(9rem, 1fr) 12.6rem }
   .tablao > header { grid-template: 2.3rem auto / 1fr auto 1fr }
   .tablao > footer { grid-template: 1fr auto / 1fr 1fr; gap: 0 1rem; padding-bottom: 0.5rem }

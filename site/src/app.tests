@@ -144,8 +144,9 @@ test "the pads are on the screen of a small phone that's on its side" {
 
 // Phones held either way, with and without a browser's bars, and both sides of each breakpoint.
 const windows = [
-  (320, 460), (360, 700), (568, 280), (568, 320), (640, 280), (640, 360), (640, 480), (640, 481),
-  (641, 280), (641, 481), (667, 320), (844, 340), (1080, 481), (1081, 480), (1081, 481),
+  (320, 460), (360, 700), (567, 420), (568, 280), (568, 320), (640, 280), (640, 360), (640, 480),
+  (640, 481), (641, 280), (641, 481), (666, 280), (667, 280), (844, 340), (1080, 481), (1081, 480),
+  (1081, 481),
 ]
 
 // The parts of the page that stick out of a window, or lie over the stage.
