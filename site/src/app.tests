@@ -68,6 +68,18 @@ test "a whole show names its winner, and can be saved and played again" {
   expect scores(tab) == ["0", "0"] and tab.is_visible("Dance 1 of 4")
 }
 
+test "the key that goes on after each dance doesn't throw away the finished shawl" {
+  set_time_limit(180s)
+  tab = begin("Two players")
+  for i in 0..4 {
+    invent(tab, if i % 2 == 0 { "d d de" } else { "j j ji" })
+    wait(1200ms)
+    tab.press("space")
+  }
+
+  expect tab.is_visible("Dance 4 of 4") and headline(tab) == "A tie at 0. They share the shawl"
+}
+
 test "a held key is one step, and a browser's shortcut is none" {
   tab = begin("Two players")
   play(tab, "d f -", 200ms)
