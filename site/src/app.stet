@@ -4,12 +4,14 @@ import ./game
 import ./help { Help }
 import ./keepsake
 import ./pads { Pads }
+import ./rules/session { Session }
 import ./rules/show { Player, dances_in_a_show }
 import ./sound/speaker
 import ./stage { Stage }
 
 // Every press comes by one of these two, which pass on its event's own time.
 claim never uses game.press except [pads.hear_key, pads.hear_pad]
+claim never uses Session.press except [game.press]
 
 var shows_help = false
 

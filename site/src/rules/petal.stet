@@ -124,6 +124,12 @@ pub fn sew(repeat: Repeat) -> Petal {
     every stitch in result.stitches { stitch.kind == :tight }
   }
 
+  // Each stamp that's sewn tight has a strum of its own.
+  claim any sharing: List<Int?> {
+    is_sharing(sharing, repeat.stamps.map(step => step.at), repeat.strums)
+      and every i, strum in sharing { (result.stitches[i].kind == :tight) == (strum is not none) }
+  }
+
   // No way of sharing out the strums would leave fewer loops.
   claim every other: List<Int?> {
     if is_sharing(other, repeat.stamps.map(step => step.at), repeat.strums) {

@@ -23,7 +23,7 @@ pub data Step { foot: Foot, at: Int }
 // The steps are timed from the first. `rest` lies between the last step and the next repeat.
 pub type Phrase { pub readonly steps: List<Step>, pub readonly span: Int, pub readonly rest: Int }
   claim fewest_steps <= @steps.size <= most_steps
-  claim @span >= 0 and @rest >= shortest_rest
+  claim @span >= 0 and 800 <= @rest < 800 + @span
   claim are_spaced(@steps) and @steps[0].at == 0 and @steps[@steps.size - 1].at == @span
 
 // The steps are in order of time, and at least 100 ms apart.
