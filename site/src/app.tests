@@ -208,6 +208,16 @@ test "the caption signals a raised arm, which can be lowered only before the rep
   expect tab.is_visible("The arm is up. Finish the phrase, then not a sound.")
 }
 
+test "an arm that's raised just after the last stamp doesn't call for silence yet" {
+  tab = begin("Two players")
+  invent(tab, "d f d")
+  play(tab, "dj fj dj", 376ms)
+  wait(8ms)
+  tab.press("e")
+  wait(250ms)
+  expect tab.texts(css(".prompt p")) == ["The arm is up. Once more, then not a sound."]
+}
+
 test "nothing that's clicked at random breaks the page" {
   set_time_limit(180s)
   tab = begin("Solo as Mateo")
