@@ -28,7 +28,8 @@ pub spec fn last_repeat(dance: Dance) -> Int? {
     }
     :dancing(lap) => {
       raised = dance.arm_raised_at else return 8
-      if lap.round == 8 or (lap.round > 0 and raised <= finish_of(lap)) { return lap.round }
+      is_in_time = raised <= last_due(lap) or raised <= finish_of(lap) <= last_due(lap) + 200
+      if lap.round == 8 or (lap.round > 0 and is_in_time) { return lap.round }
       if raised < end_of(lap) { lap.round + 1 } else { none }
     }
     :silent(_, _) | :over(_, _) => dance.petals.size

@@ -1,5 +1,5 @@
 // One dance, from the first stamp of its phrase to the silence at its end.
-import ./course { deadline, has_heard, has_waited, is_overdue, last_repeat }
+import ./course { deadline, has_heard, has_waited, is_overdue, last_due, last_repeat }
 import ./lap { Lap }
 import ./petal { Petal, Repeat, sew }
 import ./phrase {
@@ -72,7 +72,7 @@ pub fn Dance.unraveled_points(self) -> Int {
 // When the dancer stops dead, if that's at the end of this lap.
 pub fn Dance.stop_in(self, lap: Lap) -> Int? {
   raised = try @arm_raised_at
-  if lap.is_count_in() or (raised > lap.finish_at() and lap.round < most_repeats) { return none }
+  if lap.is_count_in() or (raised > lap.last_call() and lap.round < most_repeats) { return none }
 
   // The last stamp may be late, and the strum that meets it later still.
   last_stamp = max(lap.last_step_at() + allowance, lap.finish_at())
@@ -192,7 +192,8 @@ pub fn Dance.play(edit self, move: Move, at: Int) {
       and @arm_raised_at is some(raised)
       and lap.round > 0
       and at >= max(lap.start, raised)
-      and lap.repeat.stamps.size == lap.repeat.due.size {
+      and lap.repeat.stamps.size == lap.repeat.due.size
+      and every stamp in lap.repeat.stamps { stamp.at <= last_due(lap) + 200 } {
     last_repeat(self) == lap.round
   }
 

@@ -108,6 +108,26 @@ test "an arm raised before a last stamp that leans late stops that repeat, and o
   expect after.lap().round == 2
 }
 
+test "that stamp stops the repeat only if it's at most 200 ms late" {
+  var dance = invented()
+  dance.play_together([heel(3676), toe(4052)])
+  dance.make(:raise_arm, each(4429, 4628))
+  (stamp, petals) = each((4628, 1), (4629, 2))
+  dance.play_together([heel(stamp)])
+  dance.advance(60_000)
+  expect dance.petals.size == petals
+}
+
+test "an arm that's up in time stops the repeat however late its last stamp, which can be met" {
+  var dance = invented()
+  dance.play_together([heel(3676), toe(4052)])
+  dance.make(:raise_arm, 4428)
+  dance.make(:stamp(:heel), 4780)
+  dance.make(:strum, 4880)
+  dance.advance(60_000)
+  expect dance.petals.size == 1 and dance.guitarist_points() == 3
+}
+
 test "the latest strum that could meet the last stamp isn't in the silence" {
   var dance = invented()
   dance.make(:raise_arm, 3400)

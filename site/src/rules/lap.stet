@@ -1,6 +1,7 @@
 // One round of the phrase, laid out on the clock: half a rest, the steps, and the other half.
 import ./petal { Repeat }
 import ./phrase { Phrase, Round, Step, at_pace, quickened }
+import ./timing { is_in_reach }
 
 pub type Lap {
   pub readonly phrase: Phrase,
@@ -44,6 +45,11 @@ pub fn Lap.last_step_at(self) -> Int { @first_step_at() + quickened(@phrase.span
 pub fn Lap.finish_at(self) -> Int {
   stamp = @repeat.stamps.get(@phrase.steps.size - 1) else return @last_step_at()
   max(@last_step_at(), stamp.at)
+}
+
+// An arm that's up by this time makes this lap the last. A stamp that's too late doesn't put it off.
+pub fn Lap.last_call(self) -> Int {
+  if is_in_reach(@finish_at(), @last_step_at()) { @finish_at() } else { @last_step_at() }
 }
 
 // In the first lap the phrase is clapped back, so that both players can learn it.

@@ -1,6 +1,8 @@
 // How one repeat of the phrase becomes a petal, and what the petal is worth to each player.
 import ./phrase { Step }
-import ./timing { allowance, can_meet_all, is_in_order, is_in_time, is_sharing, pair_up, unmet }
+import ./timing {
+  allowance, can_meet_all, is_in_order, is_in_reach, is_in_time, is_sharing, pair_up, unmet,
+}
 
 // A loop is harder to come by than a tight stitch, which is worth one point.
 pub const points_for_a_loop = 3
@@ -232,9 +234,6 @@ fn stand_in_turn(stamps: [Int], due: [Int]) -> Bool {
 
   true
 }
-
-// A stamp that's only a little out of time can still stand for its step.
-fn is_in_reach(stamp: Int, due: Int) -> Bool { (stamp - due).abs() <= 2 * allowance }
 
 pub fn Petal.count(self, kind: Kind) -> Int { @stitches.count(stitch => stitch.kind == kind) }
 

@@ -9,6 +9,11 @@ pub fn is_in_time(at: Int, due: Int) -> Bool {
   (at - due).abs() <= allowance
 }
 
+// A stamp that's only this far out of time can still stand for its step.
+pub const reach = 2 * allowance
+
+pub fn is_in_reach(stamp: Int, due: Int) -> Bool { (stamp - due).abs() <= reach }
+
 pub spec fn is_in_order(times: [Int]) -> Bool {
   every j in 0..times.size {
     every i in 0..j { times[i] <= times[j] }
