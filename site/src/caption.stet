@@ -17,7 +17,7 @@ pub fn describe(session: Session) -> Caption {
     :inventing(_) if is_house_dancing => say("{show.dancer().title} invents a phrase", chase(show))
     :inventing(stamps) => inventing(show, stamps.size)
     :dancing(lap) if lap.is_count_in() => counting_in(show)
-    :dancing(lap) | :silent(lap, _) => repeating(show, lap, is_house_dancing)
+    :dancing(lap) | :silent(lap, _) => repeating(show, lap, session.now, is_house_dancing)
     :over(outcome, _) if show.is_over() => say(verdict(show), ending(show, outcome).detail)
     :over(outcome, _) => ending(show, outcome)
   }
@@ -50,9 +50,11 @@ fn chase(show: Show) -> Text {
   "Meet each step with {letter(guitarist, :first)} or {letter(guitarist, :second)}, and watch the arm."
 }
 
-fn repeating(show: Show, lap: Lap, is_house_dancing: Bool) -> Caption {
+fn repeating(show: Show, lap: Lap, now: Int, is_house_dancing: Bool) -> Caption {
   dancer = show.dancer()
-  hint = if show.dance.arm_raised_at is not none {
+  hint = if show.dance.has_one_more(now) {
+    "The arm is up. Once more, then not a sound."
+  } else if show.dance.arm_raised_at is not none {
     "The arm is up. Finish the phrase, then not a sound."
   } else if is_house_dancing {
     chase(show)

@@ -1,9 +1,74 @@
-import ./rules/phrase { Phrase, Round }
-import ./rules/samples { heel }
+import ./rules/phrase { Phrase, Round, Step }
+import ./rules/samples { heel, toe }
 import ./rules/show { Press }
 
 const once_more = "The arm is up. Once more, then not a sound."
 const finish = "The arm is up. Finish the phrase, then not a sound."
+
+// How a dance ended, and the times at which "Once more" came and went.
+data Account { once_more: List<Int>, ending: Text, petals: Int, guitarist: Int, dancer: Int = 0 }
+
+// Lola invents heel, toe, heel, and the caption is read in every millisecond. Times are from the
+// first repeat's first step. Its steps are due at 0, 376 and 752, and the second's from 1480.
+fn watch(arm: Int?, stamps: [Step], strums: [Int]) -> Account {
+  zero = 3676
+  steps = [heel(-zero), toe(400 - zero), heel(800 - zero)] + stamps
+  var session = Session([], 0), changes = List<Int>(), was_said = false
+  for at in 0..16_000 {
+    session.advance(at)
+    if arm == at - zero { session.press(Press { player: :lola, key: :arm, at }) }
+    for step in steps.filter(step => step.at == at - zero) {
+      session.press(Press {
+        player: :lola,
+        key: if step.foot == :heel { :first } else { :second },
+        at,
+      })
+    }
+
+    if strums.has(at - zero) { session.press(Press { player: :mateo, key: :first, at }) }
+    is_said = describe(session).detail == once_more
+    if is_said != was_said { changes.push(at - zero) }
+    was_said = is_said
+  }
+
+  Account {
+    once_more: changes,
+    ending: describe(session).headline,
+    petals: session.show.dance.petals.size,
+    guitarist: session.show.score(:mateo),
+    dancer: session.show.score(:lola),
+  }
+}
+
+test "an arm that's raised with the last stamp promises no more" {
+  expect watch(752, [heel(0), toe(376), heel(752)], [0, 376, 752, 1480])
+    == Account { once_more: [], ending: "Caught!", petals: 1, guitarist: 0 }
+}
+
+test "a later arm means once more, until that repeat's first step is due" {
+  arm = each(753, 760, 1300, 1479)
+  steps = [heel(0), toe(376), heel(752), heel(1480), toe(1832), heel(2184)]
+  expect watch(arm, steps, steps.map(step => step.at))
+    == Account { once_more: [arm, 1480], ending: "A clean stop", petals: 2, guitarist: 6 }
+}
+
+test "nothing is promised while a late last stamp could still end the dance" {
+  expect watch(800, [heel(0), toe(376), heel(952)], [0, 376, 952, 1480])
+    == Account { once_more: [], ending: "Caught!", petals: 1, guitarist: 0 }
+  expect watch(800, [heel(0), toe(376), heel(953)], [0, 376, 953, 1480])
+    == Account { once_more: [953, 1480], ending: "No trap", petals: 2, guitarist: 4 }
+  expect watch(800, [], []).once_more == [953, 1480]
+}
+
+test "the arm that goes up by itself means once more" {
+  expect watch(none, [], [])
+    == Account { once_more: [8136, 8344], ending: "No trap", petals: 8, guitarist: 0 }
+}
+
+test "so does one that was raised in the count-in, once the repeats begin" {
+  expect watch(-1000, [], [])
+    == Account { once_more: [-376, 0], ending: "No trap", petals: 1, guitarist: 0 }
+}
 
 type Gap = Int where 100 <= it < 900
 type Lean = Int where -400 <= it <= 400

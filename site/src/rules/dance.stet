@@ -79,6 +79,13 @@ pub fn Dance.stop_in(self, lap: Lap) -> Int? {
   max(last_stamp + allowance + 1, raised + warning)
 }
 
+// Whether the arm has settled which repeat is the last, and its first step is still to come.
+pub fn Dance.has_one_more(self, now: Int) -> Bool {
+  :dancing(lap) = @phase else return false
+  if lap.is_count_in() or @arm_raised_at is none { return false }
+  if @stop_in(lap) is none { not lap.awaits_last_stamp(now) } else { now < lap.first_step_at() }
+}
+
 // Lets time pass.
 pub fn Dance.advance(edit self, now: Int) {
   // Waiting never unravels anything.

@@ -1,7 +1,7 @@
 // One round of the phrase, laid out on the clock: half a rest, the steps, and the other half.
 import ./petal { Repeat }
 import ./phrase { Phrase, Round, Step, at_pace, quickened }
-import ./timing { is_in_reach }
+import ./timing { is_in_reach, reach }
 
 pub type Lap {
   pub readonly phrase: Phrase,
@@ -50,6 +50,11 @@ pub fn Lap.finish_at(self) -> Int {
 // An arm that's up by this time makes this lap the last. A stamp that's too late doesn't put it off.
 pub fn Lap.last_call(self) -> Int {
   if is_in_reach(@finish_at(), @last_step_at()) { @finish_at() } else { @last_step_at() }
+}
+
+// Whether a stamp that's still to come could put off the last call.
+pub fn Lap.awaits_last_stamp(self, now: Int) -> Bool {
+  @repeat.stamps.size < @phrase.steps.size and now <= @last_step_at() + reach
 }
 
 // In the first lap the phrase is clapped back, so that both players can learn it.
