@@ -1,5 +1,5 @@
 // What happens when a show is interrupted.
-import test_tabs { wait }
+import test_tabs { css, wait }
 import ./playing { begin, first_repeat, headline, invent, play, scores }
 
 with test_tabs
@@ -54,7 +54,7 @@ test "a countdown that's interrupted doesn't start a show that has been left" {
 test "asking for help pauses the dance" {
   tab = begin("Two players")
   tab.click("Help")
-  expect tab.is_visible("The guitar follows the dancer")
+  expect tab.is_visible("The guitar follows the dancer") and tab.has_text(css(".help"), "Once more")
   tab.press("escape")
   expect not tab.is_visible("The guitar follows the dancer") and headline(tab) == "Paused"
 }

@@ -30,7 +30,8 @@ pub view Help(on.close) {
         <b>"Tease. "</b>
         "The dancer can raise an arm " <Keys which={:arm}/> ", finish the phrase and stop dead. "
         "One strum into that silence unravels the guitarist's last petal. "
-        "At petal {most_repeats} the arm goes up by itself."
+        "At petal {most_repeats} the arm goes up by itself. "
+        "When the hoop says “Once more”, one whole repeat is still to come before the stop."
       </li>
       <li><b>"Swap. "</b> "After {dances_in_a_show} dances, the higher score takes the shawl."</li>
     </ol>

@@ -188,6 +188,23 @@ test "so does the arm that goes up by itself, just under the seventh petal's tal
   expect tab.is_visible("The arm is up. Finish the phrase, then not a sound.")
 }
 
+test "the sign for one more repeat lies inside the beads, and so is clear of the arm and tallies" {
+  set_time_limit(180s)
+  device = each(Device.upright_phone, Device.sideways_phone)
+  tab = begin_dancing(:lola, device)
+  (paper, margin) = (TestColor { r: 248, g: 236, b: 212, a: 255 }, xy(85, 62))
+  play(tab, "d d d", 376ms)
+  wait(8ms)
+  expect color_at(tab, margin) != paper
+
+  tab.press("e")
+  wait(500ms)
+  expect color_at(tab, margin) == paper and signal(tab, :lola, device) == (true, true)
+
+  // A bead at its largest comes this near to the middle.
+  for i in 0..32 { expect color_at(tab, polar(F64(i) * 0.2, 130)) != paper }
+}
+
 test "a finished flower stays in the shawl's corner until the show is left" {
   set_time_limit(120s)
   tab = begin("Two players")

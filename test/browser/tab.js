@@ -13,6 +13,9 @@ const settle = () => new Promise((resolve) => setTimeout(resolve));
 export class Tab {
   lastFrame = 0;
 
+  // What the latest frame wrote on the stage, and at how many CSS pixels.
+  written = [];
+
   static async begin() {
     const iframe = Object.assign(document.createElement("iframe"), { src: "/", width: 700, height: 500 });
     await new Promise((resolve) => {
@@ -29,10 +32,20 @@ export class Tab {
 
   constructor(page) {
     this.page = page;
+
+    const { written } = this;
+    const pens = page.CanvasRenderingContext2D.prototype;
+    const fillText = pens.fillText;
+    pens.fillText = function (words, x, y) {
+      const scale = (this.getTransform().d * this.canvas.clientHeight) / this.canvas.height;
+      written.push({ words, size: this.font.match(/([\d.]+)px/)[1] * scale });
+      fillText.call(this, words, x, y);
+    };
   }
 
   async frame(at) {
     this.lastFrame = at;
+    this.written.length = 0;
     this.page.runFrame(showStart + at);
     await settle();
   }
@@ -86,6 +99,12 @@ export class Tab {
     const scale = Math.min(canvas.width / 1240, canvas.height / 628);
     const [x, y] = [canvas.width / 2 - 415 * scale, canvas.height / 2 - 238 * scale];
     return canvas.getContext("2d").getImageData(x, y, 1, 1).data[3] > 200;
+  }
+
+  // The size of "Once more" on the stage, or 0 if it isn't there.
+  onceMoreSize() {
+    const [once, more] = ["Once", "more"].map((word) => this.written.find(({ words }) => words === word));
+    return Math.min(once?.size ?? 0, more?.size ?? 0);
   }
 
   async scoresAt(at) {
