@@ -143,3 +143,20 @@ test "a dance goes by the times of its presses, however late each is reported" (
   expect delayed.show.dance.phase == prompt.show.dance.phase
   expect delayed.show.dance.petals == prompt.show.dance.petals
 }
+
+test "a strum doesn't reach back to a stamp at the end of the repeat before" {
+  var session = before_last_step()
+  (strummed, points) = each((4803, 3), (4804, 2))
+  for press in [stamp(4800), strum(strummed)] { session.press(press) }
+  session.advance(5000)
+  expect session.show.score(:mateo) == points
+}
+
+test "a heel and a toe in the same millisecond count in the order that they're reported" {
+  var session = before_last_step()
+  session.advance(each(4428, 4500))
+  keys = each([Key.first, Key.second], [Key.second, Key.first])
+  for key in keys { session.press(Press { player: :lola, key, at: 4428 }) }
+  :dancing(lap) = session.show.dance.phase else panic("nobody is dancing")
+  expect lap.repeat.stamps[2..].map(step => step.foot == :heel) == keys.map(key => key == :first)
+}
