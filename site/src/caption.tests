@@ -70,6 +70,25 @@ test "so does one that was raised in the count-in, once the repeats begin" {
     == Account { once_more: [-376, 0], ending: "No trap", petals: 1, guitarist: 0 }
 }
 
+test "a phrase that's rushed through sets no trap" {
+  expect watch(0, [heel(0), toe(1), heel(2)], [0, 376, 752, 1480])
+    == Account { once_more: [], ending: "No trap", petals: 1, guitarist: 3 }
+}
+
+test "a step that's 200 ms out still finishes the phrase, and one that's 201 ms out doesn't" {
+  (near, far) = each((576, 577), (176, 175))
+  expect watch(0, [heel(0), toe(near), heel(752)], [0, near, 752, 1480])
+    == Account { once_more: [], ending: "Caught!", petals: 1, guitarist: 0 }
+  expect watch(0, [heel(0), toe(far), heel(752)], [0, far, 752, 1480])
+    == Account { once_more: [], ending: "No trap", petals: 1, guitarist: 3 }
+}
+
+test "a finished phrase's loops still need the 100 ms" {
+  (at, dancer) = each((476, 9), (477, 0))
+  expect watch(0, [heel(0), toe(at), heel(752)], [])
+    == Account { once_more: [], ending: "A clean stop", petals: 1, guitarist: 0, dancer }
+}
+
 type Gap = Int where 100 <= it < 900
 type Lean = Int where -400 <= it <= 400
 type Footing = exact | leaning(Lean) | doubled(Lean) | dropped

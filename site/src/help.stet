@@ -4,7 +4,7 @@ import ./keys { letter }
 import ./rules/petal { points_for_a_loop }
 import ./rules/phrase { fewest_steps, most_repeats, most_steps }
 import ./rules/show { Key, dances_in_a_show }
-import ./rules/timing { allowance }
+import ./rules/timing { allowance, reach }
 
 pub view Help(on.close) {
   <dialog.Dialog class="help" aria-label="The rules" on.close={on.close()}>
@@ -29,7 +29,8 @@ pub view Help(on.close) {
       <li>
         <b>"Tease. "</b>
         "The dancer can raise an arm " <Keys which={:arm}/> ", finish the phrase and stop dead. "
-        "One strum into that silence unravels the guitarist's last petal. "
+        "One strum into that silence unravels the guitarist's last petal, unless a step was "
+        "wrong or over {reach} ms out. "
         "At petal {most_repeats} the arm goes up by itself. "
         "When the hoop says “Once more”, one whole repeat is still to come before the stop."
       </li>

@@ -1,7 +1,7 @@
 // One dance, from the first stamp of its phrase to the silence at its end.
 import ./course { deadline, has_heard, has_waited, is_overdue, last_due, last_repeat }
 import ./lap { Lap }
-import ./petal { Petal, Repeat, sew }
+import ./petal { Petal, Repeat, finishes, sew }
 import ./phrase {
   Foot, Phrase, Step, are_spaced, closing_pause, most_repeats, most_steps, shortest_gap,
 }
@@ -44,6 +44,10 @@ pub type Dance {
   // No strum in the silence is in time with a stamp that she has made.
   claim if @phase is :silent(lap, from) {
     every stamp in lap.repeat.stamps { stamp.at + 100 < from }
+  }
+  // No trap is set, and nobody is caught, unless she finished the last repeat.
+  claim if @phase is :silent(_, _) | :over(:caught, _) {
+    @repeats.last() is some(repeat) and finishes(repeat)
   }
   // There's one petal for each repeat that has been danced.
   claim match @phase {
@@ -134,7 +138,7 @@ fn Dance.change(edit self, at: Int) {
         and next.phrase == lap.phrase
         and next.round == lap.round + 1
         and next.start == at
-    } else if lap.repeat.stamps.map(stamp => stamp.foot) == lap.repeat.due.map(step => step.foot) {
+    } else if finishes(lap.repeat) {
       @phase == :silent(lap, at)
     } else {
       @phase == :over(:spoiled, at)

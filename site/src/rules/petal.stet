@@ -44,9 +44,12 @@ pub fn Repeat.add_strum(edit self, at: Int) {
   @strums.insert(@strums.partition_point(other => other <= at), at)
 }
 
-// Whether the dancer made every step with the right foot and added none, whatever her timing.
+// Whether the dancer made every step with the right foot and near its time, and added none.
 pub fn Repeat.is_finished(self) -> Bool {
+  claim result == finishes(self)
+
   @stamps.map(stamp => stamp.foot) == @due.map(step => step.foot)
+    and stand_in_turn(times_of(@stamps), times_of(@due))
 }
 
 // Whether she also made them all in time.
@@ -72,6 +75,10 @@ pub spec fn keeps_to(due: [Step], stamps: [Step]) -> Bool {
   stamps.size == due.size and every i in 0..due.size {
     stamps[i].foot == due[i].foot and due[i].at - 100 <= stamps[i].at <= due[i].at + 100
   }
+}
+
+pub spec fn finishes(repeat: Repeat) -> Bool {
+  is_all_there(repeat) and every i, step in repeat.due { repeat.stamps[i].foot == step.foot }
 }
 
 spec fn is_all_there(repeat: Repeat) -> Bool {
