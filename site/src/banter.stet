@@ -63,7 +63,7 @@ pub fn quip(show: Show, player: Player) -> Remark? {
 
 // Whoever had the better of a petal may crow about it, but not so often as to distract.
 fn shout(petal: Petal, lap: Lap, is_dancer: Bool) -> Text? {
-  is_flawless = petal.guitarist_points() == petal.stitches.size
+  is_flawless = petal.count(:tight) == petal.stitches.size and petal.snags == 0
   has_earned_it = if is_dancer { petal.dancer_points() > 0 } else { is_flawless }
   if not has_earned_it { return none }
   match lap.round {

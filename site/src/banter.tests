@@ -28,3 +28,21 @@ test "the tally counts a strum on a quick step that the dancer drops" {
   show.advance(3700)
   expect tallies(show) == ["Off the phrase", "3 tight  +3"]
 }
+
+test "the tally counts every tight stitch, and shows what was really paid" {
+  mashed: List<Int> = [3676, 3826, 3976, 4126, 4276, 4428]
+  expect tallies(after_one_repeat(mashed, mashed))[1] == "6 tight  +3"
+  expect tallies(after_one_repeat(mashed, mashed + [4576]))[1] == "6 tight, 1 snag  +2"
+}
+
+test "a guitarist who meets every stamp without a snag crows, though not all of them paid" {
+  var show = after_one_repeat([], [])
+  for at in [5156, 5300, 5508, 5860] {
+    for player in Player.all { _ = show.press(player, :first, at) }
+  }
+
+  has_snag = each(false, true)
+  if has_snag { _ = show.press(:mateo, :first, 6000) }
+  show.advance(6300)
+  expect (quip(show, :mateo)?.words else "") == if has_snag { "" } else { "Is that all?" }
+}

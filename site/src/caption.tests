@@ -89,6 +89,13 @@ test "a finished phrase's loops still need the 100 ms" {
     == Account { once_more: [], ending: "A clean stop", petals: 1, guitarist: 0, dancer }
 }
 
+test "a dance's score has no more than a point a step from a petal" {
+  mashed: List<Int> = [0, 150, 300, 450, 600, 752]
+  expect watch(0, mashed.map(heel), mashed).guitarist == 3
+  expect watch(0, mashed.map(heel), mashed + [900]).guitarist == 2
+  expect watch(0, [heel(0), heel(120)], [0, 120, 376, 752]).guitarist == 3
+}
+
 type Gap = Int where 100 <= it < 900
 type Lean = Int where -400 <= it <= 400
 type Footing = exact | leaning(Lean) | doubled(Lean) | dropped

@@ -22,8 +22,9 @@ pub view Help(on.close) {
       </li>
       <li>
         <b>"Sew. "</b>
-        "A stamp that's met is a tight stitch: 1 point to the guitarist. One that's missed is a "
-        "loop: {points_for_a_loop} points to the dancer, if that whole repeat kept to the phrase. "
+        "A stamp that's met is a tight stitch: 1 point to the guitarist, for as many as the phrase "
+        "has steps. One that's missed is a loop: {points_for_a_loop} points to the dancer, if that "
+        "whole repeat kept to the phrase. "
         "Each strum too many is a snag, and costs the petal a point."
       </li>
       <li>

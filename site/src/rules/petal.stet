@@ -112,11 +112,13 @@ spec fn are_left_out(times: [Int], due: [Step], stamps: [Step]) -> Bool {
 pub type Kind = tight | loose | gap
 pub data Stitch { kind: Kind, at: Int }
 
-// `snags` counts the strums that were more than the petal had stitches for.
-pub data Petal { stitches: List<Stitch>, snags: Size, is_kept: Bool }
+// `steps` counts the phrase's steps, and `snags` the strums that were more than the petal had
+// stitches for.
+pub data Petal { stitches: List<Stitch>, steps: Size, snags: Size, is_kept: Bool }
 
 pub fn sew(repeat: Repeat) -> Petal {
   claim result.is_kept == keeps_to(repeat.due, repeat.stamps)
+  claim result.steps == repeat.due.size
 
   // Each stamp makes a stitch, and that's only tight if a strum was in time with the stamp.
   claim result.stitches.size >= repeat.stamps.size
@@ -199,7 +201,8 @@ fn sew_with(repeat: Repeat, unstamped: [Int]) -> Petal {
     stitches.push(Stitch { kind: if is_carried { :tight } else { :gap }, at })
   }
 
-  Petal { snags: max(repeat.strums.size - stitches.size, 0), stitches, is_kept: repeat.is_kept() }
+  snags = max(repeat.strums.size - stitches.size, 0)
+  Petal { stitches, steps: repeat.due.size, snags, is_kept: repeat.is_kept() }
 }
 
 fn times_of(steps: [Step]) -> List<Int> { steps.map(step => step.at) }
@@ -244,7 +247,7 @@ fn stand_in_turn(stamps: [Int], due: [Int]) -> Bool {
 
 pub fn Petal.count(self, kind: Kind) -> Int { @stitches.count(stitch => stitch.kind == kind) }
 
-pub fn Petal.guitarist_points(self) -> Int { max(@count(:tight) - @snags, 0) }
+pub fn Petal.guitarist_points(self) -> Int { max(min(@count(:tight), @steps) - @snags, 0) }
 
 pub fn Petal.dancer_points(self) -> Int {
   if @is_kept { points_for_a_loop * @count(:loose) } else { 0 }
@@ -255,6 +258,15 @@ pub proof fn only_a_kept_phrase_pays(repeat: Repeat) {
     sew(repeat).dancer_points() == 3 * sew(repeat).count(:loose)
   } else {
     sew(repeat).dancer_points() == 0
+  }
+}
+
+// The limit never costs the guitarist anything in a repeat that keeps to the phrase.
+pub proof fn a_step_pays_at_most_a_point(repeat: Repeat) {
+  spec petal = sew(repeat)
+  claim 0 <= petal.guitarist_points() <= repeat.due.size
+  claim if keeps_to(repeat.due, repeat.stamps) {
+    petal.guitarist_points() == max(petal.count(:tight) - petal.snags, 0)
   }
 }
 

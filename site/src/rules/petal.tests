@@ -92,6 +92,20 @@ test "a strum too many is still a snag when a step is dropped" {
   expect points(petal) == (0, 2)
 }
 
+test "every stamp is sewn, but a petal pays at most a point a step, and snags come off after" {
+  mashed = [0, 150, 300, 450, 600, 752]
+  petal = sew(on_heels([0, 376, 752], mashed, mashed))
+  expect kinds(petal) == List.filled(6, Kind.tight) and points(petal) == (0, 3)
+
+  snagged = sew(on_heels([0, 376, 752], mashed, mashed + [900]))
+  expect snagged.snags == 1 and points(snagged) == (0, 2)
+}
+
+test "strums on dropped steps count toward that limit" {
+  petal = sew(on_heels([0, 376, 752], [0, 120], [0, 120, 376, 752]))
+  expect kinds(petal) == List.filled(4, Kind.tight) and points(petal) == (0, 3)
+}
+
 test "three stamps can't stand for eight steps" {
   due = due_in(1, [200; 7])
   expect due == List.filled_by(8, i => i * 188)

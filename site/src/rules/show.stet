@@ -73,8 +73,8 @@ spec fn is_dancing_in(number: Int, player: Player) -> Bool {
   (number == 0 or number == 2) == (player == :lola)
 }
 
-// A dancer has 3 for each loop of a kept repeat. A guitarist has each petal's tight stitches less
-// its snags, but nothing for one that was unraveled.
+// A dancer has 3 for each loop of a kept repeat. A guitarist has each petal's tight stitches, up to
+// one a step, less its snags, but nothing for one that was unraveled.
 spec fn earned(dance: Dance, is_dancer: Bool) -> Int {
   if is_dancer {
     return dance.petals.sum(petal => if petal.is_kept {
@@ -86,7 +86,10 @@ spec fn earned(dance: Dance, is_dancer: Bool) -> Int {
 
   whole = dance.petals.size - (if dance.phase is :over(:caught, _) { 1 } else { 0 })
   dance.petals[..whole].sum(
-    petal => max(petal.stitches.count(stitch => stitch.kind == :tight) - petal.snags, 0)
+    petal => max(
+      min(petal.stitches.count(stitch => stitch.kind == :tight), petal.steps) - petal.snags,
+      0,
+    )
   )
 }
 
