@@ -2,7 +2,7 @@
 // rules in README.md, with its own numbers, so that a slip in the code can't change it too.
 import ./dance { Dance, Move }
 import ./lap { Lap }
-import ./petal { Repeat }
+import ./petal { Repeat, is_latest }
 import ./phrase { Step, at_pace }
 
 pub spec fn last_due(lap: Lap) -> Int { lap.repeat.due[lap.repeat.due.size - 1].at }
@@ -120,6 +120,7 @@ spec fn has_added(before: Lap, after: Lap, move: Move, at: Int) -> Bool {
     and after.start == before.start
     and match move {
       :stamp(foot) => is_permutation(after.repeat.stamps, stamps + [Step { foot, at }])
+        and (if is_latest(at, stamps) { after.repeat.stamps == stamps + [Step { foot, at }] })
         and after.repeat.strums == strums
       :strum => is_permutation(after.repeat.strums, strums + [at]) and after.repeat.stamps == stamps
       :raise_arm => after.repeat == before.repeat
@@ -137,4 +138,66 @@ pub proof fn a_raised_arm_stops_the_dance(before: Dance, after: Dance, now: Int)
       and now >= max(last_due(lap) + 400, finish_of(lap) + 101) {
     after.phase is :silent(_, _) | :over(_, _) and after.petals.size == lap.round
   }
+}
+
+// The dance has been brought up to this time, and has no stamp or arm from after it.
+pub spec fn is_current(dance: Dance, now: Int) -> Bool {
+  not is_overdue(dance, now)
+    and (if dance.arm_raised_at is some(raised) { raised <= now })
+    and if dance.phase is :dancing(lap) { is_latest(now, lap.repeat.stamps) }
+}
+
+// The earliest repeat whose first step isn't yet due.
+pub spec fn next_repeat(dance: Dance, now: Int) -> Int {
+  :dancing(lap) = dance.phase else return dance.petals.size + 1
+  if now < lap.repeat.due[0].at { max(lap.round, 1) } else { lap.round + 1 }
+}
+
+// This repeat is the last, and no press that's made from now on can change that.
+pub spec fn must_end_with(dance: Dance, round: Int, now: Int) -> Bool {
+  last_repeat(dance) == round and match dance.phase {
+    :inventing(_) => false
+    :dancing(lap) => {
+      may_yet_finish = lap.repeat.stamps.size < lap.repeat.due.size and now <= last_due(lap) + 200
+      lap.round > 0
+        and dance.arm_raised_at is not none
+        and is_latest(now, lap.repeat.stamps)
+        and (lap.round == round or not may_yet_finish)
+    }
+    :silent(_, _) | :over(_, _) => true
+  }
+}
+
+// Time has passed until `at`, or a press that was made then has been heard.
+spec fn follows(before: Dance, after: Dance, at: Int) -> Bool {
+  has_waited(before, after, at) or any move: Move { has_heard(before, after, move, at) }
+}
+
+// After "Once more", whatever is pressed in order of time, the next repeat is the last. Until its
+// petal is sewn, there's no silence and nobody is caught.
+pub proof fn once_more_is_kept(dances: [Dance], times: [Int]) {
+  require dances.size == times.size > 0
+  require is_current(dances[0], times[0]) and dances[0].has_one_more(times[0])
+  require every i in 1..dances.size {
+    times[i - 1] <= times[i] and follows(dances[i - 1], dances[i], times[i])
+  }
+
+  spec promised = next_repeat(dances[0], times[0])
+  spec last = dances.size - 1
+  claim must_end_with(dances[last], promised, times[last])
+  claim match dances[last].phase {
+    :inventing(_) => false
+    :dancing(lap) => lap.round <= promised
+    :silent(_, _) | :over(_, _) => dances[last].petals.size == promised
+  }
+
+  if last > 0 {
+    once_more_is_kept(dances[..last], times[..last])
+    the_end_stays_put(dances[last - 1], dances[last], promised, times[last - 1], times[last])
+  }
+}
+
+proof fn the_end_stays_put(before: Dance, after: Dance, round: Int, now: Int, at: Int) {
+  require must_end_with(before, round, now) and now <= at and follows(before, after, at)
+  claim must_end_with(after, round, at)
 }

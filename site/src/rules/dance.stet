@@ -1,5 +1,8 @@
 // One dance, from the first stamp of its phrase to the silence at its end.
-import ./course { deadline, has_heard, has_waited, is_overdue, last_due, last_repeat }
+import ./course {
+  deadline, has_heard, has_waited, is_current, is_overdue, last_due, last_repeat, must_end_with,
+  next_repeat,
+}
 import ./lap { Lap }
 import ./petal { Petal, Repeat, finishes, sew }
 import ./phrase {
@@ -85,6 +88,8 @@ pub fn Dance.stop_in(self, lap: Lap) -> Int? {
 
 // Whether the arm has settled which repeat is the last, and its first step is still to come.
 pub fn Dance.has_one_more(self, now: Int) -> Bool {
+  claim if is_current(self, now) { result == must_end_with(self, next_repeat(self, now), now) }
+
   :dancing(lap) = @phase else return false
   if lap.is_count_in() or @arm_raised_at is none { return false }
   if @stop_in(lap) is none { not lap.awaits_last_stamp(now) } else { now < lap.first_step_at() }

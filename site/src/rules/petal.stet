@@ -34,7 +34,14 @@ pub fn Repeat.add_stamp(edit self, stamp: Step) {
   claim is_permutation(@stamps, old @stamps + [stamp])
   claim @due == old @due and @strums == old @strums
 
+  // Stamps in the same millisecond stay in the order that they're reported.
+  claim if is_latest(stamp.at, old @stamps) { @stamps == old @stamps + [stamp] }
+
   @stamps.insert(@stamps.partition_point(other => other.at <= stamp.at), stamp)
+}
+
+pub spec fn is_latest(at: Int, stamps: [Step]) -> Bool {
+  every stamp in stamps { stamp.at <= at }
 }
 
 pub fn Repeat.add_strum(edit self, at: Int) {
