@@ -139,6 +139,13 @@ await test("both say it when the arm goes up by itself, and the stage's is the l
   await expectOnceMore(tab, 12_020, false);
 });
 
+await test("if both mash through the longest dance, the guitarist gets just a point a step", async (tab) => {
+  const mashed = Array.from({ length: 340 }, (_, i) => 14_400 + i * 125);
+  await tab.play({ d: Array.from({ length: 8 }, (_, i) => i * 899) });
+  await tab.play({ d: mashed, j: mashed });
+  expectEqual([await tab.scoresAt(58_000), tab.texts(".prompt h2")], [[0, 64], ["No trap"]]);
+});
+
 await test("the saved picture has each dance's stitches and slips, and the final scores", async (tab) => {
   const [first, second, third] = due[0];
   const stamps = [...phrase, ...due[0]];
