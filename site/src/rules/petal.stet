@@ -1,5 +1,5 @@
 // How one repeat of the phrase becomes a petal, and what the petal is worth to each player.
-import ./phrase { Step }
+import ./phrase { Step, count_quick }
 import ./timing {
   allowance, can_meet_all, is_in_order, is_in_reach, is_in_time, is_sharing, pair_up, unmet,
 }
@@ -121,7 +121,14 @@ pub data Stitch { kind: Kind, at: Int }
 
 // `steps` counts the phrase's steps, and `snags` the strums that were more than the petal had
 // stitches for.
-pub data Petal { stitches: List<Stitch>, steps: Size, snags: Size, is_kept: Bool }
+pub data Petal {
+  stitches: List<Stitch>,
+  steps: Size,
+  quick_steps: Size,
+  snags: Size,
+  is_kept: Bool,
+  is_finished: Bool,
+}
 
 pub fn sew(repeat: Repeat) -> Petal {
   claim result.is_kept == keeps_to(repeat.due, repeat.stamps)
@@ -208,8 +215,14 @@ fn sew_with(repeat: Repeat, unstamped: [Int]) -> Petal {
     stitches.push(Stitch { kind: if is_carried { :tight } else { :gap }, at })
   }
 
-  snags = max(repeat.strums.size - stitches.size, 0)
-  Petal { stitches, steps: repeat.due.size, snags, is_kept: repeat.is_kept() }
+  Petal {
+    stitches,
+    steps: repeat.due.size,
+    quick_steps: count_quick(repeat.due),
+    snags: max(repeat.strums.size - stitches.size, 0),
+    is_kept: repeat.is_kept(),
+    is_finished: repeat.is_finished(),
+  }
 }
 
 fn times_of(steps: [Step]) -> List<Int> { steps.map(step => step.at) }

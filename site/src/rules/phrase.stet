@@ -14,6 +14,9 @@ const shortest_rest = 800
 
 pub const most_repeats = 8
 
+// A step that's due within this long of the one before it is quick.
+pub const quick_gap = 300
+
 // Round 0 is the phrase as it was invented, and the later rounds are its repeats.
 pub type Round = Int where 0 <= it <= most_repeats
 
@@ -31,6 +34,19 @@ pub spec fn are_spaced(steps: [Step]) -> Bool {
   every j in 0..steps.size {
     every i in 0..j { steps[i].at + 100 <= steps[j].at }
   }
+}
+
+pub fn is_quick(steps: [Step], i: Int) -> Bool {
+  i > 0 and steps[i].at - steps[i - 1].at <= quick_gap
+}
+
+pub fn count_quick(steps: [Step]) -> Size {
+  var count = 0
+  for i in 0..steps.size {
+    if is_quick(steps, i) { count += 1 }
+  }
+
+  count
 }
 
 pub fn Phrase.of(stamps: [Step]) -> Phrase? {
