@@ -36,8 +36,10 @@ test "a strum into the silence unravels the last petal, and then the roles swap"
   invent(tab, "d f d")
   first_repeat(tab, "dj f dk")
   play(tab, "dj fke dj - j", 352ms)
-  expect tab.is_visible("Mateo strummed into the silence, and unraveled 3 points.")
-  expect scores(tab) == ["3", "2"]
+  expect tab.is_visible(
+    "Mateo strummed into the silence, and unraveled 3 points. Lola takes double applause: 12."
+  )
+  expect scores(tab) == ["15", "2"]
 
   tab.press("space")
   tab.press("space")
@@ -45,13 +47,13 @@ test "a strum into the silence unravels the last petal, and then the roles swap"
   expect tab.texts(css(".pad:enabled span")) == ["Down", "Up", "Heel", "Toe", "Arm"]
   invent(tab, "k k j")
   first_repeat(tab, "kd k j")
-  expect scores(tab) == ["4", "8"]
+  expect scores(tab) == ["16", "8"]
 }
 
 test "a whole show names its winner, and can be saved and played again" {
   set_time_limit(180s)
   tab = begin("Two players")
-  for i, beats in ["dej dj dj", "jid j j", "de d dj", "ji j -"] {
+  for i, beats in ["dej dj dj", "jid j j", "de dj dj", "ji j -"] {
     if i > 0 { tab.click("Swap roles") }
     invent(tab, if i % 2 == 0 { "d d d" } else { "j j j" })
     first_repeat(tab, beats)
@@ -59,8 +61,10 @@ test "a whole show names its winner, and can be saved and played again" {
     if i < 3 { expect headline(tab) == "A clean stop" }
   }
 
-  expect headline(tab) == "Mateo wins the shawl, 10 to 7"
-  expect tab.is_visible("Mateo didn't finish the phrase and stop, so the petal holds.")
+  expect headline(tab) == "Mateo wins the shawl, 14 to 10"
+  expect tab.is_visible(
+    "Mateo didn't finish the phrase and stop, so the petal holds. No applause for Mateo."
+  )
   tab.click("Save the shawl")
   expect becomes_true(5s, () => tab.downloads().size == 1)
   expect tab.downloads()[0].name == "catch-my-heels.png" and tab.downloads()[0].body.size > 50_000

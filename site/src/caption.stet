@@ -68,12 +68,21 @@ fn repeating(show: Show, lap: Lap, now: Int, is_house_dancing: Bool) -> Caption 
 fn ending(show: Show, outcome: Outcome) -> Caption {
   (dancer, guitarist) = (show.dancer().title, show.guitarist().title)
   lost = show.dance.unraveled_points().with_noun("point", "points")
-  match outcome {
+  stop = match outcome {
     :held =>
       say("A clean stop", "{guitarist} stopped dead with {dancer}, and the last petal holds.")
     :caught => say("Caught!", "{guitarist} strummed into the silence, and unraveled {lost}.")
     :spoiled => say("No trap", "{dancer} didn't finish the phrase and stop, so the petal holds.")
   }
+
+  say(stop.headline, "{stop.detail} {takings(show)}")
+}
+
+fn takings(show: Show) -> Text {
+  (dancer, paid) = (show.dancer().title, show.dance.applause_paid())
+  if paid == 0 { return "No applause for {dancer}." }
+  if show.dance.is_caught() { return "{dancer} takes double applause: {paid}." }
+  "{dancer} takes {paid} in applause."
 }
 
 fn verdict(show: Show) -> Text {

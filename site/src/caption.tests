@@ -42,14 +42,19 @@ fn watch(arm: Int?, stamps: [Step], strums: [Int]) -> Account {
 
 test "an arm that's raised with the last stamp promises no more" {
   expect watch(752, [heel(0), toe(376), heel(752)], [0, 376, 752, 1480])
-    == Account { once_more: [], ending: "Caught!", petals: 1, guitarist: 0 }
+    == Account { once_more: [], ending: "Caught!", petals: 1, guitarist: 0, dancer: 6 }
 }
 
 test "a later arm means once more, until that repeat's first step is due" {
   arm = each(753, 760, 1300, 1479)
   steps = [heel(0), toe(376), heel(752), heel(1480), toe(1832), heel(2184)]
-  expect watch(arm, steps, steps.map(step => step.at))
-    == Account { once_more: [arm, 1480], ending: "A clean stop", petals: 2, guitarist: 6 }
+  expect watch(arm, steps, steps.map(step => step.at)) == Account {
+    once_more: [arm, 1480],
+    ending: "A clean stop",
+    petals: 2,
+    guitarist: 6,
+    dancer: 6,
+  }
 }
 
 test "nothing is promised while a late last stamp could still end the dance" {
@@ -83,8 +88,8 @@ test "a step that's 200 ms out still finishes the phrase, and one that's 201 ms 
     == Account { once_more: [], ending: "No trap", petals: 1, guitarist: 3 }
 }
 
-test "a finished phrase's loops still need the 100 ms" {
-  (at, dancer) = each((476, 9), (477, 0))
+test "a finished phrase's loops and applause still need the 100 ms" {
+  (at, dancer) = each((476, 9 + 3), (477, 0))
   expect watch(0, [heel(0), toe(at), heel(752)], [])
     == Account { once_more: [], ending: "A clean stop", petals: 1, guitarist: 0, dancer }
 }

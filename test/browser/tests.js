@@ -116,7 +116,7 @@ for (const arm of [4436, 4976]) {
     await expectOnceMore(tab, 5156, false);
     await tab.play({ d: due[1], j: due[1] });
     await expectOnceMore(tab, 6400, false);
-    expectEqual([await tab.scoresAt(8000), tab.texts(".prompt h2")], [[0, 6], ["A clean stop"]]);
+    expectEqual([await tab.scoresAt(8000), tab.texts(".prompt h2")], [[6, 6], ["A clean stop"]]);
   });
 }
 
@@ -173,7 +173,7 @@ await test("the saved picture has each dance's stitches and slips, and the final
     ["tight", "gray loop", "gray loop"],
     ["bare", "bare", "bare"],
   ]);
-  expectEqual(picture.words, ["Lola 8", "Mateo 5"]);
+  expectEqual(picture.words, ["Lola 11", "Mateo 14"]);
 });
 
 await fetch("/report", { method: "POST", body: report.join("\n") });

@@ -2,7 +2,7 @@
 // rules in README.md, with its own numbers, so that a slip in the code can't change it too.
 import ./dance { Dance, Move }
 import ./lap { Lap }
-import ./petal { Repeat, is_latest }
+import ./petal { Repeat, finishes, is_latest, keeps_to }
 import ./phrase { Step, at_pace }
 
 pub spec fn last_due(lap: Lap) -> Int { lap.repeat.due[lap.repeat.due.size - 1].at }
@@ -200,4 +200,24 @@ pub proof fn once_more_is_kept(dances: [Dance], times: [Int]) {
 proof fn the_end_stays_put(before: Dance, after: Dance, round: Int, now: Int, at: Int) {
   require must_end_with(before, round, now) and now <= at and follows(before, after, at)
   claim must_end_with(after, round, at)
+}
+
+pub spec fn quick_steps_in(due: [Step]) -> Int {
+  range_list(0, due.size).count(i => i > 0 and due[i].at <= due[i - 1].at + 300)
+}
+
+// The applause that's at stake after these repeats.
+pub spec fn built_up(repeats: [Repeat]) -> Int {
+  last = repeats.last() else return 0
+  if not finishes(last) { return 0 }
+  gain = if keeps_to(last.due, last.stamps) { last.due.size + quick_steps_in(last.due) } else { 0 }
+  built_up(repeats[..repeats.size - 1]) + gain
+}
+
+pub spec fn applause_owed(dance: Dance) -> Int {
+  match dance.phase {
+    :over(:held, _) => built_up(dance.repeats)
+    :over(:caught, _) => 2 * built_up(dance.repeats)
+    else => 0
+  }
 }

@@ -1,4 +1,5 @@
 // One dance, from the first stamp of its phrase to the silence at its end.
+import ./applause { at_stake }
 import ./course {
   deadline, has_heard, has_waited, is_current, is_overdue, last_due, last_repeat, must_end_with,
   next_repeat,
@@ -19,7 +20,11 @@ const silence_length = 1500
 pub type Move = stamp(Foot) | strum | raise_arm
 
 // A stop is spoiled if the dancer doesn't finish her phrase, or stamps in her own silence.
-pub type Outcome = held | caught | spoiled
+pub table Outcome | applause_times: Int {
+  held            | 1
+  caught          | 2
+  spoiled         | 0
+}
 
 pub type Phase =
   | inventing(stamps: List<Step>)
@@ -66,7 +71,15 @@ pub fn Dance.new() -> Dance {
 
 pub fn Dance.is_caught(self) -> Bool { @phase is :over(:caught, _) }
 
-pub fn Dance.dancer_points(self) -> Int { @petals.sum(petal => petal.dancer_points()) }
+pub fn Dance.dancer_points(self) -> Int { @loop_points() + @applause_paid() }
+
+pub fn Dance.loop_points(self) -> Int { @petals.sum(petal => petal.dancer_points()) }
+
+// This follows from how the dance ended, so it's put right whenever that is.
+pub fn Dance.applause_paid(self) -> Int {
+  :over(outcome, _) = @phase else return 0
+  outcome.applause_times * at_stake(@petals)
+}
 
 pub fn Dance.guitarist_points(self) -> Int {
   @petals.sum(petal => petal.guitarist_points()) - @unraveled_points()
@@ -193,7 +206,7 @@ pub fn Dance.play(edit self, move: Move, at: Int) {
   spec is_let_off =
     move is :stamp(_) and (old @phase) is :over(:caught, strum) and -100 <= at - strum <= 100
   claim @is_caught() == ((old @is_caught() or is_trapped) and not is_let_off)
-  claim @dancer_points() == old @dancer_points()
+  claim @loop_points() == old @loop_points()
   claim @guitarist_points()
     == old @guitarist_points()
       - (if is_trapped { @petals[@petals.size - 1].guitarist_points() } else { 0 })

@@ -72,7 +72,7 @@ test "strums into the silence unravel the last petal, and only that one" {
   dance.make(:strum, 6500)
   dance.make(:strum, 6800)
   expect dance.phase == :over(:caught, 6500)
-  expect (dance.dancer_points(), dance.guitarist_points()) == (3, 2)
+  expect (dance.dancer_points(), dance.guitarist_points()) == (3 + 12, 2)
 }
 
 test "an arm raised at the last moment still gives the guitarist time to see it" {
@@ -206,10 +206,12 @@ test "two players within the allowance sew a perfect carnation" (
 
   dance.advance(at + 900)
   steps = dance.lap().phrase.steps.size
+  var quick = 0
   for round in 1..=8 {
     dance.advance(dance.lap().end())
     expect (dance.arm_raised_at is not none) == (round == 8)
     due = dance.lap().repeat.due
+    quick += due.count(step => due.any(other => 0 < step.at - other.at <= 300))
     moves = due.map(step => (Move.stamp(:heel), step.at + lean))
       + due.map(step => (Move.strum, step.at + lean + lag))
     for (move, time) in moves.sorted_by(((_, time)) => time) { dance.make(move, time) }
@@ -217,7 +219,8 @@ test "two players within the allowance sew a perfect carnation" (
 
   dance.advance(600_000)
   expect dance.petals.all(petal => petal.is_kept) and dance.phase is :over(:held, _)
-  expect (dance.dancer_points(), dance.guitarist_points()) == (0, 8 * steps)
+  expect (dance.loop_points(), dance.guitarist_points()) == (0, 8 * steps)
+  expect dance.dancer_points() == 8 * steps + quick
 }
 
 test "presses score by their times, in whatever order they're reported" {

@@ -1,5 +1,5 @@
 // A whole game: four dances, with the roles swapped after each.
-import ./course { has_heard, has_waited, is_overdue }
+import ./course { applause_owed, has_heard, has_waited, is_overdue }
 import ./dance { Dance, Move }
 import ./petal { keeps_to, sew }
 
@@ -73,11 +73,11 @@ spec fn is_dancing_in(number: Int, player: Player) -> Bool {
   (number == 0 or number == 2) == (player == :lola)
 }
 
-// A dancer has 3 for each loop of a kept repeat. A guitarist has each petal's tight stitches, up to
-// one a step, less its snags, but nothing for one that was unraveled.
+// A dancer has her applause, and 3 for each loop of a kept repeat. A guitarist has each petal's
+// tight stitches, up to one a step, less its snags, but nothing for one that was unraveled.
 spec fn earned(dance: Dance, is_dancer: Bool) -> Int {
   if is_dancer {
-    return dance.petals.sum(petal => if petal.is_kept {
+    return applause_owed(dance) + dance.petals.sum(petal => if petal.is_kept {
       3 * petal.stitches.count(stitch => stitch.kind == :loose)
     } else {
       0

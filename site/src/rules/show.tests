@@ -22,7 +22,7 @@ test "the players take turns to dance, and their points follow them" {
     _ = show.swap_roles()
   }
 
-  expect scores == [(3, 2), (3, 11), (3, 14), (4, 20)]
+  expect scores == [(6, 2), (6, 14), (9, 17), (10, 26)]
   expect show.is_over() and show.leader() == :mateo
 }
 
