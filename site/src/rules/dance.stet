@@ -81,6 +81,16 @@ pub fn Dance.applause_paid(self) -> Int {
   outcome.applause_times * at_stake(@petals)
 }
 
+// The last petal has no tally until the dance is over, since an early one would give the stop away.
+pub fn Dance.tallied_petals(self) -> [Petal] {
+  if @phase is :silent(_, _) { @petals[..@petals.size - 1] } else { @petals }
+}
+
+// The figure on the meter.
+pub fn Dance.applause_shown(self) -> Int {
+  if @phase is :over(_, _) { @applause_paid() } else { at_stake(@tallied_petals()) }
+}
+
 pub fn Dance.guitarist_points(self) -> Int {
   @petals.sum(petal => petal.guitarist_points()) - @unraveled_points()
 }
