@@ -1,10 +1,19 @@
 // The applause that a dancer builds up, and has to stop to collect.
-import ./petal { Petal }
+import ./course { built_up, quick_steps_in }
+import ./petal { Petal, Repeat, finishes, keeps_to }
 
 // What's at stake once these petals have been sewn.
 pub fn at_stake(petals: [Petal]) -> Int {
+  claim every repeats: List<Repeat> {
+    if are_records_of(petals, repeats) { result == built_up(repeats[..petals.size]) }
+  }
+
   var applause = 0
-  for petal in petals {
+  for done, petal in petals {
+    invariant every repeats: List<Repeat> {
+      if are_records_of(petals, repeats) { applause == built_up(repeats[..done]) }
+    }
+
     if petal.is_kept {
       applause += petal.steps + petal.quick_steps
     } else if not petal.is_finished {
@@ -13,4 +22,35 @@ pub fn at_stake(petals: [Petal]) -> Int {
   }
 
   applause
+}
+
+// The petals tell how the first of these repeats were danced.
+spec fn are_records_of(petals: [Petal], repeats: [Repeat]) -> Bool {
+  petals.size <= repeats.size and every i, petal in petals {
+    petal.is_kept == keeps_to(repeats[i].due, repeats[i].stamps)
+      and petal.is_finished == finishes(repeats[i])
+      and petal.steps == repeats[i].due.size
+      and petal.quick_steps == quick_steps_in(repeats[i].due)
+  }
+}
+
+// No repeat is worth more than twice its steps, and one that strayed from the phrase is worth none.
+pub proof fn only_kept_repeats_earn(repeats: [Repeat]) {
+  claim 0 <= built_up(repeats) <= repeats.sum(repeat => if keeps_to(repeat.due, repeat.stamps) {
+    2 * repeat.due.size
+  } else {
+    0
+  })
+
+  if repeats.size > 0 { only_kept_repeats_earn(repeats[..repeats.size - 1]) }
+}
+
+// After a repeat that she didn't finish, it's as if the dance had only then begun.
+pub proof fn none_survives_an_unfinished_repeat(repeats: [Repeat], unfinished: Int) {
+  require 0 <= unfinished < repeats.size and not finishes(repeats[unfinished])
+  claim built_up(repeats) == built_up(repeats[unfinished + 1..])
+
+  if unfinished < repeats.size - 1 {
+    none_survives_an_unfinished_repeat(repeats[..repeats.size - 1], unfinished)
+  }
 }

@@ -1,8 +1,8 @@
 // One dance, from the first stamp of its phrase to the silence at its end.
 import ./applause { at_stake }
 import ./course {
-  deadline, has_heard, has_waited, is_current, is_overdue, last_due, last_repeat, must_end_with,
-  next_repeat,
+  applause_owed, built_up, deadline, has_heard, has_waited, is_current, is_overdue, last_due,
+  last_repeat, must_end_with, next_repeat,
 }
 import ./lap { Lap }
 import ./petal { Petal, Repeat, finishes, sew }
@@ -53,15 +53,16 @@ pub type Dance {
   claim if @phase is :silent(lap, from) {
     every stamp in lap.repeat.stamps { stamp.at + 100 < from }
   }
-  // No trap is set, and nobody is caught, unless she finished the last repeat.
-  claim if @phase is :silent(_, _) | :over(:caught, _) {
+  // No trap is set, nobody is caught and no stop is clean, unless she finished the last repeat.
+  claim if @phase is :silent(_, _) | :over(:caught | :held, _) {
     @repeats.last() is some(repeat) and finishes(repeat)
   }
   // There's one petal for each repeat that has been danced.
   claim match @phase {
     :inventing(_) => @petals.size == 0
     :dancing(lap) => @petals.size == max(lap.round - 1, 0)
-    :silent(_, _) | :over(_, _) => 1 <= @petals.size <= most_repeats
+    :silent(lap, _) => 1 <= @petals.size == lap.round
+    :over(_, _) => 1 <= @petals.size <= most_repeats
   }
   claim if @phase is :inventing(stamps) { stamps.size <= 8 and are_spaced(stamps) }
 
@@ -77,6 +78,13 @@ pub fn Dance.loop_points(self) -> Int { @petals.sum(petal => petal.dancer_points
 
 // This follows from how the dance ended, so it's put right whenever that is.
 pub fn Dance.applause_paid(self) -> Int {
+  claim result == applause_owed(self)
+
+  // She's paid only if she finished the phrase and stopped dead.
+  claim if result != 0 {
+    @phase is :over(:held | :caught, _) and @repeats.last() is some(last) and finishes(last)
+  }
+
   :over(outcome, _) = @phase else return 0
   outcome.applause_times * at_stake(@petals)
 }
@@ -88,6 +96,13 @@ pub fn Dance.tallied_petals(self) -> [Petal] {
 
 // The figure on the meter.
 pub fn Dance.applause_shown(self) -> Int {
+  // In the silence it stays as it was during the last repeat.
+  claim result == match @phase {
+    :inventing(_) => 0
+    :dancing(lap) | :silent(lap, _) => built_up(@repeats[..max(lap.round - 1, 0)])
+    :over(_, _) => applause_owed(self)
+  }
+
   if @phase is :over(_, _) { @applause_paid() } else { at_stake(@tallied_petals()) }
 }
 
@@ -122,6 +137,9 @@ pub fn Dance.has_one_more(self, now: Int) -> Bool {
 pub fn Dance.advance(edit self, now: Int) {
   // Waiting never unravels anything.
   claim @is_caught() == old @is_caught()
+
+  // Nor does it change a dance that's over, or pay its applause again.
+  claim if (old @phase) is :over(_, _) { identical(self, old self) }
 
   // No phase ends early or outlasts its time, and the dance stops after the repeat that the arm
   // chose.
@@ -221,6 +239,16 @@ pub fn Dance.play(edit self, move: Move, at: Int) {
     == old @guitarist_points()
       - (if is_trapped { @petals[@petals.size - 1].guitarist_points() } else { 0 })
       + (if is_let_off { @petals[@petals.size - 1].guitarist_points() } else { 0 })
+
+  // Only that strum pays applause, and only that stamp takes it back. No move pays it again.
+  claim applause_owed(self)
+    == if is_trapped {
+      2 * built_up(@repeats)
+    } else if is_let_off {
+      0
+    } else {
+      applause_owed(old self)
+    }
 
   // Nor is the guitarist left caught by a strum that was in time with the stamp after it.
   claim if move is :stamp(_) and @phase is :over(:caught, strum) { (strum - at).abs() > 100 }

@@ -1,4 +1,5 @@
 // How one repeat of the phrase becomes a petal, and what the petal is worth to each player.
+import ./course { quick_steps_in }
 import ./phrase { Step, count_quick }
 import ./timing {
   allowance, can_meet_all, is_in_order, is_in_reach, is_in_time, is_sharing, pair_up, unmet,
@@ -132,7 +133,8 @@ pub data Petal {
 
 pub fn sew(repeat: Repeat) -> Petal {
   claim result.is_kept == keeps_to(repeat.due, repeat.stamps)
-  claim result.steps == repeat.due.size
+  claim result.is_finished == finishes(repeat)
+  claim result.steps == repeat.due.size and result.quick_steps == quick_steps_in(repeat.due)
 
   // Each stamp makes a stitch, and that's only tight if a strum was in time with the stamp.
   claim result.stitches.size >= repeat.stamps.size

@@ -1,4 +1,5 @@
 // The phrase that a dancer invents, and how it quickens. All times are in milliseconds.
+import ./course { quick_steps_in }
 
 pub const fewest_steps = 3
 pub const most_steps = 8
@@ -41,6 +42,8 @@ pub fn is_quick(steps: [Step], i: Int) -> Bool {
 }
 
 pub fn count_quick(steps: [Step]) -> Size {
+  claim result == quick_steps_in(steps)
+
   var count = 0
   for i in 0..steps.size {
     if is_quick(steps, i) { count += 1 }

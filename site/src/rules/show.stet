@@ -1,4 +1,5 @@
 // A whole game: four dances, with the roles swapped after each.
+import ./applause { only_kept_repeats_earn }
 import ./course { applause_owed, has_heard, has_waited, is_overdue }
 import ./dance { Dance, Move }
 import ./petal { keeps_to, sew }
@@ -118,6 +119,8 @@ spec fn has_mashed(dance: Dance, is_dancer: Bool) -> Bool {
 proof fn a_mashed_dance_earns_nothing(dance: Dance, is_dancer: Bool) {
   require has_mashed(dance, is_dancer)
   claim earned(dance, is_dancer) == 0
+
+  only_kept_repeats_earn(dance.repeats)
 }
 
 pub fn Show.leader(self) -> Player? {
@@ -178,7 +181,26 @@ pub fn Show.swap_roles(edit self) -> Bool {
     identical(self, old self)
   }
 
+  // Applause that has been paid is neither paid again nor handed to the other player.
+  claim every player: Player { @score(player) == old @score(player) }
+
   if @dance.phase is not :over(_, _) or @is_over() { return false }
   @earlier.push(replace(edit @dance, Dance()))
+  prove every player: Player { @score(player) == old @score(player) } by {
+    a_new_dance_adds_nothing(old self, self, player)
+  }
+
   true
+}
+
+proof fn a_new_dance_adds_nothing(before: Show, after: Show, player: Player) {
+  require identical(after.earlier, before.earlier + [before.dance])
+  require after.dance.phase is :inventing(_)
+  claim after.score(player) == before.score(player)
+
+  prove earned(after.dance, true) == 0 and earned(after.dance, false) == 0
+  prove every n in 0..before.dances().size {
+    earned(after.dances()[n], is_dancing_in(n, player))
+      == earned(before.dances()[n], is_dancing_in(n, player))
+  }
 }
