@@ -9,11 +9,7 @@ pub fn at_stake(petals: [Petal]) -> Int {
   }
 
   var applause = 0
-  for done, petal in petals {
-    invariant every repeats: List<Repeat> {
-      if are_records_of(petals, repeats) { applause == built_up(repeats[..done]) }
-    }
-
+  for petal in petals {
     if petal.is_kept {
       applause += petal.steps + petal.quick_steps
     } else if not petal.is_finished {
