@@ -51,17 +51,18 @@ fn animate(canvas: HTMLCanvasElement) {
     brush.at(
       camera.origin,
       scale: camera.scale,
-      () => scene.paint(brush, camera.layout, game.session),
+      () => scene.paint(brush, camera.layout, camera.type_size(density()), game.session),
     )
     _ = await Window.next_frame()
   }
 }
 
+fn density() -> F64 { min(window.device_pixel_ratio, 2.0) }
+
 // Gives the canvas as many pixels as it covers, and says whether that changed it.
 fn resize(canvas: HTMLCanvasElement) -> Bool {
-  density = min(window.device_pixel_ratio, 2.0)
-  width = (F64(canvas.client_width) * density).to_int_clamped(1, 8192)
-  height = (F64(canvas.client_height) * density).to_int_clamped(1, 8192)
+  width = (F64(canvas.client_width) * density()).to_int_clamped(1, 8192)
+  height = (F64(canvas.client_height) * density()).to_int_clamped(1, 8192)
   if canvas.width == width and canvas.height == height { return false }
   canvas.width = width
   canvas.height = height

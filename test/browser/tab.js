@@ -13,7 +13,7 @@ const settle = () => new Promise((resolve) => setTimeout(resolve));
 export class Tab {
   lastFrame = 0;
 
-  // What the latest frame wrote on the stage, and at how many CSS pixels.
+  // What the latest frame wrote on the stage, with its size and its ends in CSS pixels.
   written = [];
 
   static async begin() {
@@ -38,7 +38,9 @@ export class Tab {
     const fillText = pens.fillText;
     pens.fillText = function (words, x, y) {
       const scale = (this.getTransform().d * this.canvas.clientHeight) / this.canvas.height;
-      written.push({ words, size: this.font.match(/([\d.]+)px/)[1] * scale });
+      const middle = (this.getTransform().transformPoint({ x, y }).x * this.canvas.clientWidth) / this.canvas.width;
+      const half = (this.measureText(words).width * scale) / 2;
+      written.push({ words, size: this.font.match(/([\d.]+)px/)[1] * scale, left: middle - half, right: middle + half });
       fillText.call(this, words, x, y);
     };
   }
@@ -99,6 +101,15 @@ export class Tab {
     const scale = Math.min(canvas.width / 1240, canvas.height / 628);
     const [x, y] = [canvas.width / 2 - 415 * scale, canvas.height / 2 - 238 * scale];
     return canvas.getContext("2d").getImageData(x, y, 1, 1).data[3] > 200;
+  }
+
+  async resize(width, height) {
+    Object.assign(this.page.frameElement, { width, height });
+    await this.frame(this.lastFrame);
+  }
+
+  writing(pattern) {
+    return this.written.find(({ words }) => pattern.test(words));
   }
 
   // The size of "Once more" on the stage, or 0 if it isn't there.

@@ -130,13 +130,24 @@ await test("both say it when the arm goes up by itself, and the stage's is the l
   await tab.play({ d: phrase });
   await expectOnceMore(tab, 11_812, true);
   for (const [width, height] of [[320, 460], [320, 568], [360, 700], [568, 280], [667, 280], [844, 340]]) {
-    Object.assign(tab.page.frameElement, { width, height });
+    await tab.resize(width, height);
     await expectOnceMore(tab, 12_019, true);
     const captionSize = parseFloat(tab.page.getComputedStyle(tab.all(".prompt p")[0]).fontSize);
     expectEqual([width, height, tab.onceMoreSize() > captionSize], [width, height, true]);
   }
 
   await expectOnceMore(tab, 12_020, false);
+});
+
+await test("on a phone held either way, even the longest tallies are 11 px, and lie apart", async (tab) => {
+  await tab.play({ d: phrase, j: Array.from({ length: 15 }, (_, i) => 3400 + i * 90) });
+  await tab.runUntil(5250);
+  for (const [width, height] of [[568, 320], [390, 800]]) {
+    await tab.resize(width, height);
+    const [hers, his] = [tab.writing(/^Off the phrase$/), tab.writing(/^3 tight, 12 snags/)];
+    expectEqual([width, hers.size >= 11, his.size >= 11], [width, true, true]);
+    expectEqual([width, 0 < hers.left, hers.right + his.size < his.left, his.right < width], [width, true, true, true]);
+  }
 });
 
 await test("if both mash through the longest dance, the guitarist gets just a point a step", async (tab) => {

@@ -2,16 +2,39 @@
 import ../rules/show { Player }
 import ./geometry { Point, xy }
 
-pub data Layout { width: F64, top: F64, bottom: F64, feet: Point, text_scale: F64 = 1.0 }
+pub const text_size = 19.0
+
+// In CSS pixels. The tallies and the meter grow to this on a small screen, as far as they have
+// room.
+const legible_type = 11.5
+
+pub data Layout {
+  width: F64,
+  top: F64,
+  bottom: F64,
+  feet: Point,
+  tally: Point,
+  largest_type: F64,
+  text_scale: F64 = 1.0,
+}
 
 // A wide screen has the artists on either side of the shawl, and a tall one has them below it.
-const wide = Layout { width: 1240.0, top: -236.0, bottom: 392.0, feet: xy(450.0, 358.0) }
+const wide = Layout {
+  width: 1240.0,
+  top: -236.0,
+  bottom: 392.0,
+  feet: xy(450.0, 358.0),
+  tally: xy(190.0, 354.0),
+  largest_type: 40.0,
+}
 
 const tall = Layout {
   width: 840.0,
   top: -250.0,
   bottom: 800.0,
   feet: xy(235.0, 765.0),
+  tally: xy(190.0, 212.0),
+  largest_type: 29.0,
   text_scale: 1.3,
 }
 
@@ -31,6 +54,11 @@ pub fn Camera.fit(size: Point) -> Camera {
 }
 
 fn Layout.scale_in(self, size: Point) -> F64 { min(size.x / @width, size.y / (@bottom - @top)) }
+
+// The size of a tally's type, on a canvas with this many pixels to a CSS pixel.
+pub fn Camera.type_size(self, density: F64) -> F64 {
+  (legible_type * density / @scale).clamp(text_size * @layout.text_scale, @layout.largest_type)
+}
 
 pub fn Camera.top_left(self) -> Point { @origin / -@scale }
 

@@ -11,7 +11,7 @@ import ./hoop
 import ./layout { Layout, side_of }
 import ./speech
 
-pub fn paint(brush: Brush, layout: Layout, session: Session) {
+pub fn paint(brush: Brush, layout: Layout, type_size: F64, session: Session) {
   show = session.show
   now = session.now
   for number in embroidery.resting_count(session)..=show.earlier.size {
@@ -20,7 +20,10 @@ pub fn paint(brush: Brush, layout: Layout, session: Session) {
 
   brush.faded(1.0 - embroidery.finale(show, now), () => hoop.paint(brush, show, now))
   for player in Player.all { artist(brush, layout, session, player) }
-  for player in Player.all { speech.paint(brush, layout, show, player, now) }
+  for player in Player.all {
+    speech.paint_tally(brush, layout, type_size, show, player, now)
+    speech.paint_quip(brush, layout, show, player, now)
+  }
 }
 
 fn artist(brush: Brush, layout: Layout, session: Session, player: Player) {

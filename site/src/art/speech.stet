@@ -3,23 +3,24 @@ import ../banter { Remark }
 import ../rules/show { Player, Show }
 import ./brush { Brush }
 import ./geometry { Point, progress, xy }
-import ./layout { Layout, side_of }
+import ./layout { Layout, side_of, text_size }
 import ./silk { color_of, ink, ivory }
 
-const text_size = 19.0
+pub fn paint_tally(brush: Brush, layout: Layout, size: F64, show: Show, player: Player, now: Int) {
+  tally = banter.tally(show, player) else return
 
-pub fn paint(brush: Brush, layout: Layout, show: Show, player: Player, now: Int) {
+  // A long one moves outward, to keep to its own half of the stage.
+  across = max(layout.tally.x, brush.width_of(tally.words, size) / 2.0 + size)
+  rise = 10.0 * progress(now - tally.at, 300)
+  place = xy(side_of(player) * across, layout.tally.y + 10.0 - rise)
+  brush.faded(
+    opacity(tally, now),
+    () => label(brush, tally.words, place, ink, color_of(player), size: size),
+  )
+}
+
+pub fn paint_quip(brush: Brush, layout: Layout, show: Show, player: Player, now: Int) {
   side = side_of(player)
-  if banter.tally(show, player) is some(tally) {
-    place = xy(side * 190.0, 222.0 - 10.0 * progress(now - tally.at, 300))
-    brush.at(place, scale: layout.text_scale, () => {
-      brush.faded(
-        opacity(tally, now),
-        () => label(brush, tally.words, xy(0, 0), ink, color_of(player)),
-      )
-    })
-  }
-
   quip = banter.quip(show, player) else return
   feet = xy(side * layout.feet.x, layout.feet.y)
   brush.faded(opacity(quip, now), () => {
@@ -55,8 +56,8 @@ fn opacity(remark: Remark, now: Int) -> F64 {
   progress(age, 120) - progress(age - remark.lasts, 250)
 }
 
-fn label(brush: Brush, words: Str, center: Point, paper: Str, color: Str) {
-  half = xy(brush.width_of(words, text_size) / 2.0, 0)
-  brush.line([center - half, center + half], paper, 36)
-  brush.write(words, center + xy(0, 1), text_size, color)
+fn label(brush: Brush, words: Str, center: Point, paper: Str, color: Str, size: F64 = text_size) {
+  half = xy(brush.width_of(words, size) / 2.0, 0)
+  brush.line([center - half, center + half], paper, size + 17.0)
+  brush.write(words, center + xy(0, 1), size, color)
 }
