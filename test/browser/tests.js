@@ -139,15 +139,53 @@ await test("both say it when the arm goes up by itself, and the stage's is the l
   await expectOnceMore(tab, 12_020, false);
 });
 
-await test("on a phone held either way, even the longest tallies are 11 px, and lie apart", async (tab) => {
+await test("on a phone held either way, the meter and even the longest tallies are 11 px, and lie apart", async (tab) => {
   await tab.play({ d: phrase, j: Array.from({ length: 15 }, (_, i) => 3400 + i * 90) });
   await tab.runUntil(5250);
   for (const [width, height] of [[568, 320], [390, 800]]) {
     await tab.resize(width, height);
     const [hers, his] = [tab.writing(/^Off the phrase$/), tab.writing(/^3 tight, 12 snags/)];
-    expectEqual([width, hers.size >= 11, his.size >= 11], [width, true, true]);
+    const sizes = [hers, his, tab.writing(/^Applause/)].map(({ size }) => size >= 11);
+    expectEqual([width, sizes], [width, [true, true, true]]);
     expectEqual([width, 0 < hers.left, hers.right + his.size < his.left, his.right < width], [width, true, true, true]);
   }
+});
+
+// The meter, and the dancer's tally if it's up.
+async function meterAt(tab, at) {
+  await tab.runUntil(at - 1);
+  await tab.frame(at);
+  return [tab.writing(/^Applause/).words, tab.writing(/loop|phrase/)?.words];
+}
+
+await test("the meter takes in a repeat with its tally, and holds still through the silence", async (tab) => {
+  await tab.play({ d: [...phrase, ...due[0]], j: due[0] });
+  expectEqual(await meterAt(tab, 4803), ["Applause 0", undefined]);
+  expectEqual(await meterAt(tab, 4805), ["Applause 3", "No loops"]);
+  await tab.play({ d: due[1], j: due[1], e: [5156] });
+  for (const at of [6060, 6061, 6212, 7711]) expectEqual((await meterAt(tab, at))[0], "Applause 3");
+  expectEqual(await tab.scoresAt(7711), [0, 6]);
+  expectEqual(await meterAt(tab, 7713), ["Applause 6", "No loops"]);
+  expectEqual(await tab.scoresAt(7713), [6, 6]);
+  await tab.click("Swap roles");
+  expectEqual(await meterAt(tab, 7800), ["Applause 0", undefined]);
+});
+
+await test("the most daring dance, with a catch, pays 240", async (tab) => {
+  const invented = Array.from({ length: 8 }, (_, i) => i * 180);
+  const steps = [];
+  for (let round = 1, start = 4320; round <= 8; round++) {
+    const paced = (time) => Math.floor((time * (100 - 6 * round)) / 100);
+    steps.push(...invented.map((at) => start + paced(450) + paced(at)));
+    start += paced(2160);
+  }
+
+  await tab.play({ d: [...invented, ...steps], j: [...steps, steps[63] + 500] });
+  expectEqual(await tab.scoresAt(steps[63] + 2000), [240, 56]);
+  expectEqual(tab.writing(/^Applause/).words, "Applause 240");
+  expectEqual(tab.texts(".prompt p"), [
+    "Mateo strummed into the silence, and unraveled 8 points. Lola takes double applause: 240.",
+  ]);
 });
 
 await test("if both mash through the longest dance, the guitarist gets just a point a step", async (tab) => {

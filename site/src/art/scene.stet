@@ -9,11 +9,13 @@ import ./embroidery
 import ./geometry { xy }
 import ./hoop
 import ./layout { Layout, side_of }
+import ./meter
 import ./speech
 
 pub fn paint(brush: Brush, layout: Layout, type_size: F64, session: Session) {
   show = session.show
   now = session.now
+  meter.paint(brush, type_size, show.dance.applause_shown())
   for number in embroidery.resting_count(session)..=show.earlier.size {
     embroidery.paint(brush, session, number, now)
   }
