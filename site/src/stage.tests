@@ -1,4 +1,5 @@
 // These read the canvas back, a pixel at a time.
+import math { tau }
 import test_tabs { BrowserTab, TestColor, css, wait }
 import ./art/carnation
 import ./art/geometry { Point, polar }
@@ -28,6 +29,43 @@ test "the beads show the phrase's feet, spaced as they were stamped" {
   expect color_at(tab, polar(0.898, 158) + beside_letter) == toe
   expect color_at(tab, polar(1.795, 158) + beside_letter).a == 0
   expect color_at(tab, polar(2.693, 158) + beside_letter) == toe
+}
+
+// Which of the beads at these parts of a turn have a star.
+fn stars(tab: BrowserTab, turns: [F64]) -> List<Bool> {
+  turns.map(turn => {
+    color = color_at(tab, polar(turn * tau, 158) + polar(tau * 3.0 / 8.0, 23))
+    color.a > 200 and color.r < 120 and color.b > 170
+  })
+}
+
+test "a bead has a star while its step is quick, at the pace that the hoop is showing" {
+  set_time_limit(180s)
+  tab = begin("Two players")
+  tab.set_frame_rate(4)
+  invent(tab, "d f d")
+  turns = [0.0, 0.25, 0.5]
+
+  // The fifth repeat begins at 5064, and each look is taken with the spark far from the beads.
+  wait(5050ms)
+  expect headline(tab) == "Petal 4 of 8" and stars(tab, turns) == [false, false, false]
+  wait(1100ms)
+  expect headline(tab) == "Petal 5 of 8" and stars(tab, turns) == [false, true, true]
+}
+
+test "so it has as it's invented and counted in, and a millisecond decides it" {
+  tab = begin("Two players")
+  tab.press("d")
+  for gap in [300ms, 301ms] {
+    wait(gap)
+    tab.press("f")
+  }
+
+  // A turn is 4 s until the phrase is closed, and then its length with its rest.
+  wait(500ms)
+  expect stars(tab, [0.0, 300.0 / 4000.0, 601.0 / 4000.0]) == [false, true, false]
+  wait(600ms)
+  expect stars(tab, [0.0, 300.0 / 1504.0, 601.0 / 1504.0]) == [false, true, false]
 }
 
 // Which of a petal's three ribs are filled with satin. A stray thread can't cover all these points.

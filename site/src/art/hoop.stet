@@ -3,12 +3,12 @@
 import math { tau }
 import ../keys { letter }
 import ../rules/lap { Lap }
-import ../rules/phrase { Foot, Phrase, Step, are_spaced, closing_pause }
+import ../rules/phrase { Foot, Phrase, Step, are_spaced, closing_pause, is_quick }
 import ../rules/show { Player, Show }
 import ../rules/timing { allowance }
 import ./brush { Brush }
 import ./geometry { mix, polar, progress, xy }
-import ./silk { color_of, ink, ivory }
+import ./silk { color_of, ink, ivory, turquoise }
 
 const radius = 158.0
 
@@ -48,9 +48,8 @@ fn sketch(brush: Brush, dancer: Player, stamps: [Step], now: Int) {
   closed_length = Phrase.of(stamps)?.length(0) else open_length
   closing = progress(now - last.at - (closing_pause - 250), 250)
   length = mix(F64(open_length), F64(closed_length), closing)
-  for stamp in stamps {
-    bead(brush, dancer, stamp.foot, tau * F64(stamp.at - stamps[0].at) / length, now - stamp.at)
-  }
+  angles = stamps.map(stamp => tau * F64(stamp.at - stamps[0].at) / length)
+  beads(brush, dancer, stamps, angles, now)
 }
 
 fn clock(brush: Brush, dancer: Player, lap: Lap, now: Int) {
@@ -60,9 +59,7 @@ fn clock(brush: Brush, dancer: Player, lap: Lap, now: Int) {
   }
 
   trail(brush, angle_at(lap, now))
-  for step in lap.repeat.due {
-    bead(brush, dancer, step.foot, angle_at(lap, step.at), now - step.at)
-  }
+  beads(brush, dancer, lap.repeat.due, lap.repeat.due.map(step => angle_at(lap, step.at)), now)
 
   // Pins show where each press really fell: the dancer's outside the rim, and the guitar's inside.
   for stamp in lap.repeat.stamps {
@@ -87,6 +84,21 @@ fn trail(brush: Brush, angle: F64) {
   for i in 1..=6 {
     brush.arc(radius, angle - 0.08 * F64(i), angle, "#fff6dc40", 13.0 - F64(i) * 1.6)
   }
+}
+
+// The stars go on first, so that one can't lie over the bead before it.
+fn beads(brush: Brush, dancer: Player, steps: [Step], angles: [F64], now: Int) {
+  for i, angle in angles {
+    if is_quick(steps, i) { brush.at(polar(angle, radius), () => star(brush)) }
+  }
+
+  for i, step in steps { bead(brush, dancer, step.foot, angles[i], now - step.at) }
+}
+
+// Its points show around a bead that has swollen, and stop short of the flower.
+fn star(brush: Brush) {
+  points = List.filled_by(16, i => polar(F64(i) * tau / 16.0, if i % 2 == 0 { 30.0 } else { 19.0 }))
+  brush.fill("M{points.map(point => point.svg()).join(" L")} Z", turquoise)
 }
 
 // A heel is round and a toe is pointed. Each swells as its moment comes.

@@ -15,6 +15,7 @@ pub const gray = "#8b8794"
 
 pub const cloth = "#0e0b12"
 pub const ivory = "#f8ecd4"
+pub const turquoise = "#4fd6cf"
 pub const ink = "#170d12"
 
 pub table color_of(player: Player) -> Str {
