@@ -13,10 +13,11 @@ const settle = () => new Promise((resolve) => setTimeout(resolve));
 export class Tab {
   lastFrame = 0;
 
-  // What the latest frame wrote on the stage, with its size and its ends in CSS pixels.
+  // What the latest frame wrote on the stage, with the color that was filled in just before it, and
+  // its size and its ends in CSS pixels.
   written = [];
 
-  static async begin() {
+  static async begin(choice = "Two players") {
     const iframe = Object.assign(document.createElement("iframe"), { src: "/", width: 700, height: 500 });
     await new Promise((resolve) => {
       iframe.onload = resolve;
@@ -26,7 +27,7 @@ export class Tab {
     const tab = new Tab(iframe.contentWindow);
     while (!tab.texts("button").includes("Two players")) await tab.frame(0);
     await tab.frame(0);
-    await tab.click("Two players");
+    await tab.click(choice);
     return tab;
   }
 
@@ -35,12 +36,19 @@ export class Tab {
 
     const { written } = this;
     const pens = page.CanvasRenderingContext2D.prototype;
-    const fillText = pens.fillText;
+    const { fill, fillText } = pens;
+    let paper;
+    pens.fill = function (...shape) {
+      paper = this.fillStyle;
+      fill.apply(this, shape);
+    };
+
     pens.fillText = function (words, x, y) {
       const scale = (this.getTransform().d * this.canvas.clientHeight) / this.canvas.height;
       const middle = (this.getTransform().transformPoint({ x, y }).x * this.canvas.clientWidth) / this.canvas.width;
       const half = (this.measureText(words).width * scale) / 2;
-      written.push({ words, size: this.font.match(/([\d.]+)px/)[1] * scale, left: middle - half, right: middle + half });
+      const size = this.font.match(/([\d.]+)px/)[1] * scale;
+      written.push({ words, paper, size, left: middle - half, right: middle + half });
       fillText.call(this, words, x, y);
     };
   }

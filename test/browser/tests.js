@@ -3,9 +3,9 @@ import { Tab } from "./tab.js";
 
 const report = [];
 
-async function test(title, steps) {
+async function test(title, steps, choice) {
   try {
-    await steps(await Tab.begin());
+    await steps(await Tab.begin(choice));
     report.push(`ok: ${title}`);
   } catch (error) {
     report.push(`FAILED: ${title}\n${error.stack}`);
@@ -149,6 +149,33 @@ await test("on a phone held either way, the meter and even the longest tallies a
     expectEqual([width, sizes], [width, [true, true, true]]);
     expectEqual([width, 0 < hers.left, hers.right + his.size < his.left, his.right < width], [width, true, true, true]);
   }
+});
+
+// Each letter on the beads, with the foot that its bead's color stands for.
+async function beadsAt(tab, at) {
+  await tab.runUntil(at);
+  const beads = tab.written.filter(({ words }) => words.length === 1);
+  return [...new Set(beads.map(({ words, paper }) => `${words} ${paper === "#f8ecd4" ? "toe" : "heel"}`))].sort();
+}
+
+await test("against the computer's dance, Mateo's beads show his own keys", async (tab) => {
+  for (const at of [3000, 4000, 9000]) expectEqual(await beadsAt(tab, at), ["J heel", "K toe"]);
+}, "Solo as Mateo");
+
+await test("Lola's show hers, both when she dances and when the computer does", async (tab) => {
+  await tab.play({ d: [0, 800], f: [400], e: [900] });
+  expectEqual(await beadsAt(tab, 2000), ["D heel", "F toe"]);
+  await tab.runUntil(5000);
+  await tab.click("Swap roles");
+  expectEqual(await beadsAt(tab, 9000), ["D heel", "F toe"]);
+}, "Solo as Lola");
+
+await test("between two people, the beads show the dancer's keys", async (tab) => {
+  await tab.play({ d: phrase, e: [900] });
+  await tab.runUntil(5000);
+  await tab.click("Swap roles");
+  await tab.play({ j: [0, 800], k: [400] }, { from: 5000 });
+  expectEqual(await beadsAt(tab, 7000), ["J heel", "K toe"]);
 });
 
 // The meter, and the dancer's tally if it's up.

@@ -4,7 +4,8 @@ import math { tau }
 import ../keys { letter }
 import ../rules/lap { Lap }
 import ../rules/phrase { Foot, Phrase, Step, are_spaced, closing_pause, is_quick }
-import ../rules/show { Player, Show }
+import ../rules/session { Session }
+import ../rules/show { Player }
 import ../rules/timing { allowance }
 import ./brush { Brush }
 import ./geometry { mix, polar, progress, xy }
@@ -12,20 +13,30 @@ import ./silk { color_of, ink, ivory, turquoise }
 
 const radius = 158.0
 
-pub fn paint(brush: Brush, show: Show, now: Int) {
+// The beads are in the dancer's color, and have the letters of the reader's keys.
+data Cast { dancer: Player, reader: Player }
+
+// The computer's keys are no use to a person who's chasing it.
+fn cast_of(session: Session) -> Cast {
+  dancer = session.show.dancer()
+  Cast { dancer, reader: if session.house == [dancer] { dancer.other() } else { dancer } }
+}
+
+pub fn paint(brush: Brush, session: Session) {
+  (show, now, cast) = (session.show, session.now, cast_of(session))
   brush.arc(radius, 0, tau, "#4a2812", 13)
   brush.arc(radius + 3.0, 0, tau, "#8c5a2b", 4)
   brush.arc(radius - 3.0, 0, tau, "#74461f", 4)
   if show.dance.has_one_more(now) { once_more(brush) }
   match show.dance.phase {
-    :inventing(stamps) => sketch(brush, show.dancer(), stamps, now)
-    :dancing(lap) => clock(brush, show.dancer(), lap, now)
-    :silent(lap, _) if now < lap.end() => clock(brush, show.dancer(), lap, now)
+    :inventing(stamps) => sketch(brush, cast, stamps, now)
+    :dancing(lap) => clock(brush, cast, lap, now)
+    :silent(lap, _) if now < lap.end() => clock(brush, cast, lap, now)
     :silent(lap, _) => {
       // The spark runs on into a repeat that never comes, to tempt the guitarist.
       ghost = Lap(lap.phrase, lap.round, lap.end())
       opacity = 1.0 - progress(now - ghost.first_step_at(), 700)
-      brush.faded(opacity, () => clock(brush, show.dancer(), ghost, now))
+      brush.faded(opacity, () => clock(brush, cast, ghost, now))
     }
     :over(_, _) => return
   }
@@ -40,7 +51,7 @@ fn once_more(brush: Brush) {
 }
 
 // The beads of a phrase that's being invented. As it closes, they slide to their final places.
-fn sketch(brush: Brush, dancer: Player, stamps: [Step], now: Int) {
+fn sketch(brush: Brush, cast: Cast, stamps: [Step], now: Int) {
   proved require are_spaced(stamps)
 
   last = stamps.last() else return
@@ -49,25 +60,25 @@ fn sketch(brush: Brush, dancer: Player, stamps: [Step], now: Int) {
   closing = progress(now - last.at - (closing_pause - 250), 250)
   length = mix(F64(open_length), F64(closed_length), closing)
   angles = stamps.map(stamp => tau * F64(stamp.at - stamps[0].at) / length)
-  beads(brush, dancer, stamps, angles, now)
+  beads(brush, cast, stamps, angles, now)
 }
 
-fn clock(brush: Brush, dancer: Player, lap: Lap, now: Int) {
+fn clock(brush: Brush, cast: Cast, lap: Lap, now: Int) {
   for step in lap.repeat.due {
     (from, to) = (angle_at(lap, step.at - allowance), angle_at(lap, step.at + allowance))
     brush.arc(radius, from, to, "#d8b072", 5)
   }
 
   trail(brush, angle_at(lap, now))
-  beads(brush, dancer, lap.repeat.due, lap.repeat.due.map(step => angle_at(lap, step.at)), now)
+  beads(brush, cast, lap.repeat.due, lap.repeat.due.map(step => angle_at(lap, step.at)), now)
 
   // Pins show where each press really fell: the dancer's outside the rim, and the guitar's inside.
   for stamp in lap.repeat.stamps {
-    brush.dot(polar(angle_at(lap, stamp.at), radius + 24.0), 4, color_of(dancer))
+    brush.dot(polar(angle_at(lap, stamp.at), radius + 24.0), 4, color_of(cast.dancer))
   }
 
   for strum in lap.repeat.strums {
-    brush.dot(polar(angle_at(lap, strum), radius - 24.0), 4, color_of(dancer.other()))
+    brush.dot(polar(angle_at(lap, strum), radius - 24.0), 4, color_of(cast.dancer.other()))
   }
 
   spark = polar(angle_at(lap, now), radius)
@@ -87,12 +98,12 @@ fn trail(brush: Brush, angle: F64) {
 }
 
 // The stars go on first, so that one can't lie over the bead before it.
-fn beads(brush: Brush, dancer: Player, steps: [Step], angles: [F64], now: Int) {
+fn beads(brush: Brush, cast: Cast, steps: [Step], angles: [F64], now: Int) {
   for i, angle in angles {
     if is_quick(steps, i) { brush.at(polar(angle, radius), () => star(brush)) }
   }
 
-  for i, step in steps { bead(brush, dancer, step.foot, angles[i], now - step.at) }
+  for i, step in steps { bead(brush, cast, step.foot, angles[i], now - step.at) }
 }
 
 // Its points show around a bead that has swollen, and stop short of the flower.
@@ -102,18 +113,23 @@ fn star(brush: Brush) {
 }
 
 // A heel is round and a toe is pointed. Each swells as its moment comes.
-fn bead(brush: Brush, dancer: Player, foot: Foot, angle: F64, age: Int) {
+fn bead(brush: Brush, cast: Cast, foot: Foot, angle: F64, age: Int) {
   swell = if age < 0 { 1.0 } else { mix(1.4, 1, progress(age, 220)) }
   brush.at(polar(angle, radius), scale: swell, () => {
     if foot == :heel {
       brush.dot(xy(0, 0), 17, ink)
-      brush.dot(xy(0, 0), 15, color_of(dancer))
+      brush.dot(xy(0, 0), 15, color_of(cast.dancer))
     } else {
       diamond = "M0 -18 L18 0 L0 18 L-18 0 Z"
       brush.stroke(diamond, ink, 4)
       brush.fill(diamond, ivory)
     }
 
-    brush.write(letter(dancer, if foot == :heel { :first } else { :second }), xy(0, 1), 18, ink)
+    brush.write(
+      letter(cast.reader, if foot == :heel { :first } else { :second }),
+      xy(0, 1),
+      18,
+      ink,
+    )
   })
 }

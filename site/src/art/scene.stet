@@ -20,7 +20,7 @@ pub fn paint(brush: Brush, layout: Layout, type_size: F64, session: Session) {
     embroidery.paint(brush, session, number, now)
   }
 
-  brush.faded(1.0 - embroidery.finale(show, now), () => hoop.paint(brush, show, now))
+  brush.faded(1.0 - embroidery.finale(show, now), () => hoop.paint(brush, session))
   for player in Player.all { artist(brush, layout, session, player) }
   for player in Player.all {
     speech.paint_tally(brush, layout, type_size, show, player, now)
