@@ -33,7 +33,7 @@ pub view Help(on.close) {
         "One strum into that silence unravels the guitarist's last petal, unless a step was "
         "wrong or over {reach} ms out. "
         "At petal {most_repeats} the arm goes up by itself. "
-        "When the hoop says “Once more”, one whole repeat is still to come before the stop."
+        "When the sign says “Once more”, one whole repeat is still to come before the stop."
       </li>
       <li><b>"Swap. "</b> "After {dances_in_a_show} dances, the higher score takes the shawl."</li>
     </ol>

@@ -226,12 +226,12 @@ test "so does the arm that goes up by itself, just under the seventh petal's tal
   expect tab.is_visible("The arm is up. Finish the phrase, then not a sound.")
 }
 
-test "the sign for one more repeat lies inside the beads, and so is clear of the arm and tallies" {
+test "the sign for one more repeat hangs beside the hoop, clear of the flower, beads and arm" {
   set_time_limit(180s)
   device = each(Device.upright_phone, Device.sideways_phone)
   tab = begin_dancing(:lola, device)
-  (paper, margin) = (TestColor { r: 248, g: 236, b: 212, a: 255 }, xy(85, 62))
-  play(tab, "d d d", 376ms)
+  (paper, margin) = (TestColor { r: 248, g: 236, b: 212, a: 255 }, xy(211, -5))
+  play(tab, "dj dj dj", 376ms)
   wait(8ms)
   expect color_at(tab, margin) != paper
 
@@ -239,8 +239,16 @@ test "the sign for one more repeat lies inside the beads, and so is clear of the
   wait(500ms)
   expect color_at(tab, margin) == paper and signal(tab, :lola, device) == (true, true)
 
-  // A bead at its largest comes this near to the middle.
-  for i in 0..32 { expect color_at(tab, polar(F64(i) * 0.2, 130)) != paper }
+  // The needle is about to sew the second petal, and lies across the first's left rib.
+  (root, calyx) = (color_at(tab, xy(0, 8)), color_at(tab, xy(2, 50)))
+  expect filled_ribs(tab, 0)[1..] == [true, true]
+    and root.r > root.g + 60
+    and calyx.g > calyx.r + 40
+
+  // A bead at its largest lies between these distances from the middle.
+  for i in 0..32 {
+    for radius in [130.0, 186.0] { expect color_at(tab, polar(F64(i) * 0.2, radius)) != paper }
+  }
 }
 
 test "a finished flower stays in the shawl's corner until the show is left" {

@@ -27,7 +27,6 @@ pub fn paint(brush: Brush, session: Session) {
   brush.arc(radius, 0, tau, "#4a2812", 13)
   brush.arc(radius + 3.0, 0, tau, "#8c5a2b", 4)
   brush.arc(radius - 3.0, 0, tau, "#74461f", 4)
-  if show.dance.has_one_more(now) { once_more(brush) }
   match show.dance.phase {
     :inventing(stamps) => sketch(brush, cast, stamps, now)
     :dancing(lap) => clock(brush, cast, lap, now)
@@ -40,14 +39,6 @@ pub fn paint(brush: Brush, session: Session) {
     }
     :over(_, _) => return
   }
-}
-
-// This is as large as it can be, for a phone's sake, while it stays inside the beads and the pins.
-// It doesn't fade, since it may be up for only a moment.
-fn once_more(brush: Brush) {
-  brush.oval(xy(0, 62), 98, 62, ivory)
-  brush.write("Once", xy(0, 44), 60, ink)
-  brush.write("more", xy(0, 85), 60, ink)
 }
 
 // The beads of a phrase that's being invented. As it closes, they slide to their final places.

@@ -52,7 +52,7 @@ fn tiles(brush: Brush, reach: F64, horizon: F64) {
   }
 }
 
-fn tile(brush: Brush) {
+pub fn tile(brush: Brush) {
   brush.fill(box(-21.5, -21.5, 43, 43), "#d8b47e")
   for turn in [0.0, tau / 8.0] {
     brush.at(xy(0, 0), turn: turn, () => brush.fill(box(-12, -12, 24, 24), "#2f6a70"))

@@ -10,12 +10,17 @@ import ./geometry { xy }
 import ./hoop
 import ./layout { Layout, side_of }
 import ./meter
+import ./sign
 import ./speech
 
 pub fn paint(brush: Brush, layout: Layout, type_size: F64, session: Session) {
   show = session.show
   now = session.now
+
+  // These go on first, so that they can't hide a bead, an artist or the flower that's being sewn.
   meter.paint(brush, type_size, show.dance.applause_shown())
+  sign.paint(brush, show, now)
+
   for number in embroidery.resting_count(session)..=show.earlier.size {
     embroidery.paint(brush, session, number, now)
   }
