@@ -139,6 +139,8 @@ fn make_sounds() {
 
   horizon = @session.now + sound_lead
   for cue in cues.timed(@session.show.dance) {
+    // The applause that a stutter has missed would all come at once, as a bang.
+    if cue.sound is :applause(_) and cue.at < @session.now - sound_lead { continue }
     if @booked_until < cue.at <= horizon {
       speaker.play(cue.sound, delay: cue.at - @session.now, volume: cue.volume)
     }

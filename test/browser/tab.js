@@ -17,6 +17,9 @@ export class Tab {
   // its size and its ends in CSS pixels.
   written = [];
 
+  // How many sounds the page has started.
+  sounds = 0;
+
   static async begin(choice = "Two players") {
     const iframe = Object.assign(document.createElement("iframe"), { src: "/", width: 700, height: 500 });
     await new Promise((resolve) => {
@@ -33,6 +36,8 @@ export class Tab {
 
   constructor(page) {
     this.page = page;
+
+    page.AudioBufferSourceNode.prototype.start = () => this.sounds++;
 
     const { written } = this;
     const pens = page.CanvasRenderingContext2D.prototype;
@@ -85,7 +90,7 @@ export class Tab {
 
   async click(label) {
     await this.frame(this.lastFrame);
-    this.all("button").find((button) => button.textContent === label).click();
+    this.all("button").find((button) => button.textContent === label || button.ariaLabel === label).click();
     await this.frame(this.lastFrame);
   }
 

@@ -198,6 +198,26 @@ await test("the meter takes in a repeat with its tally, and holds still through 
   expectEqual(await meterAt(tab, 7800), ["Applause 0", undefined]);
 });
 
+// How many sounds are started by frames that come 50 ms apart.
+async function soundsUntil(tab, end) {
+  const before = tab.sounds;
+  while (tab.lastFrame < end) await tab.frame(tab.lastFrame + 50);
+  return tab.sounds - before;
+}
+
+for (const button of [undefined, "Mute", "Swap roles"]) {
+  await test(`the audience claps once it has paid, until ${button ?? "it has had enough"}`, async (tab) => {
+    // The page makes its sounds one at a time as it opens.
+    for (let made = 0; made < 20; made++) await new Promise((resolve) => tab.page.setTimeout(resolve, 60));
+    await tab.play({ d: [...phrase, ...due[0]], e: [3676] });
+    await tab.frame(4500);
+    expectEqual(await soundsUntil(tab, 6300), 0);
+    const early = await soundsUntil(tab, 6900);
+    if (button) await tab.click(button);
+    expectEqual([early > 0 && early < 17, await soundsUntil(tab, 8500)], [true, button ? 0 : 17 - early]);
+  });
+}
+
 await test("the most daring dance, with a catch, pays 240", async (tab) => {
   const invented = Array.from({ length: 8 }, (_, i) => i * 180);
   const steps = [];

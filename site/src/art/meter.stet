@@ -1,4 +1,5 @@
 // The applause meter: a brass-rimmed plate on the shawl's rod, just above the phrase's first bead.
+import ../audience { warmth }
 import ./brush { Brush, box }
 import ./geometry { xy }
 import ./shawl { gold }
@@ -8,10 +9,6 @@ const center = xy(0.0, -212.0)
 
 // There's no more room than this between the top of the stage and a bead at its largest.
 const tallest = 46.0
-
-// Goes from 0 toward 1 as the applause grows, most quickly at first, so that 3 shows as well
-// as 240.
-pub fn warmth(applause: Int) -> F64 { F64(applause) / F64(applause + 20) }
 
 pub fn paint(brush: Brush, type_size: F64, applause: Int) {
   size = max(type_size, 25.0)

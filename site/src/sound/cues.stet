@@ -1,4 +1,6 @@
 // Which sounds the game calls for.
+import random
+import ../audience
 import ../rules/dance { Dance }
 import ../rules/lap { Lap }
 import ../rules/phrase { most_repeats }
@@ -27,8 +29,8 @@ pub fn timed(dance: Dance) -> List<Cue> {
       lap.repeat.due.map(step => Cue { sound: :clap, at: step.at, volume })
         + closing_signal(dance, lap)
     }
-    :over(:caught, at) => [Cue { sound: :unravel, at: at + 400 }]
-    :over(:held, at) => [Cue { sound: :applause, at: at + 150 }]
+    :over(:caught, at) => [Cue { sound: :unravel, at: at + 400 }] + clapping(dance)
+    :over(_, _) => clapping(dance)
     else => []
   }
 }
@@ -37,4 +39,18 @@ pub fn timed(dance: Dance) -> List<Cue> {
 fn closing_signal(dance: Dance, lap: Lap) -> List<Cue> {
   if lap.round < most_repeats or dance.arm_raised_at != lap.start { return [] }
   [Cue { sound: :snap, at: lap.start + 100 }]
+}
+
+// Each clap has its own cue, so they stop as soon as they're muted or the applause is taken back.
+fn clapping(dance: Dance) -> List<Cue> {
+  ovation = audience.ovation(dance) else return []
+  var dice = random.new(ovation.claps)
+  List.filled_by(ovation.claps, i => {
+    part = (F64(i) + dice.float()) / F64(ovation.claps)
+    Cue {
+      sound: :applause(i % audience.size),
+      at: ovation.at + (F64(ovation.lasts) * part * (0.6 + 0.4 * part)).to_int_clamped(),
+      volume: (0.45 + 0.45 * ovation.warmth) * (1.0 - 0.6 * part),
+    }
+  })
 }

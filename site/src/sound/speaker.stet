@@ -1,5 +1,6 @@
 // Plays sounds through Web Audio.
 import browser
+import ../audience
 import ./synth { Sound, sample_rate }
 
 pub var is_muted = false
@@ -17,7 +18,8 @@ pub fn toggle_mute() { @is_muted = not @is_muted }
 task record_all {
   if not window.supports("AudioBuffer") { return }
   chords = List.filled_by(8, i => Sound.strum(i / 2, i % 2 == 1))
-  for sound in [Sound.heel, :toe, :clap, :snap] + chords + [Sound.unravel, :applause] {
+  claps = List.filled_by(audience.size, i => Sound.applause(i))
+  for sound in [Sound.heel, :toe, :clap, :snap] + chords + [Sound.unravel] + claps {
     await sleep(30ms)
     record(sound)
   }

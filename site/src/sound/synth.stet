@@ -12,7 +12,14 @@ const chords = [
   [40, 47, 52, 56, 59, 64],
 ]
 
-pub type Sound = heel | toe | clap | snap | strum(chord: Int, is_up: Bool) | unravel | applause
+pub type Sound =
+  | heel
+  | toe
+  | clap
+  | snap
+  | strum(chord: Int, is_up: Bool)
+  | unravel
+  | applause(spectator: Int)
 
 pub fn samples(sound: Sound) -> List<F32> {
   wave = match sound {
@@ -25,7 +32,7 @@ pub fn samples(sound: Sound) -> List<F32> {
     :strum(chord, true) =>
       in_turn(chords[chord][1..].reversed().map(note => pluck(note)), 0.004, 0.3)
     :unravel => in_turn([76, 74, 72, 71, 69, 68, 65, 64].map(note => pluck(note)), 0.1, 0.35)
-    :applause => in_turn(List.filled_by(26, i => clap(i)), 0.043, 0.45)
+    :applause(spectator) => clap(2 + spectator)
   }
 
   wave.map(level => F32(level.tanh()))

@@ -1,6 +1,15 @@
 test "every sound can be heard, and dies away without a click" {
-  sound: Sound =
-    each(:heel, :toe, :clap, :snap, :strum(0, false), :strum(3, true), :unravel, :applause)
+  sound: Sound = each(
+    :heel,
+    :toe,
+    :clap,
+    :snap,
+    :strum(0, false),
+    :strum(3, true),
+    :unravel,
+    :applause(0),
+    :applause(3),
+  )
   wave = samples(sound)
   expect wave[..samples_in(0.03)].any(level => level.abs() > 0.15)
   expect wave[wave.size - 50..].all(level => level.abs() < 0.01)
