@@ -1,5 +1,7 @@
 // The canvas, and the loop that keeps it painted.
 import browser
+import ./art/artists/acting
+import ./art/artists/spectator
 import ./art/brush { Brush }
 import ./art/embroidery
 import ./art/geometry { xy }
@@ -8,13 +10,19 @@ import ./art/room
 import ./art/scene
 import ./art/shawl
 import ./game
+import ./rules/show { Player }
 
 pub view Stage() {
   <div class="stage">
     <canvas aria-hidden="true" on.mount={await keep_room_painted(element)}></canvas>
     <canvas
+      class="audience"
+      aria-hidden="true"
+      on.mount={await keep_audience_painted(element)}
+    ></canvas>
+    <canvas
       role="img"
-      aria-label="A dancer and a guitarist embroider a black shawl"
+      aria-label="A dancer and a guitarist embroider a black shawl for a small audience"
       on.mount={await animate(element)}
     ></canvas>
   </div>
@@ -35,6 +43,26 @@ fn keep_room_painted(canvas: HTMLCanvasElement) {
         for number in 0..flowers {
           embroidery.paint(brush, game.session, number, game.session.now)
         }
+      })
+    }
+
+    _ = await Window.next_frame()
+  }
+}
+
+// So has the audience, which would add half to every frame's work, and mostly sits still.
+fn keep_audience_painted(canvas: HTMLCanvasElement) {
+  brush = Brush { pen: canvas.get_context("2d") else return }
+  var painted: (Player, spectator.Pose)? = none
+  loop {
+    show = game.session.show
+    (watched, pose) = (show.dancer(), acting.audience_pose(show.dance, game.session.now))
+    if resize(canvas) or painted != (watched, pose) {
+      painted = (watched, pose)
+      camera = camera_for(canvas)
+      brush.pen.clear_rect(0, 0, canvas.width, canvas.height)
+      brush.at(camera.origin, scale: camera.scale, () => {
+        scene.paint_audience(brush, camera.layout, watched, pose)
       })
     }
 

@@ -251,6 +251,27 @@ test "the sign for one more repeat hangs beside the hoop, clear of the flower, b
   }
 }
 
+// Whether the student, who sits at the right, is seen upright, leaning in, or with a hanging hand.
+fn student(tab: BrowserTab) -> List<Bool> {
+  colors = [xy(273, 152), xy(237, 162), xy(228, 273)].map(
+    point => color_at(tab, point, canvas: ".audience")
+  )
+  [colors[0].a == 255, colors[1].a == 255, colors[2].r > 150]
+}
+
+test "the audience is seen to lean in, and to slump" {
+  set_time_limit(180s)
+  tab = begin("Two players")
+  invent(tab, "d f d")
+  expect student(tab) == [true, false, false]
+  first_repeat(tab, "d f d")
+  play(tab, "d f d", 352ms)
+  wait(900ms)
+  expect student(tab) == [false, true, false]
+  wait(1300ms)
+  expect student(tab) == [false, false, true]
+}
+
 test "a finished flower stays in the shawl's corner until the show is left" {
   set_time_limit(120s)
   tab = begin("Two players")

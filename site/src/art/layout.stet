@@ -13,6 +13,9 @@ pub data Layout {
   top: F64,
   bottom: F64,
   feet: Point,
+  // The audience sits in two pairs, at these distances from the middle.
+  inner_seat: Point,
+  outer_seat: Point,
   tally: Point,
   largest_type: F64,
   text_scale: F64 = 1.0,
@@ -24,6 +27,8 @@ const wide = Layout {
   top: -236.0,
   bottom: 392.0,
   feet: xy(450.0, 358.0),
+  inner_seat: xy(182.0, 312.0),
+  outer_seat: xy(258.0, 318.0),
   tally: xy(190.0, 354.0),
   largest_type: 40.0,
 }
@@ -33,6 +38,8 @@ const tall = Layout {
   top: -250.0,
   bottom: 800.0,
   feet: xy(235.0, 765.0),
+  inner_seat: xy(31.0, 708.0),
+  outer_seat: xy(92.0, 716.0),
   tally: xy(190.0, 212.0),
   largest_type: 29.0,
   text_scale: 1.3,

@@ -4,6 +4,7 @@ import ../rules/show { Player }
 import ./artists/acting
 import ./artists/dancer
 import ./artists/guitarist
+import ./artists/spectator { Guest }
 import ./brush { Brush }
 import ./embroidery
 import ./geometry { xy }
@@ -42,4 +43,15 @@ fn artist(brush: Brush, layout: Layout, session: Session, player: Player) {
       dancer.paint(brush, player, acting.dancer_pose(session), session.now)
     }
   })
+}
+
+// They all turn toward the dancer, and each leans in front of the next one's chair.
+pub fn paint_audience(brush: Brush, layout: Layout, watched: Player, pose: spectator.Pose) {
+  guests = if watched == :lola { Guest.all[..] } else { Guest.all.reversed() }
+  for guest in guests {
+    seat = if guest.is_inner { layout.inner_seat } else { layout.outer_seat }
+    brush.at(xy(guest.side * seat.x, seat.y), scale: 0.54, facing: side_of(watched), () => {
+      spectator.paint(brush, guest, pose)
+    })
+  }
 }

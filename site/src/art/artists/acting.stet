@@ -1,10 +1,12 @@
-// How the artists act out what's happening in the game.
+// How the artists and the audience act out what's happening in the game.
+import ../../audience
 import ../../rules/dance { Dance }
 import ../../rules/session { Session }
-import ../geometry { progress }
+import ../geometry { mix, progress }
 import ./dancer
 import ./face { Mood }
 import ./guitarist
+import ./spectator { Guest }
 
 // The age of something that hasn't happened.
 const long_ago = 60_000
@@ -57,4 +59,18 @@ fn guitarist_mood(dance: Dance, now: Int) -> Mood {
     :over(:caught, at) => if now - at < 1500 { :startled } else { :laughing }
     :over(_, _) => :sly
   }
+}
+
+pub fn audience_pose(dance: Dance, now: Int) -> spectator.Pose {
+  reaction = audience.reaction(dance)
+  interest = mix(reaction.from, reaction.to, progress(now - reaction.at, 380))
+  var pose = spectator.Pose { lean: max(interest, 0.0), slump: max(-interest, 0.0), clapping: 0.0 }
+  if now % 1300 >= 1190 { pose.blinking = Guest.all[now / 1300 * 3 % audience.size] }
+  if audience.ovation(dance) is some(ovation) {
+    age = now - ovation.at
+    pose.clapping = progress(age + 150, 150) - progress(age - ovation.lasts, 300)
+    pose.clapping_for = age.clamp(0, ovation.lasts)
+  }
+
+  pose
 }

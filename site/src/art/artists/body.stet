@@ -3,7 +3,7 @@ import ../../rules/show { Player }
 import ../brush { Brush }
 import ../geometry { Point, polar, xy }
 import ../silk { ivory }
-import ./face { Mood, skin_of }
+import ./face { Mood, Skin, skin_of }
 
 pub const red = "#d01c38"
 pub const deep_red = "#850e26"
@@ -109,7 +109,7 @@ pub fn arm(brush: Brush, player: Player, joints: Arm) {
     }
   }
 
-  brush.at(wrist, turn: turn, () => hand(brush, player))
+  brush.at(wrist, turn: turn, () => hand(brush, skin))
 }
 
 fn cuff(brush: Brush) {
@@ -118,8 +118,7 @@ fn cuff(brush: Brush) {
   brush.stroke(hem, ivory, 2)
 }
 
-pub fn hand(brush: Brush, player: Player) {
-  skin = skin_of(player)
+pub fn hand(brush: Brush, skin: Skin) {
   fingers = "M-4 -12 Q-9 -19 -9 -25 M-1.5 -13 Q-4 -22 -2 -29 M1.5 -13 Q2 -23 5 -29"
     + " M4 -12 Q7 -19 11 -23 M4 -4 Q10 -7 12 -12"
   brush.stroke(fingers, skin.shadow, 4.4)

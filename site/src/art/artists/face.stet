@@ -1,4 +1,4 @@
-// The artists' heads, in three-quarter view and looking right.
+// The artists' heads, in three-quarter view and looking right. The audience has the same features.
 import ../../rules/show { Player }
 import ../brush { Brush }
 import ../geometry { xy }
@@ -13,6 +13,8 @@ pub table Mood | lids: F64 | gaze: F64 | brow: F64 | smirk: F64 | mouth: F64 | t
   sly          | 0.5       | 2.6       | 5.0       | 5.0        | 0.0        | 0.17
   startled     | 1.35      | 0.8       | 4.5       | -1.0       | 7.0        | -0.08
   laughing     | 0.0       | 0.0       | 2.5       | 3.5        | 8.0        | -0.3
+  rapt         | 1.15      | 2.2       | 3.5       | 3.0        | 3.0        | -0.14
+  glum         | 0.42      | 0.0       | -1.5      | -4.0       | 0.0        | 0.4
 }
 
 pub data Skin { light: Str, shadow: Str }
@@ -31,22 +33,30 @@ const outline =
 pub fn paint(brush: Brush, player: Player, mood: Mood, is_blinking: Bool, has_hat: Bool) {
   skin = skin_of(player)
   if player == :lola { bun(brush) } else { curls(brush) }
-  brush.shade(outline, xy(-24, 0), xy(20, 0), [skin.shadow, skin.light, skin.light])
-  brush.glow(xy(-5, 10), 10, "#e0504a", 0.35)
+  complexion(brush, skin)
   if player == :mateo { beard(brush) }
-  brush.stroke("M10 -4 Q10.5 3 14.5 8.5 Q13 11.5 8 10.5", skin.shadow, 1.5)
-  eyes(brush, player, mood, if is_blinking { 0.0 } else { mood.lids })
-  lips(brush, player, mood)
+  features(brush, skin, player == :lola, mood, is_blinking)
   if player == :lola { parting(brush) } else { forelock(brush) }
   brush.oval(xy(-19, 4), 3.6, 6, skin.shadow)
   if player == :lola { brush.stroke("M-19 10 a6 8 0 1 0 0.1 0", "#ffd36b", 2) }
   if has_hat { brush.at(xy(0, -25), turn: -0.12, () => hat(brush)) }
 }
 
-fn eyes(brush: Brush, player: Player, mood: Mood, lids: F64) {
-  weight = if player == :lola { 1.7 } else { 2.7 }
-  brush.at(xy(-2.5, -3), () => eye(brush, lids, mood.gaze, player == :lola))
-  brush.at(xy(17.5, -3), facing: -0.74, () => eye(brush, lids, -mood.gaze, player == :lola))
+pub fn complexion(brush: Brush, skin: Skin) {
+  brush.shade(outline, xy(-24, 0), xy(20, 0), [skin.shadow, skin.light, skin.light])
+  brush.glow(xy(-5, 10), 10, "#e0504a", 0.35)
+}
+
+pub fn features(brush: Brush, skin: Skin, is_made_up: Bool, mood: Mood, is_blinking: Bool) {
+  brush.stroke("M10 -4 Q10.5 3 14.5 8.5 Q13 11.5 8 10.5", skin.shadow, 1.5)
+  eyes(brush, is_made_up, mood, if is_blinking { 0.0 } else { mood.lids })
+  lips(brush, is_made_up, mood)
+}
+
+fn eyes(brush: Brush, is_made_up: Bool, mood: Mood, lids: F64) {
+  weight = if is_made_up { 1.7 } else { 2.7 }
+  brush.at(xy(-2.5, -3), () => eye(brush, lids, mood.gaze, is_made_up))
+  brush.at(xy(17.5, -3), facing: -0.74, () => eye(brush, lids, -mood.gaze, is_made_up))
   brush.stroke("M-11 {-9.5 - mood.brow * 0.6} Q-4 {-14.0 - mood.brow * 1.5} 5 -11", hair, weight)
   brush.stroke(
     "M13 {-10.0 - mood.mouth * 0.4} Q19 {-13.0 - mood.mouth * 0.5} 23 -10.5",
@@ -73,10 +83,10 @@ fn eye(brush: Brush, lids: F64, gaze: F64, has_lashes: Bool) {
   brush.stroke(lid, ink, 1.8)
 }
 
-fn lips(brush: Brush, player: Player, mood: Mood) {
+fn lips(brush: Brush, is_made_up: Bool, mood: Mood) {
   (left, right) = ("{1.5 - mood.smirk * 0.7} {19.0 - mood.smirk}", "16 {18.6 - mood.smirk * 0.35}")
   opening = "M{left} Q9 {21.0 - mood.mouth * 0.45} {right} Q9 {21.0 + mood.mouth * 1.2} {left} Z"
-  color = if player == :lola { "#c4122f" } else { "#a5523f" }
+  color = if is_made_up { "#c4122f" } else { "#a5523f" }
   brush.fill("M{left} Q7 15.4 9.5 16.4 Q12 15 {right} Q10 {27.5 + mood.mouth} {left} Z", color)
   brush.fill(opening, "#4a0c16")
   brush.inside(opening, () => brush.oval(xy(8, 17), 12, 4.6, "#fffaf0"))

@@ -3,7 +3,7 @@ import ../../rules/show { Player }
 import ../brush { Brush, box }
 import ../geometry { Point, mix, progress, xy }
 import ./body { Arm, Leg, deep_red, red, shoe_height }
-import ./face { Mood }
+import ./face { Mood, skin_of }
 
 // `stroke` is 1 after a downstroke and -1 after an upstroke. `chord` moves the hand on the neck.
 pub data Pose { mood: Mood, strum_age: Int, stroke: F64, chord: Int }
@@ -24,7 +24,7 @@ pub fn paint(brush: Brush, player: Player, pose: Pose, now: Int) {
     body.torso(brush, player)
     body.head(brush, player, pose.mood, now)
     brush.at(sound_hole, turn: neck_slope, () => guitar(brush, ring, now))
-    brush.at(fretting.wrist, turn: fretting.hand, () => body.hand(brush, player))
+    brush.at(fretting.wrist, turn: fretting.hand, () => body.hand(brush, skin_of(player)))
     body.arm(brush, player, strumming_arm(player, pose))
   })
 }
