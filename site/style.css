@@ -46,6 +46,7 @@ body { background: var(--night) }
 .score { display: flex; align-items: center; gap: 0.7rem; line-height: 1.1; color: var(--own) }
 .score.mateo { flex-direction: row-reverse; text-align: right }
 .score strong { min-width: 2ch; font-size: 2.3rem; text-align: center }
+.score b { white-space: nowrap }
 .score small { display: block; font-style: italic; color: var(--faded); white-space: nowrap }
 
 .stage { position: relative }
@@ -127,4 +128,10 @@ body { background: var(--night) }
   .score.mateo { grid-area: 2 / 3 }
   .prompt { grid-area: 1 / 1 / 2 / 3 }
   .pad { flex: 1; width: auto; min-width: 0 }
+}
+
+/* The narrowest phones still need room for a score of three figures, beside "Mateo (CPU)". */
+@media (max-width: 359px), (min-width: 568px) and (max-width: 666px) and (max-height: 480px) {
+  .score, .score small { font-size: 0.75rem }
+  .score strong { font-size: 1.5rem }
 }

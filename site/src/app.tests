@@ -200,6 +200,17 @@ test "everything fits the window, from the title to the end of a show" {
   expect tab.is_visible("Play again") and found == []
 }
 
+test "so does the computer's name, beside a score that applause has taken to three figures" {
+  set_time_limit(180s)
+  tab = begin("Solo as Lola")
+  tab.resize(568, 320)
+  invent(tab, "d d de")
+  wait(1200ms)
+  tab.click("Swap roles")
+  expect becomes_true(30s, () => headline(tab) == "A clean stop")
+  expect scores(tab)[1].size == 3 and misfits(tab) == []
+}
+
 test "the caption signals a raised arm, which can be lowered only before the repeats" {
   tab = begin("Two players")
   tab.press("e")
