@@ -66,6 +66,11 @@ test "so it has as it's invented and counted in, and a millisecond decides it" {
   expect stars(tab, [0.0, 300.0 / 4000.0, 601.0 / 4000.0]) == [false, true, false]
   wait(600ms)
   expect stars(tab, [0.0, 300.0 / 1504.0, 601.0 / 1504.0]) == [false, true, false]
+
+  // The longest loops come this near to it.
+  for i in -3..=3 {
+    expect color_at(tab, polar(1.253 + F64(i) * 0.05, 136)).a == 0
+  }
 }
 
 // Which of a petal's three ribs are filled with satin. A stray thread can't cover all these points.
@@ -244,6 +249,15 @@ test "the sign for one more repeat hangs beside the hoop, clear of the flower, b
   expect filled_ribs(tab, 0)[1..] == [true, true]
     and root.r > root.g + 60
     and calyx.g > calyx.r + 40
+
+  // Nothing lies over the places where finished flowers rest, above it and below the hoop.
+  for resting in [
+    xy(200, -130), xy(250, -170), xy(250, -70), xy(320, -80), xy(0, 200), xy(40, 230),
+  ] {
+    for canvas in ["canvas[role=img]", ".audience"] {
+      expect color_at(tab, resting, canvas: canvas).a == 0
+    }
+  }
 
   // A bead at its largest lies between these distances from the middle.
   for i in 0..32 {

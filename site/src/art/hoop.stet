@@ -8,7 +8,7 @@ import ../rules/session { Session }
 import ../rules/show { Player }
 import ../rules/timing { allowance }
 import ./brush { Brush }
-import ./geometry { mix, polar, progress, xy }
+import ./geometry { Point, mix, polar, progress, xy }
 import ./silk { color_of, ink, ivory, turquoise }
 
 const radius = 158.0
@@ -65,11 +65,11 @@ fn clock(brush: Brush, cast: Cast, lap: Lap, now: Int) {
 
   // Pins show where each press really fell: the dancer's outside the rim, and the guitar's inside.
   for stamp in lap.repeat.stamps {
-    brush.dot(polar(angle_at(lap, stamp.at), radius + 24.0), 4, color_of(cast.dancer))
+    pin(brush, polar(angle_at(lap, stamp.at), radius + 24.0), cast.dancer)
   }
 
   for strum in lap.repeat.strums {
-    brush.dot(polar(angle_at(lap, strum), radius - 24.0), 4, color_of(cast.dancer.other()))
+    pin(brush, polar(angle_at(lap, strum), radius - 24.0), cast.dancer.other())
   }
 
   spark = polar(angle_at(lap, now), radius)
@@ -91,16 +91,26 @@ fn trail(brush: Brush, angle: F64) {
 // The stars go on first, so that one can't lie over the bead before it.
 fn beads(brush: Brush, cast: Cast, steps: [Step], angles: [F64], now: Int) {
   for i, angle in angles {
-    if is_quick(steps, i) { brush.at(polar(angle, radius), () => star(brush)) }
+    if is_quick(steps, i) { star(brush, angle) }
   }
 
   for i, step in steps { bead(brush, cast, step.foot, angles[i], now - step.at) }
 }
 
-// Its points show around a bead that has swollen, and stop short of the flower.
-fn star(brush: Brush) {
-  points = List.filled_by(16, i => polar(F64(i) * tau / 16.0, if i % 2 == 0 { 30.0 } else { 19.0 }))
-  brush.fill("M{points.map(point => point.svg()).join(" L")} Z", turquoise)
+// Its points show around a bead that has swollen. The inward ones stop short of the flower's loops.
+fn star(brush: Brush, angle: F64) {
+  points = List.filled_by(16, i => {
+    point = polar(angle, radius) + polar(F64(i) * tau / 16.0, if i % 2 == 0 { 30.0 } else { 19.0 })
+    polar(point.angle(), max(point.length(), radius - 19.0)).svg()
+  })
+
+  brush.fill("M{points.join(" L")} Z", turquoise)
+}
+
+// It has a dark rim, since it may stand on a star.
+fn pin(brush: Brush, place: Point, player: Player) {
+  brush.dot(place, 5.5, ink)
+  brush.dot(place, 4, color_of(player))
 }
 
 // A heel is round and a toe is pointed. Each swells as its moment comes.
