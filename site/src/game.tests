@@ -55,6 +55,7 @@ test "asking for help pauses the dance" {
   tab = begin("Two players")
   tab.click("Help")
   expect tab.is_visible("The guitar follows the dancer") and tab.has_text(css(".help"), "Once more")
+  expect tab.has_text(css(".help"), "a clean stop pays it, a catch pays double")
   tab.press("escape")
   expect not tab.is_visible("The guitar follows the dancer") and headline(tab) == "Paused"
 }

@@ -2,7 +2,7 @@
 import widgets/dialog
 import ./keys { letter }
 import ./rules/petal { points_for_a_loop }
-import ./rules/phrase { fewest_steps, most_repeats, most_steps }
+import ./rules/phrase { fewest_steps, most_repeats, most_steps, quick_gap }
 import ./rules/show { Key, dances_in_a_show }
 import ./rules/timing { allowance, reach }
 
@@ -34,6 +34,14 @@ pub view Help(on.close) {
         "wrong or over {reach} ms out. "
         "At petal {most_repeats} the arm goes up by itself. "
         "When the sign says “Once more”, one whole repeat is still to come before the stop."
+      </li>
+      <li>
+        <b>"Dare. "</b>
+        "Each repeat that keeps to the phrase earns applause: 1 a step, and 1 more for each quick "
+        "step, which is due at most {quick_gap} ms after the one before and has a star on its bead. "
+        "A repeat that's finished with a step over {allowance} ms out earns none, and one that isn't "
+        "finished loses it all. The dancer has to stop to collect: a clean stop pays it, a catch pays "
+        "double, and “No trap” pays nothing."
       </li>
       <li><b>"Swap. "</b> "After {dances_in_a_show} dances, the higher score takes the shawl."</li>
     </ol>
