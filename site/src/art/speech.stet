@@ -9,8 +9,8 @@ import ./silk { color_of, ink, ivory }
 pub fn paint_tally(brush: Brush, layout: Layout, size: F64, show: Show, player: Player, now: Int) {
   tally = banter.tally(show, player) else return
 
-  // A long one moves outward, to keep to its own half of the stage.
-  across = max(layout.tally.x, brush.width_of(tally.words, size) / 2.0 + size)
+  // A long one moves outward, to keep clear of the other and of the flower that rests between them.
+  across = max(layout.tally.x, brush.width_of(tally.words, size) / 2.0 + size + 44.0)
   rise = 10.0 * progress(now - tally.at, 300)
   place = xy(side_of(player) * across, layout.tally.y + 10.0 - rise)
   brush.faded(
