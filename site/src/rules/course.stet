@@ -60,6 +60,8 @@ pub spec fn has_waited(before: Dance, after: Dance, now: Int) -> Bool {
   is_overdue(before, now)
     and (last_repeat(before) is none or last_repeat(after) == last_repeat(before))
     and after.is_caught() == before.is_caught()
+    and (after.arm_pressed_at == before.arm_pressed_at
+      or (before.phase is :inventing(_) and after.phase == :inventing([]) and after.arm_raised_at is none))
     and after.repeats.size >= begun.size
     and (every i, repeat in after.repeats {
       if i < begun.size { repeat == begun[i] } else { is_blank(repeat) }
@@ -87,9 +89,10 @@ spec fn repeats_begun(dance: Dance) -> [Repeat] {
 spec fn is_blank(repeat: Repeat) -> Bool { repeat.stamps.is_empty() and repeat.strums.is_empty() }
 
 // What a move does to a dance. It never changes a repeat that has been sewn.
-pub spec fn has_heard(before: Dance, after: Dance, move: Move, at: Int) -> Bool {
+pub spec fn has_heard(before: Dance, after: Dance, move: Move, at: Int, held_back: Size) -> Bool {
   after.repeats == before.repeats
     and after.arm_raised_at == arm_after(before, move, at)
+    and has_timed_arm(before, after, at - held_back)
     and match (before.phase, move) {
       (:inventing(stamps), :stamp(foot))
         if stamps.size < 8 and every stamp in stamps { stamp.at + 100 <= at } =>
@@ -110,6 +113,13 @@ spec fn arm_after(dance: Dance, move: Move, at: Int) -> Int? {
   if dance.arm_raised_at is none { return at }
   may_lower = dance.phase is :inventing(_) or (dance.phase is :dancing(lap) and lap.round == 0)
   if may_lower { none } else { dance.arm_raised_at }
+}
+
+// The press that raises the arm is kept with its own time, for as long as the arm stays up.
+spec fn has_timed_arm(before: Dance, after: Dance, pressed: Int) -> Bool {
+  if after.arm_raised_at is none { return after.arm_pressed_at is none }
+  if before.arm_raised_at is none { return after.arm_pressed_at is some(at) and at == pressed }
+  after.arm_pressed_at == before.arm_pressed_at
 }
 
 // The lap gains this one press, with its own time and foot, and nothing else about it changes.
@@ -170,7 +180,9 @@ pub spec fn must_end_with(dance: Dance, round: Int, now: Int) -> Bool {
 
 // Time has passed until `at`, or a press that was made then has been heard.
 spec fn follows(before: Dance, after: Dance, at: Int) -> Bool {
-  has_waited(before, after, at) or any move: Move { has_heard(before, after, move, at) }
+  has_waited(before, after, at) or any move: Move {
+    any held_back: Size { has_heard(before, after, move, at, held_back) }
+  }
 }
 
 // After "Once more", whatever is pressed in order of time, the next repeat is the last. Until its

@@ -36,6 +36,8 @@ pub type Dance {
   pub readonly phase: Phase,
   pub readonly petals: List<Petal>,
   pub readonly arm_raised_at: Int?,
+  // When she pressed the key that raised it, unless it went up by itself.
+  pub readonly arm_pressed_at: Int? = none,
   // The repeats that have been danced, which only claims need.
   pub readonly repeats: ProofOnly<List<Repeat>> = proof_only([]),
 }
@@ -49,6 +51,7 @@ pub type Dance {
     :dancing(lap) => lap.round < most_repeats or @arm_raised_at is not none
     :silent(_, at) | :over(_, at) => @arm_raised_at is some(raised) and raised + 400 <= at
   }
+  claim if @arm_pressed_at is some(pressed) { @arm_raised_at is some(raised) and pressed <= raised }
   // No strum in the silence is in time with a stamp that she has made.
   claim if @phase is :silent(lap, from) {
     every stamp in lap.repeat.stamps { stamp.at + 100 < from }
@@ -227,7 +230,7 @@ fn Dance.change(edit self, at: Int) {
 }
 
 // Makes a player's move. The dance should first be advanced to its time.
-pub fn Dance.play(edit self, move: Move, at: Int) {
+pub fn Dance.play(edit self, move: Move, at: Int, held_back: Size = 0) {
   // A strum into the silence unravels the guitarist's last petal, and nothing else does. Only a
   // stamp that's in time with that strum gives it back.
   spec is_trapped = move == :strum and (old @phase) is :silent(_, from) and at >= from
@@ -264,12 +267,12 @@ pub fn Dance.play(edit self, move: Move, at: Int) {
     last_repeat(self) == lap.round
   }
 
-  claim has_heard(old self, self, move, at)
+  claim has_heard(old self, self, move, at, held_back)
 
   match move {
     :stamp(foot) => @stamp(Step { foot, at })
     :strum => @strum(at)
-    :raise_arm => @raise_arm(at)
+    :raise_arm => @raise_arm(at, held_back)
   }
 }
 
@@ -305,10 +308,12 @@ pub fn Dance.is_warming_up(self) -> Bool {
 }
 
 // Until the repeats begin, a second press lowers the arm, since people try their keys out.
-fn Dance.raise_arm(edit self, at: Int) {
+fn Dance.raise_arm(edit self, at: Int, held_back: Size) {
   if @arm_raised_at is none {
     @arm_raised_at = at
+    @arm_pressed_at = at - held_back
   } else if @is_warming_up() {
     @arm_raised_at = none
+    @arm_pressed_at = none
   }
 }

@@ -186,6 +186,13 @@ test "the arm can be lowered before the repeats begin, and not after" {
   }
 
   expect early.arm_raised_at is none and late.arm_raised_at == 3400
+  expect early.arm_pressed_at is none and late.arm_pressed_at == 3400
+}
+
+test "the arm that goes up by itself wasn't pressed, even if its key is pressed afterward" {
+  var dance = invented()
+  dance.make(:raise_arm, 12_300)
+  expect dance.arm_raised_at == 11_812 and dance.arm_pressed_at is none
 }
 
 type Gap = Int where 100 <= it < 900

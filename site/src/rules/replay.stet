@@ -15,7 +15,7 @@ pub fn replay(edit show: Show, presses: [Press], now: Int) {
     invariant if show.dance.phase is :dancing(lap) { lap.start <= now }
 
     befores = proof_only(befores + [show])
-    _ = show.press(press.player, press.key, press.at)
+    _ = show.press(press.player, press.key, press.at, held_back: press.held_back)
   }
 
   prove has_taken_all(show, presses)
@@ -40,6 +40,6 @@ spec fn are_stages(stages: [Show], presses: [Press]) -> Bool {
     and stages[0].dance.phase == :inventing([])
     and stages[0].dance.arm_raised_at is none
     and every i, press in presses {
-      has_taken(stages[i], stages[i + 1], press.player, press.key, press.at)
+      has_taken(stages[i], stages[i + 1], press)
     }
 }

@@ -35,7 +35,7 @@ pub fn Session.advance(edit self, now: Int) {
   claim if now > old @now { not is_overdue(@show.dance, now) }
 
   // The house never presses a person's keys, and between two people a frame only lets time pass.
-  claim before Show.press(_, player, _, _) { (old @house).has(player) }
+  claim before Show.press(_, player, _, _, _) { (old @house).has(player) }
   claim if @house.is_empty() { has_waited(old @show.dance, @show.dance, @now) }
   claim if @house.is_empty() or now <= old @now { @presses == old @presses }
 
@@ -78,7 +78,7 @@ pub fn Session.press(edit self, press: Press) {
 
   spec heard_at = if press.key == :arm { max(press.at, (old @now) - 100) } else { press.at }
   claim if move is not none and (@house.is_empty() or press.at < old @now) {
-    @presses == old @presses + [Press { ..press, at: heard_at }]
+    @presses == old @presses + [Press { ..press, at: heard_at, held_back: heard_at - press.at }]
   }
 
   // One that's ahead of the clock is heard once.
@@ -86,7 +86,7 @@ pub fn Session.press(edit self, press: Press) {
     any waited: Dance {
       (if @house.is_empty() { has_waited(old @show.dance, waited, @now) })
         and not is_overdue(waited, press.at)
-        and has_heard(waited, @show.dance, meant, press.at)
+        and has_heard(waited, @show.dance, meant, press.at, 0)
     }
   }
 
@@ -103,7 +103,7 @@ pub fn Session.press(edit self, press: Press) {
   @advance(press.at)
   if @house.has(press.player) { return }
   at = if press.key == :arm { max(press.at, @now - longest_unseen_arm) } else { press.at }
-  if @make(Press { ..press, at }) and at < @now {
+  if @make(Press { ..press, at, held_back: at - press.at }) and at < @now {
     replay(edit @show, @presses.sorted_by(made => made.at), @now)
   }
 }
@@ -111,7 +111,7 @@ pub fn Session.press(edit self, press: Press) {
 // Returns false if the key means nothing in the player's role.
 fn Session.make(edit self, press: Press) -> Bool {
   @now = max(@now, press.at)
-  if not @show.press(press.player, press.key, press.at) { return false }
+  if not @show.press(press.player, press.key, press.at, held_back: press.held_back) { return false }
   @presses.push(press)
   true
 }

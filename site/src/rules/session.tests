@@ -54,6 +54,7 @@ test "an arm that's reported late still gives its warning" {
   session.press(arm(pressed))
   session.press(strum(4790))
   expect session.show.dance.arm_raised_at == raised and not session.show.dance.is_caught()
+  expect session.show.dance.arm_pressed_at == pressed
 }
 
 test "a strum in time locks its stitch, though a frame has ended the repeat before it's reported" {

@@ -22,7 +22,8 @@ pub fn dancer_of(dance: Int) -> Player {
 // Each player keeps the same three keys, whose meaning follows their role.
 pub type Key = first | second | arm
 
-pub data Press { player: Player, key: Key, at: Int }
+// An arm that's reported late is held back: it goes up at `at`, that long after it was pressed.
+pub data Press { player: Player, key: Key, at: Int, held_back: Size = 0 }
 
 table move_for(is_dancer: Bool, key: Key) -> Move? {
   true  | :first  => :stamp(:heel)
@@ -149,26 +150,26 @@ pub spec fn Show.meaning(self, player: Player, key: Key) -> Move? {
 }
 
 // The dance is brought up to the press's time, and then hears it.
-pub spec fn has_taken(before: Show, after: Show, player: Player, key: Key, at: Int) -> Bool {
-  move = before.meaning(player, key) else return identical(after, before)
+pub spec fn has_taken(before: Show, after: Show, press: Press) -> Bool {
+  move = before.meaning(press.player, press.key) else return identical(after, before)
   identical(after.earlier, before.earlier) and any waited: Dance {
-    has_waited(before.dance, waited, at)
-      and not is_overdue(waited, at)
-      and has_heard(waited, after.dance, move, at)
+    has_waited(before.dance, waited, press.at)
+      and not is_overdue(waited, press.at)
+      and has_heard(waited, after.dance, move, press.at, press.held_back)
   }
 }
 
 // Returns false if the key means nothing in the player's role.
-pub fn Show.press(edit self, player: Player, key: Key, at: Int) -> Bool {
+pub fn Show.press(edit self, player: Player, key: Key, at: Int, held_back: Size = 0) -> Bool {
   // Nothing that the dancer presses can count as the guitarist's blunder.
   claim if player == @dancer() and @dance.is_caught() { old @dance.is_caught() }
 
   claim result == (@meaning(player, key) is not none)
-  claim has_taken(old self, self, player, key, at)
+  claim has_taken(old self, self, Press { player, key, at, held_back })
 
   move = move_for(player == @dancer(), key) else return false
   @dance.advance(at)
-  @dance.play(move, at)
+  @dance.play(move, at, held_back: held_back)
   true
 }
 
