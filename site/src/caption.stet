@@ -81,8 +81,9 @@ fn ending(show: Show, outcome: Outcome) -> Caption {
 fn takings(show: Show) -> Text {
   (dancer, paid) = (show.dancer().title, show.dance.applause_paid())
   if paid == 0 { return "No applause for {dancer}." }
-  if show.dance.is_caught() { return "{dancer} takes double applause: {paid}." }
-  "{dancer} takes {paid} in applause."
+  flourish = if show.dance.is_flourish_paid() { ", with a flourish" } else { "" }
+  if show.dance.is_caught() { return "{dancer} takes double applause{flourish}: {paid}." }
+  "{dancer} takes {paid} in applause{flourish}."
 }
 
 fn verdict(show: Show) -> Text {

@@ -42,7 +42,7 @@ fn watch(arm: Int?, stamps: [Step], strums: [Int]) -> Account {
 
 test "an arm that's raised with the last stamp promises no more" {
   expect watch(752, [heel(0), toe(376), heel(752)], [0, 376, 752, 1480])
-    == Account { once_more: [], ending: "Caught!", petals: 1, guitarist: 0, dancer: 6 }
+    == Account { once_more: [], ending: "Caught!", petals: 1, guitarist: 0, dancer: 26 }
 }
 
 test "a later arm means once more, until that repeat's first step is due" {

@@ -5,7 +5,7 @@ import ./rules/lap { Lap }
 import ./rules/phrase { Phrase, Step }
 import ./rules/samples { heel, toe }
 import ./rules/session { Session }
-import ./rules/show { Press }
+import ./rules/show { Key, Press }
 
 // Its steps are due at 0, 376 and 752, then at 1480, 1832 and 2184, then at 2864, 3192 and 3520.
 const usual = [heel(0), toe(400), heel(800)]
@@ -47,7 +47,7 @@ fn stamp(step: Step, zero: Int) -> Press {
 // `meter` has each figure that it changed to, and `times` says when.
 data Takings { session: Session, meter: List<Int>, times: List<Int>, first_scored_at: Int? }
 
-// The stamp that's made at `late.0` is only reported at `late.1`.
+// Lola's press that's made at `late.0` is only reported at `late.1`.
 fn perform(script: Script, late: (Int, Int)? = none) -> Takings {
   zero = script.zero
   var presses = script.phrase.map(step => stamp(step, 0))
@@ -174,6 +174,114 @@ test "the most daring dance earns 15 a repeat" {
   expect perform(script).ending() == ("Caught!", 240, 56)
 }
 
+fn with_arm_at(repeats: Int, at: Int) -> Script { Script { ..exactly(usual, repeats), arm: at } }
+
+test "an arm after the next-to-last step is a flourish, which shows only once the dance is over" {
+  late = perform(with_arm_at(2, 1833))
+  expect late.meter == [3, 16] and late.times == [1128, 4036] and late.first_scored_at == 4036
+  expect late.ending() == ("A clean stop", 16, 6)
+  expect late.says("Lola takes 16 in applause, with a flourish.")
+
+  on_the_step = perform(with_arm_at(2, 1832))
+  expect on_the_step.ending() == ("A clean stop", 6, 6)
+    and on_the_step.says("Lola takes 6 in applause.")
+}
+
+test "a catch doubles a flourish, and a stamp that lets the guitarist off takes it back" {
+  var script = with_arm_at(2, 2184)
+  script.strums.push(2864)
+  caught = perform(script)
+  expect caught.ending() == ("Caught!", 32, 3)
+  expect caught.says("Lola takes double applause, with a flourish: 32.")
+
+  let_off = perform(Script { ..script, stamps: script.stamps + [heel(2964)] })
+  expect let_off.ending() == ("No trap", 0, 6) and let_off.says("No applause for Lola.")
+  expect not let_off.session.show.dance.is_flourish_paid()
+}
+
+test "an arm that's followed by another repeat is no flourish, but one before a late last stamp is" {
+  once_more = perform(with_arm_at(3, 2200))
+  expect once_more.ending() == ("A clean stop", 9, 9)
+    and once_more.says("Lola takes 9 in applause.")
+
+  var script = with_arm_at(2, 2200)
+  script.stamps[5].at = 2234
+  script.strums[5] = 2234
+  expect perform(script).ending() == ("A clean stop", 16, 6)
+  expect perform(script, late: (2234, 2700)).ending() == ("A clean stop", 16, 6)
+}
+
+test "a flourish is added to applause that has been built up again" {
+  var script = with_arm_at(3, 3400)
+  script.stamps.remove_range(4, 5)
+  seen = perform(script)
+  expect seen.meter == [3, 0, 13] and seen.ending() == ("A clean stop", 13, 9)
+}
+
+test "a late arm earns nothing if she doesn't finish the phrase" {
+  var script = with_arm_at(2, 2000)
+  script.stamps.truncate(5)
+  seen = perform(script)
+  expect seen.ending() == ("No trap", 0, 6) and seen.says("No applause for Lola.")
+}
+
+test "nor if she finishes it without keeping to it" {
+  (toe_at, paid, words) = each(
+    (1932, 16, "Lola takes 16 in applause, with a flourish."),
+    (1933, 3, "Lola takes 3 in applause."),
+  )
+
+  seen = perform(Script { ..with_toe_at(2, toe_at), arm: 2000 })
+  expect seen.ending() == ("A clean stop", paid, 6) and seen.says(words)
+
+  var never_kept = with_arm_at(1, 600)
+  never_kept.stamps[0].at += 101
+  expect perform(never_kept).ending().1 == 0
+}
+
+test "the seventh repeat can end in a flourish, but the eighth's arm has gone up by itself" {
+  (repeats, dancer, guitarist) = each((7, 37, 21), (8, 32, 24))
+  script = exactly(usual, repeats)
+  last_toe = script.stamps[repeats * 3 - 2].at
+  expect perform(Script { ..script, arm: last_toe + 50 }).ending()
+    == ("A clean stop", dancer, guitarist)
+}
+
+test "in a longer phrase too, the arm has to wait for the next-to-last step" {
+  script = exactly(List.filled_by(8, i => heel(i * 180)), 7)
+  (wait, paid) = each((0, 105), (1, 115))
+  expect perform(Script { ..script, arm: script.stamps[54].at + wait }).ending()
+    == ("A clean stop", paid, 56)
+}
+
+test "an arm is late by when it's pressed, and not by when it's reported" {
+  (pressed, paid) = each((1831, 6), (1833, 16))
+  expect perform(with_arm_at(2, pressed), late: (pressed, 2050)).ending()
+    == ("A clean stop", paid, 6)
+}
+
+test "a flourish isn't handed on to the next dancer" {
+  first = perform(with_arm_at(1, 500))
+  expect first.ending() == ("A clean stop", 13, 3)
+
+  var session = copy first.session
+  session.swap_roles()
+  start = session.now
+  for at in [0, 400, 800, 3676, 4052, 4428] {
+    key: Key = if at == 400 or at == 4052 { :second } else { :first }
+    session.press(Press { player: :mateo, key, at: start + at })
+    if at == 3676 {
+      session.press(Press { player: :mateo, key: :arm, at: start + at })
+    }
+
+    session.press(Press { player: :lola, key: :first, at: start + at })
+  }
+
+  session.advance(start + 7000)
+  expect describe(session).detail.ends_with(". Mateo takes 3 in applause.")
+  expect (session.show.score(:lola), session.show.score(:mateo)) == (16, 6)
+}
+
 test "the computer earns applause by the same rules" {
   var session = Session([:lola, :mateo], each(0..6))
   session.advance(30_000)
@@ -182,4 +290,24 @@ test "the computer earns applause by the same rules" {
   expect earned >= 25
   expect session.show.score(:lola) - dance.loop_points()
     == earned * (if dance.is_caught() { 2 } else { 1 })
+}
+
+// What the computer was paid beyond its petals' applause, and whether its arm was late.
+fn computer_extra(seed: Int) -> (Int, Bool) {
+  var session = Session([:lola, :mateo], seed), is_late = false
+  for now in 0..30_000 by 100 {
+    session.advance(now)
+    if session.show.dance.phase is :silent(lap, _) and lap.round < 8 {
+      arm = session.presses.first_where(press => press.key == :arm) else panic("no arm went up")
+      is_late = lap.repeat.due.count(step => step.at >= arm.at) <= 1
+    }
+  }
+
+  dance = session.show.dance
+  once = dance.applause_paid() / (if dance.is_caught() { 2 } else { 1 })
+  (once - dance.petals.sum(petal => petal.steps + petal.quick_steps), is_late)
+}
+
+test "and a flourish, just when its arm is late" {
+  expect Set.of(List.filled_by(24, computer_extra)) == Set.of([(0, false), (10, true)])
 }

@@ -2,6 +2,8 @@
 import ./course { built_up, quick_steps_in }
 import ./petal { Petal, Repeat, finishes, keeps_to }
 
+pub const points_for_a_flourish = 10
+
 // What's at stake once these petals have been sewn.
 pub fn at_stake(petals: [Petal]) -> Int {
   claim every repeats: List<Repeat> {
@@ -28,6 +30,11 @@ spec fn are_records_of(petals: [Petal], repeats: [Repeat]) -> Bool {
       and petal.steps == repeats[i].due.size
       and petal.quick_steps == quick_steps_in(repeats[i].due)
   }
+}
+
+// Whether an arm that was pressed at this time earns a flourish, if this repeat is the last.
+pub fn earns_flourish(last: Repeat, pressed: Int) -> Bool {
+  pressed > last.due[last.due.size - 2].at and last.is_kept()
 }
 
 // No repeat is worth more than twice its steps, and one that strayed from the phrase is worth none.

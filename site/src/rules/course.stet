@@ -61,7 +61,9 @@ pub spec fn has_waited(before: Dance, after: Dance, now: Int) -> Bool {
     and (last_repeat(before) is none or last_repeat(after) == last_repeat(before))
     and after.is_caught() == before.is_caught()
     and (after.arm_pressed_at == before.arm_pressed_at
-      or (before.phase is :inventing(_) and after.phase == :inventing([]) and after.arm_raised_at is none))
+      or (before.phase is :inventing(_)
+        and after.phase == :inventing([])
+        and after.arm_raised_at is none))
     and after.repeats.size >= begun.size
     and (every i, repeat in after.repeats {
       if i < begun.size { repeat == begun[i] } else { is_blank(repeat) }
@@ -226,10 +228,25 @@ pub spec fn built_up(repeats: [Repeat]) -> Int {
   built_up(repeats[..repeats.size - 1]) + gain
 }
 
+// She kept to the last of these repeats, and raised her arm after its next-to-last step was due.
+pub spec fn ends_in_flourish(repeats: [Repeat], arm_pressed_at: Int?) -> Bool {
+  repeats.last() is some(last)
+    and keeps_to(last.due, last.stamps)
+    and arm_pressed_at is some(pressed)
+    and last.due.size >= 2
+    and last.due[last.due.size - 2].at < pressed
+}
+
+// What's at stake once the dance has stopped.
+pub spec fn final_stake(dance: Dance) -> Int {
+  built_up(dance.repeats)
+    + (if ends_in_flourish(dance.repeats, dance.arm_pressed_at) { 10 } else { 0 })
+}
+
 pub spec fn applause_owed(dance: Dance) -> Int {
   match dance.phase {
-    :over(:held, _) => built_up(dance.repeats)
-    :over(:caught, _) => 2 * built_up(dance.repeats)
+    :over(:held, _) => final_stake(dance)
+    :over(:caught, _) => 2 * final_stake(dance)
     else => 0
   }
 }

@@ -1,8 +1,8 @@
 // One dance, from the first stamp of its phrase to the silence at its end.
-import ./applause { at_stake }
+import ./applause { at_stake, earns_flourish, points_for_a_flourish }
 import ./course {
-  applause_owed, built_up, deadline, has_heard, has_waited, is_current, is_overdue, last_due,
-  last_repeat, must_end_with, next_repeat,
+  applause_owed, built_up, deadline, ends_in_flourish, final_stake, has_heard, has_waited,
+  is_current, is_overdue, last_due, last_repeat, must_end_with, next_repeat,
 }
 import ./lap { Lap }
 import ./petal { Petal, Repeat, finishes, sew }
@@ -38,6 +38,8 @@ pub type Dance {
   pub readonly arm_raised_at: Int?,
   // When she pressed the key that raised it, unless it went up by itself.
   pub readonly arm_pressed_at: Int? = none,
+  // It's private, so that nothing can show it until it's paid.
+  has_flourish: Bool = false,
   // The repeats that have been danced, which only claims need.
   pub readonly repeats: ProofOnly<List<Repeat>> = proof_only([]),
 }
@@ -60,6 +62,9 @@ pub type Dance {
   claim if @phase is :silent(_, _) | :over(:caught | :held, _) {
     @repeats.last() is some(repeat) and finishes(repeat)
   }
+  // A flourish is settled as the dance stops.
+  claim @has_flourish
+    == (@phase is :silent(_, _) | :over(_, _) and ends_in_flourish(@repeats, @arm_pressed_at))
   // There's one petal for each repeat that has been danced.
   claim match @phase {
     :inventing(_) => @petals.size == 0
@@ -89,7 +94,15 @@ pub fn Dance.applause_paid(self) -> Int {
   }
 
   :over(outcome, _) = @phase else return 0
-  outcome.applause_times * at_stake(@petals)
+  outcome.applause_times
+    * (at_stake(@petals) + (if @has_flourish { points_for_a_flourish } else { 0 }))
+}
+
+pub fn Dance.is_flourish_paid(self) -> Bool {
+  claim result
+    == (@phase is :over(:held | :caught, _) and ends_in_flourish(@repeats, @arm_pressed_at))
+
+  @has_flourish and @applause_paid() > 0
 }
 
 // The last petal has no tally until the dance is over, since an early one would give the stop away.
@@ -216,6 +229,7 @@ fn Dance.change(edit self, at: Int) {
       }
 
       if is_stopping {
+        @has_flourish = @arm_pressed_at is some(pressed) and earns_flourish(lap.repeat, pressed)
         @phase = if lap.repeat.is_finished() { :silent(lap, at) } else { :over(:spoiled, at) }
         return
       }
@@ -246,7 +260,7 @@ pub fn Dance.play(edit self, move: Move, at: Int, held_back: Size = 0) {
   // Only that strum pays applause, and only that stamp takes it back. No move pays it again.
   claim applause_owed(self)
     == if is_trapped {
-      2 * built_up(@repeats)
+      2 * final_stake(old self)
     } else if is_let_off {
       0
     } else {

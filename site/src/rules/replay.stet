@@ -39,7 +39,5 @@ spec fn are_stages(stages: [Show], presses: [Press]) -> Bool {
   stages.size == presses.size + 1
     and stages[0].dance.phase == :inventing([])
     and stages[0].dance.arm_raised_at is none
-    and every i, press in presses {
-      has_taken(stages[i], stages[i + 1], press)
-    }
+    and every i, press in presses { has_taken(stages[i], stages[i + 1], press) }
 }
