@@ -1,5 +1,6 @@
 // The applause that a dancer builds up, and has to stop to collect.
-import ./course { built_up, quick_steps_in }
+import ./course { built_up, ends_in_flourish, quick_steps_in }
+import ./lap { Lap }
 import ./petal { Petal, Repeat, finishes, keeps_to }
 
 pub const points_for_a_flourish = 10
@@ -46,6 +47,11 @@ pub proof fn only_kept_repeats_earn(repeats: [Repeat]) {
   })
 
   if repeats.size > 0 { only_kept_repeats_earn(repeats[..repeats.size - 1]) }
+}
+
+// An arm that was up before the last repeat began is no flourish, however late it was in its own.
+pub proof fn once_more_is_no_flourish(earlier: [Repeat], last: Lap, pressed: Int) {
+  claim if pressed <= last.start { not ends_in_flourish(earlier + [last.repeat], pressed) }
 }
 
 // After a repeat that she didn't finish, it's as if the dance had only then begun.

@@ -61,9 +61,7 @@ pub spec fn has_waited(before: Dance, after: Dance, now: Int) -> Bool {
     and (last_repeat(before) is none or last_repeat(after) == last_repeat(before))
     and after.is_caught() == before.is_caught()
     and (after.arm_pressed_at == before.arm_pressed_at
-      or (before.phase is :inventing(_)
-        and after.phase == :inventing([])
-        and after.arm_raised_at is none))
+      or (last_repeat(before) is none and after.arm_pressed_at is none))
     and after.repeats.size >= begun.size
     and (every i, repeat in after.repeats {
       if i < begun.size { repeat == begun[i] } else { is_blank(repeat) }

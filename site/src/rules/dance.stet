@@ -157,6 +157,9 @@ pub fn Dance.advance(edit self, now: Int) {
   // Nor does it change a dance that's over, or pay its applause again.
   claim if (old @phase) is :over(_, _) { identical(self, old self) }
 
+  // The arm that goes up by itself is never taken for one that she raised.
+  claim @arm_pressed_at is none or @arm_pressed_at == old @arm_pressed_at
+
   // No phase ends early or outlasts its time, and the dance stops after the repeat that the arm
   // chose.
   claim has_waited(old self, self, now) and not is_overdue(self, now)

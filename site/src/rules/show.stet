@@ -164,6 +164,11 @@ pub fn Show.press(edit self, player: Player, key: Key, at: Int, held_back: Size 
   // Nothing that the dancer presses can count as the guitarist's blunder.
   claim if player == @dancer() and @dance.is_caught() { old @dance.is_caught() }
 
+  // Only the dancer's own key makes an arm that could be late.
+  claim if @dance.arm_pressed_at is some(pressed) and (old @dance.arm_pressed_at) != pressed {
+    player == @dancer() and key == :arm and pressed == at - held_back
+  }
+
   claim result == (@meaning(player, key) is not none)
   claim has_taken(old self, self, Press { player, key, at, held_back })
 
