@@ -218,7 +218,7 @@ test "the caption signals a raised arm, which can be lowered only before the rep
   tab.press("e")
   invent(tab, "d f d")
   tab.press("i")
-  expect tab.is_visible("Lola can raise an arm with E to call a stop.")
+  expect tab.is_visible("Lola can raise an arm with E to stop, best between the last two beads.")
   play(tab, "e e", 50ms)
   expect tab.is_visible("The arm is up. Finish the phrase, then not a sound.")
 }

@@ -59,7 +59,7 @@ fn repeating(show: Show, lap: Lap, now: Int, is_house_dancing: Bool) -> Caption 
   } else if is_house_dancing {
     chase(show)
   } else {
-    "{dancer.title} can raise an arm with {letter(dancer, :arm)} to call a stop."
+    "{dancer.title} can raise an arm with {letter(dancer, :arm)} to stop, best between the last two beads."
   }
 
   say("Petal {lap.round} of {most_repeats}", hint)

@@ -1,6 +1,7 @@
 // The rules, as the players are told them.
 import widgets/dialog
 import ./keys { letter }
+import ./rules/applause { points_for_a_flourish }
 import ./rules/petal { points_for_a_loop }
 import ./rules/phrase { fewest_steps, most_repeats, most_steps, quick_gap }
 import ./rules/show { Key, dances_in_a_show }
@@ -42,6 +43,12 @@ pub view Help(on.close) {
         "A repeat that's finished with a step over {allowance} ms out earns none, and one that isn't "
         "finished loses it all. The dancer has to stop to collect: a clean stop pays it, a catch pays "
         "double, and “No trap” pays nothing."
+      </li>
+      <li>
+        <b>"Flourish. "</b>
+        "Raise the arm between the last two beads of a repeat that keeps to the phrase, and "
+        "{points_for_a_flourish} more applause is paid with the rest. An arm that's followed by "
+        "another repeat earns none, and nor does the one that goes up by itself."
       </li>
       <li><b>"Swap. "</b> "After {dances_in_a_show} dances, the higher score takes the shawl."</li>
     </ol>
