@@ -106,10 +106,16 @@ body { background: var(--night) }
   .tablao { grid-template-rows: 2.6rem minmax(9rem, 1fr) 5.8rem }
 }
 
+/* The caption that tells of a flourish is the longest, and there's no room for another line. */
+@media (min-width: 667px) and (max-width: 720px) and (max-height: 480px) {
+  .prompt .flourish { font-size: 0.78rem }
+}
+
 /* A small phone on its side has just room for three buttons between the pads. */
 @media (min-width: 568px) and (max-width: 666px) and (max-height: 480px) {
   .prompt h2 { font-size: 1rem }
   .prompt p, .prompt button, .pad { font-size: 0.75rem }
+  .prompt .flourish { font-size: 0.7rem }
   .prompt button { padding: 0 0.3rem }
   .choices { gap: 0.25rem }
   .pad { width: 2.75rem }

@@ -123,7 +123,7 @@ view Commentary() {
 
   <div role="status">
     <h2>{@words.headline}</h2>
-    <p>{@words.detail}</p>
+    <p class.flourish={game.session.show.dance.is_flourish_paid()}>{@words.detail}</p>
   </div>
   if game.session.show.is_over() {
     <div class="choices">

@@ -200,6 +200,34 @@ test "everything fits the window, from the title to the end of a show" {
   expect tab.is_visible("Play again") and found == []
 }
 
+test "so do the hint and a flourish's caption, after the first dance and the last" {
+  set_time_limit(180s)
+  tab = begin("Two players")
+  tab.resize(568, 320)
+  invent(tab, "d d d")
+  var found = misfits(tab)
+  play(tab, "dj dj dej - j", 376ms)
+  expect tab.is_visible(
+    "Mateo strummed into the silence, and unraveled 3 points. Lola takes double applause, with a flourish: 26."
+  )
+  found += misfits(tab)
+
+  tab.resize(568, 320)
+  for steps in ["j j ji", "d d de"] {
+    tab.click("Swap roles")
+    invent(tab, steps)
+    wait(1200ms)
+  }
+
+  tab.click("Swap roles")
+  invent(tab, "j j j")
+  play(tab, "jd jd jid - d", 376ms)
+  expect tab.is_visible(
+    "Lola strummed into the silence, and unraveled 3 points. Mateo takes double applause, with a flourish: 26."
+  )
+  expect tab.is_visible("Play again") and found + misfits(tab) == []
+}
+
 test "so does the computer's name, beside a score that applause has taken to three figures" {
   set_time_limit(180s)
   tab = begin("Solo as Lola")
