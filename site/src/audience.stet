@@ -46,3 +46,8 @@ pub fn ovation(dance: Dance) -> Ovation? {
     warmth: warmth(paid),
   }
 }
+
+// One of them throws a carnation for a flourish, as the clapping begins.
+pub fn throws_at(dance: Dance) -> Int? {
+  if dance.is_flourish_paid() { ovation(dance)?.at } else { none }
+}

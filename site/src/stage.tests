@@ -286,6 +286,81 @@ test "the audience is seen to lean in, and to slump" {
   expect student(tab) == [false, false, true]
 }
 
+// Whether the green cup of a thrown carnation is on the floor in front of this player.
+fn has_carnation(tab: BrowserTab, player: Player, device: Device = :laptop) -> Bool {
+  cup = device.feet + xy(-67, 12)
+  color = color_at(tab, xy(if player == :lola { -cup.x } else { cup.x }, cup.y))
+  color.a == 255 and color.g > color.r + 40
+}
+
+// Whether anything is painted in front of the thrower's face.
+fn hides_thrower(tab: BrowserTab, dancer: Player, device: Device) -> Bool {
+  face = if device == :upright_phone { xy(116, 572) } else { xy(282, 174) }
+  [xy(0, 0), xy(16, -10), xy(16, 6), xy(10, 20)].any(offset => {
+    point = face + offset
+    color_at(tab, xy(if dancer == :lola { -point.x } else { point.x }, point.y)).a > 0
+  })
+}
+
+test "a flourish's carnation is thrown once it's paid, and lies at the dancer's feet until the swap" {
+  set_time_limit(180s)
+  (dancer, device) =
+    each((Player.lola, Device.sideways_phone), (Player.mateo, Device.upright_phone))
+  tab = begin_dancing(dancer, device)
+  play(tab, if dancer == :lola { "d d ed" } else { "j j ij" }, 376ms)
+  wait(1750ms)
+  expect headline(tab) == "Petal 1 of 8" and not has_carnation(tab, dancer, device: device)
+
+  tab.set_frame_rate(10)
+  for _ in 0..12 {
+    wait(100ms)
+    expect not hides_thrower(tab, dancer, device)
+  }
+
+  tab.set_frame_rate(4)
+  for pause in [0s, 5s] {
+    wait(pause)
+    expect Player.all.filter(player => has_carnation(tab, player, device: device)) == [dancer]
+  }
+
+  tab.click("Swap roles")
+  wait(250ms)
+  expect not Player.all.any(player => has_carnation(tab, player, device: device))
+}
+
+test "none is thrown for an arm that isn't late, or for a catch that a stamp lets off" {
+  set_time_limit(180s)
+  (beats, ending, is_thrown) = each(
+    ("d d ed - j", "Caught!", true),
+    ("d ed d - j", "Caught!", false),
+    ("d d ed - jd", "No trap", false),
+  )
+
+  tab = begin_dancing(:lola, :laptop)
+  play(tab, beats, 376ms)
+  wait(1500ms)
+  expect headline(tab) == ending and has_carnation(tab, :lola) == is_thrown
+}
+
+test "the last dance's carnation lies there until the show is left or played again" {
+  set_time_limit(180s)
+  tab = begin("Two players")
+  tab.resize(700, 360, pixel_ratio: 2.0)
+  for steps in ["d d de", "j j ji", "d d de"] {
+    invent(tab, steps)
+    wait(1200ms)
+    tab.click("Swap roles")
+  }
+
+  invent(tab, "j j j")
+  play(tab, "j j ij - d", 376ms)
+  wait(3200ms)
+  expect has_carnation(tab, :mateo)
+  tab.click(each("Play again", "Menu"))
+  wait(250ms)
+  expect not Player.all.any(player => has_carnation(tab, player))
+}
+
 test "a finished flower stays in the shawl's corner until the show is left" {
   set_time_limit(120s)
   tab = begin("Two players")

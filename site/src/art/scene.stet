@@ -13,6 +13,7 @@ import ./layout { Layout, side_of }
 import ./meter
 import ./sign
 import ./speech
+import ./tribute
 
 pub fn paint(brush: Brush, layout: Layout, type_size: F64, session: Session) {
   show = session.show
@@ -28,6 +29,7 @@ pub fn paint(brush: Brush, layout: Layout, type_size: F64, session: Session) {
 
   brush.faded(1.0 - embroidery.finale(show, now), () => hoop.paint(brush, session))
   for player in Player.all { artist(brush, layout, session, player) }
+  tribute.paint(brush, layout, show, now)
   for player in Player.all {
     speech.paint_tally(brush, layout, type_size, show, player, now)
     speech.paint_quip(brush, layout, show, player, now)
@@ -50,8 +52,10 @@ pub fn paint_audience(brush: Brush, layout: Layout, watched: Player, pose: spect
   guests = if watched == :lola { Guest.all[..] } else { Guest.all.reversed() }
   for guest in guests {
     seat = if guest.is_inner { layout.inner_seat } else { layout.outer_seat }
+    is_nearest = guest.side == side_of(watched) and not guest.is_inner
+    own_pose = if is_nearest { pose } else { spectator.Pose { ..pose, throwing: 0.0 } }
     brush.at(xy(guest.side * seat.x, seat.y), scale: 0.54, facing: side_of(watched), () => {
-      spectator.paint(brush, guest, pose)
+      spectator.paint(brush, guest, own_pose)
     })
   }
 }

@@ -72,5 +72,9 @@ pub fn audience_pose(dance: Dance, now: Int) -> spectator.Pose {
     pose.clapping_for = age.clamp(0, ovation.lasts)
   }
 
+  if audience.throws_at(dance) is some(at) {
+    pose.throwing = progress(now - at + 150, 150) - progress(now - at - 350, 300)
+  }
+
   pose
 }

@@ -19,11 +19,11 @@ test "the dancer stops dead, and looks over her shoulder only at a guitarist who
 // Lola's steps in her first three repeats. These end at 4804, 6212 and 7524.
 const repeats = [[3676, 4052, 4428], [5156, 5508, 5860], [6540, 6868, 7196]]
 
-// The audience at this time, if Lola stamps at those, and raises her arm at 6540.
-fn watching(stamps: [Int], now: Int) -> spectator.Pose {
+// The audience at this time, if Lola stamps at those, and raises her arm.
+fn watching(stamps: [Int], now: Int, arm: Int = 6540) -> spectator.Pose {
   var session = Session([], 0)
   presses = ([0, 400, 800] + stamps).map(at => Press { player: :lola, key: :first, at })
-    + [Press { player: :lola, key: :arm, at: 6540 }]
+    + [Press { player: :lola, key: :arm, at: arm }]
   for press in presses.sorted_by(press => press.at).filter(press => press.at <= now) {
     session.press(press)
   }
@@ -45,6 +45,17 @@ test "the audience leans in with each tally, holds still in the silence, and the
   for now in [7396, 7397, 7524, 8000, 9024] { expect watching(stamps, now) == second }
   expect watching(stamps, 9500).lean > second.lean and watching(stamps, 9500).clapping == 1.0
   expect watching(stamps, 12_000).clapping == 0.0
+}
+
+test "it takes in a flourish only when the dance is over, and then someone throws a carnation" {
+  stamps = repeats.flat_map(steps => steps[..])
+  for now in [7000, 7397, 8000, 9024] {
+    expect watching(stamps, now, arm: 6869) == watching(stamps, now)
+  }
+
+  (cheering, plain) = (watching(stamps, 9400, arm: 6869), watching(stamps, 9400))
+  expect cheering.lean > plain.lean and (cheering.throwing, plain.throwing) == (1.0, 0.0)
+  expect watching(stamps, 10_000, arm: 6869).throwing == 0.0
 }
 
 test "it slumps when the applause is lost, until she earns more" {

@@ -23,11 +23,12 @@ table skin_of(guest: Guest) -> Skin {
   :student     => Skin { light: "#eab68c", shadow: "#c48660" }
 }
 
-// The first three go from 0 to 1. A pose is the same in every frame until somebody moves.
+// The first four go from 0 to 1. A pose is the same in every frame until somebody moves.
 pub data Pose {
   lean: F64,
   slump: F64,
   clapping: F64,
+  throwing: F64 = 0.0,
   clapping_for: Int = 0,
   blinking: Guest? = none,
 }
@@ -130,15 +131,18 @@ fn torso(brush: Brush, guest: Guest) {
 }
 
 // Their hands lie in their laps, and clasp as they lean in. `parted` swings from 0 to 1 as they
-// clap.
+// clap. A throw flings out the arm that's nearer to the dancer.
 fn arm(brush: Brush, guest: Guest, pose: Pose, side: F64, parted: F64) {
   skin = skin_of(guest)
   lift = max(pose.lean * pose.lean, pose.clapping)
   shoulder = xy(1.0 + side * 33.0, -81.0 + 6.0 * pose.slump)
-  elbow = xy(side * 44.0, -32).toward(xy(side * 46.0, -24), pose.slump) + xy(8, 0) * lift
+  thrown = if side > 0.0 { pose.throwing } else { 0.0 }
+  bent = xy(side * 44.0, -32).toward(xy(side * 46.0, -24), pose.slump) + xy(8, 0) * lift
+  elbow = bent.toward(xy(74, -70), thrown)
   raised = xy(20.0 + side * (7.0 + 17.0 * parted * pose.clapping), -46.0 - 16.0 * pose.clapping)
-  wrist = xy(14.0 + side * 22.0, 4).toward(raised, lift).toward(xy(side * 52.0, 24), pose.slump)
-  pointing = mix(mix(3.0 + side * 0.5, 0.35 - side * 0.3, lift), 3.1, pose.slump)
+  held = xy(14.0 + side * 22.0, 4).toward(raised, lift).toward(xy(side * 52.0, 24), pose.slump)
+  wrist = held.toward(xy(110, -92), thrown)
+  pointing = mix(mix(mix(3.0 + side * 0.5, 0.35 - side * 0.3, lift), 3.1, pose.slump), 0.9, thrown)
   sleeve = if side < 0.0 { guest.cloth } else { guest.fold }
   for (color, edge) in [(guest.fold, 1.4), (sleeve, 0.0)] {
     limb(brush, shoulder, elbow, 10.0 + edge, 8.5 + edge, color)
