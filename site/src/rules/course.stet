@@ -53,7 +53,7 @@ pub spec fn deadline(dance: Dance) -> Int? {
 pub spec fn is_overdue(dance: Dance, now: Int) -> Bool { deadline(dance) is some(at) and at <= now }
 
 // What the passing of time may do to a dance. The repeat that was under way is sewn as it stood,
-// and any that come after it have no presses.
+// and any that come after it have no presses. Nor does the arm gain one.
 pub spec fn has_waited(before: Dance, after: Dance, now: Int) -> Bool {
   if identical(after, before) { return true }
   begun = repeats_begun(before)
