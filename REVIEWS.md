@@ -46,3 +46,35 @@ README.md names each of these gaps, except the last.
 - **"Play again" and "Menu" discard an unsaved shawl without asking,** and lie on either side of "Save the shawl".
 - **Wireless headphones get no allowance,** and their delay is often over 100 ms. This one couldn't be tried.
 - **Mateo says "That was a flourish." when none was paid.** With the arm at 0 and a strum at 1480, he says it above "Lola takes double applause: 6."
+
+## 2027-01-08, of 7b62f6f
+
+One new bug, which costs the guitarist a point and needs no stutter. The code is the same as in the review above, whose findings still stand and weren't tried again.
+
+**Tried,** on the built page in Chromium, where that review didn't look:
+
+- A last repeat with a dropped, extra or wrong-footed step, together with a late last stamp.
+- The focus, after clicks on the stage, a disabled pad and the tools, and after Tab. The help during the countdown, and scrolled by touch. Going to another page and back, and a frozen tab, after which the dance and its sound went on.
+- Six stages of a show at 35 sizes of window, with a mouse, with touch, with a wider font and with larger type. High contrast with an Arabic locale, and keys as Dvorak and Colemak send them.
+- The saved picture of a show with full, looped and unraveled flowers, and the beads of a slow phrase with steps 110 ms apart, by eye.
+- About 450 dances of random keys, late reports and freezes, with two players and solo, and 130 minutes of the title screen on a fast clock. There was no panic, and the title screen's memory stayed near 4 MB.
+- A dance of 56 steps in real time with no GPU, at up to 2560 by 1300 and double density, which scored exactly. As a phone with the processor slowed six times, frames took up to 400 ms and it paused, as README.md says. A heel, a chord and a clap together don't clip.
+
+Not tried: listening, a real phone, a screen reader, another browser, or Palatino, which this machine lacks.
+
+The phrase and the times below are as in the review above.
+
+### Bugs
+
+**4. In a last repeat with a dropped or extra step, a strum that meets a late last stamp is lost.**
+
+- Input: Lola stamps at 0, and raises the arm at 100. She drops the toe, and stamps the last heel at 902, which is 150 ms late. Mateo strums at 0, 376 and 962, which is 60 ms after her stamp.
+- Right: "3 tight  +3", and Mateo 3. README.md times the guitarist against the dancer's actual stamp, with 100 ms either way. It says that a stamp within 200 ms stands for its step, and that the dance doesn't stop until 101 ms after the last step is stamped. He does get 3 for the same strums if the arm stays down, or if she stamps at 376 on either foot.
+- Seen: "2 tight  +2", Mateo 2, and a gray loop on the shawl for a stamp that he met. It happened with chosen frames, and 3 times in 3 with keys in real time. A strum at 952 still counts.
+- It's also 2 in place of 3 if she stamps the toe at 376, which he strums, and adds another at 560.
+
+### For the owner to decide
+
+- **A strum that just misses its pad can discard the finished shawl.** This adds to the question above about "Play again". On an upright phone, that button appears 14 px above Lola's "Up" pad the moment that she's caught in the last dance, when she may well be still strumming. An emulated tap 8 px above the pad started a new show, at 390 by 664, 360 by 640 and 320 by 568. Should the buttons wait a moment?
+- **The page's fit depends on the font.** README.md's sizes were checked in Liberation Serif, but the page asks for Palatino first, and otherwise takes any serif. With DejaVu Serif at 667 by 375, a show that ends in a caught flourish scrolls by 33 px, which hides the header's scores, and the meter's words overrun its plate. With the usual font and the browser's type set to 20 px, it scrolls by 157 px, and the three buttons are stacked. They can still be reached. Should the page bring its own font?
+- **The letters are wrong on Dvorak and Colemak.** README.md says that keys go by their place, but the page only names letters. On Dvorak, "Stamp 3 to 8 brisk steps with D and F" names two keys that do nothing, and so do J and K. On Colemak, F raises Lola's arm, and E strums for Mateo.
