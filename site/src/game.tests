@@ -1,5 +1,5 @@
 // What happens when a show is interrupted.
-import test_tabs { css, wait }
+import test_tabs { BrowserTab, css, wait }
 import ./playing { begin, first_repeat, headline, invent, play, scores }
 
 with test_tabs
@@ -58,4 +58,47 @@ test "asking for help pauses the dance" {
   expect tab.has_text(css(".help"), "a clean stop pays it, a catch pays double")
   tab.press("escape")
   expect not tab.is_visible("The guitar follows the dancer") and headline(tab) == "Paused"
+}
+
+// Presses each of these keys at its time, given that it's now `from`, and then waits until `until`.
+fn play_between(tab: BrowserTab, from: Int, keys: [(Int, Str)], until: Int) {
+  var now = from
+  for (at, letters) in keys.sorted_by(((at, _)) => at) {
+    wait(Duration.from_ms(at - now))
+    play(tab, letters, 0ms)
+    now = at
+  }
+
+  wait(Duration.from_ms(until - now))
+}
+
+// Both play the first repeat exactly, and then these keys in the second, whose steps are due at
+// 1480, 1832 and 2184. There's a pause, and "Ready in 3" has just appeared.
+fn paused_at(pause: Int, before: [(Int, Str)]) -> BrowserTab {
+  tab = begin("Two players")
+  tab.resize(700, 360)
+  invent(tab, "d f d")
+  first_repeat(tab, "dj fj dj")
+  play_between(tab, 1480, before, pause)
+  tab.press("escape")
+  wait(300ms)
+  tab.click("Carry on")
+  tab
+}
+
+// How that dance ends. The countdown ends at the time that the pause began.
+fn ending(before: [(Int, Str)], pause: Int, after: [(Int, Str)]) -> Text {
+  tab = paused_at(pause, before)
+  play_between(tab, pause - 1800, after, 4400)
+  "{headline(tab)}, {scores(tab).join(" to ")}"
+}
+
+const until_last_step: [(Int, Str)] = [(1480, "dj"), (1832, "fj"), (2000, "e")]
+
+test "a step that's played in the countdown's last 200 ms counts, at its own time" {
+  set_time_limit(180s)
+  (early, expected) =
+    each((20, "A clean stop, 16 to 6"), (150, "A clean stop, 3 to 6"), (201, "No trap, 0 to 5"))
+
+  expect ending(until_last_step, 2174, [(2174 - early, "dj")]) == expected
 }
