@@ -102,3 +102,26 @@ test "a step that's played in the countdown's last 200 ms counts, at its own tim
 
   expect ending(until_last_step, 2174, [(2174 - early, "dj")]) == expected
 }
+
+test "every step that's due just after a pause keeps both players' whole allowances" {
+  set_time_limit(180s)
+  (notice, lean) = (each(0, 60, 140), each(-100, 100))
+  tab = begin("Two players")
+  tab.resize(700, 360)
+  invent(tab, "d f d")
+  first_repeat(tab, "dj fj dj")
+  play_between(tab, 1480, [(1480, "dj")], 1500)
+
+  // Her stamp leans away from its step, and his strum as far again.
+  var now = 1500
+  for (due, foot) in [(1832, "f"), (2184, "d"), (2864, "d"), (3192, "f"), (3520, "d")] {
+    wait(Duration.from_ms(due - notice - now))
+    tab.press("escape")
+    tab.click("Carry on")
+    now = due + 200
+    play_between(tab, due - notice - 1800, [(due + lean, foot), (due + 2 * lean, "j")], now)
+  }
+
+  play_between(tab, now, [(3750, "e"), (4152, "dj"), (4456, "fj"), (4760, "dj")], 6700)
+  expect headline(tab) == "A clean stop" and scores(tab) == ["12", "12"]
+}
