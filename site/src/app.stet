@@ -11,7 +11,8 @@ import ./stage { Stage }
 
 // Every press comes by one of these two, which pass on its event's own time.
 claim never uses game.press except [pads.hear_key, pads.hear_pad]
-claim never uses Session.press except [game.press]
+claim never uses Session.hear except [game.press]
+claim never uses Session.press except [Session.hear]
 
 var shows_help = false
 
@@ -53,7 +54,7 @@ view Page() {
           :title => <Welcome/>
           :playing => <Commentary/>
           :paused => <Interval/>
-          :resuming(count) => <h2>"Ready in {count}"</h2>
+          :resuming(left) => <h2>"Ready in {left.ceil_div(game.countdown_beat)}"</h2>
         }
       </div>
       <Pads player={:mateo}/>
@@ -113,7 +114,7 @@ view Welcome() {
 view Interval() {
   <h2>"Paused"</h2>
   <div class="choices">
-    <button class="primary" autofocus on.click={game.resume()}>"Carry on"</button>
+    <button class="primary" autofocus on.click={game.resume(event.time_stamp)}>"Carry on"</button>
     <button on.click={game.leave()}>"Leave the show"</button>
   </div>
 }

@@ -7,9 +7,10 @@ import ./sound/speaker
 // Timed sounds are booked this far ahead, so that they fall between frames.
 const sound_lead = 60
 
-const countdown_beat = 600ms
+pub const countdown_beat = 600
 
-pub type Screen = title | playing | paused | resuming(count: Int)
+// `left` is how many milliseconds of the countdown remain.
+pub type Screen = title | playing | paused | resuming(left: Int)
 
 pub var screen = Screen.title
 pub var session = demonstration()
@@ -17,6 +18,9 @@ pub var session = demonstration()
 // The browser's time at which the session's clock read zero, and its time at the latest frame.
 var origin = 0.0
 var frame_time = 0.0
+
+// The session's time at which the latest countdown ends.
+var countdown_end = 0
 
 // How many of the dance's presses have been sounded, and how far ahead its cues have been booked.
 var presses_sounded = 0
@@ -30,7 +34,8 @@ task keep_time {
     @frame_time = await Window.next_frame()
     was_away = @frame_time - last_frame > @longest_frame
     if was_away { pause() }
-    if was_away or @screen is :paused | :resuming(_) { hold_clock() }
+    if was_away or @screen == :paused { hold_clock() }
+    if @screen is :resuming(_) { count_down() }
     @session.advance(session_time(@frame_time))
     if @screen == :title { keep_demonstrating() } else { make_sounds() }
   }
@@ -56,21 +61,21 @@ live longest_frame = if @is_under_way and not @session.show.dance.is_warming_up(
 }
 
 pub fn pause() {
-  if not @is_under_way { return }
-  resume.stop()
-  @screen = :paused
+  if @is_under_way { @screen = :paused }
 }
 
-// The players get a moment to find their keys.
-pub action resume() {
-  skip if running
+// The players get a moment to find their keys. The browser's time runs through the countdown up to
+// where the session's clock stands, so that a press in it has a time of its own.
+pub fn resume(time_stamp: F64) {
+  @session.pause()
+  @countdown_end = @session.now
+  @origin = max(time_stamp, @frame_time) + F64(3 * countdown_beat - @countdown_end)
+  @screen = :resuming(3 * countdown_beat)
+}
 
-  for count in [3, 2, 1] {
-    @screen = :resuming(count)
-    await sleep(countdown_beat)
-  }
-
-  @screen = :playing
+fn count_down() {
+  left = min(@countdown_end - session_time(@frame_time), 3 * countdown_beat)
+  @screen = if left > 0 { :resuming(left) } else { :playing }
 }
 
 // Makes the session's clock go on from where it stands.
@@ -109,11 +114,11 @@ fn keep_demonstrating() {
 // A press is judged by its event's time, which doesn't depend on the frame rate.
 pub fn press(player: Player, key: Key, time_stamp: F64) {
   claim before session_time(browser_time) { identical(browser_time, time_stamp) }
-  claim before Session.press(_, made) {
+  claim before Session.hear(_, made) {
     made.player == player and made.key == key and last session_time returned at and made.at == at
   }
 
-  if @screen != :playing { return }
+  if @screen is :title | :paused { return }
 
   // A key that wakes the device can arrive before the first frame does.
   if @is_under_way and time_stamp - @frame_time > @longest_frame {
@@ -121,7 +126,7 @@ pub fn press(player: Player, key: Key, time_stamp: F64) {
     return
   }
 
-  @session.press(Press { player, key, at: session_time(time_stamp) })
+  if @session.hear(Press { player, key, at: session_time(time_stamp) }) { @presses_sounded -= 1 }
   make_sounds()
 }
 

@@ -105,7 +105,7 @@ test "a step that's played in the countdown's last 200 ms counts, at its own tim
 
 test "every step that's due just after a pause keeps both players' whole allowances" {
   set_time_limit(180s)
-  (notice, lean) = (each(0, 60, 140), each(-100, 100))
+  (notice, lean) = (each(0, 60, 128), each(-100, 100))
   tab = begin("Two players")
   tab.resize(700, 360)
   invent(tab, "d f d")
@@ -124,4 +124,29 @@ test "every step that's due just after a pause keeps both players' whole allowan
 
   play_between(tab, now, [(3750, "e"), (4152, "dj"), (4456, "fj"), (4760, "dj")], 6700)
   expect headline(tab) == "A clean stop" and scores(tab) == ["12", "12"]
+}
+
+test "a step that was played before the pause is ignored if it's played again" {
+  set_time_limit(180s)
+  expect ending(until_last_step + [(2184, "dj")], 2190, [(each(2184, 2220), "dj")])
+    == "A clean stop, 16 to 6"
+}
+
+test "a step that was dropped can't be made up earlier in the countdown" {
+  set_time_limit(180s)
+  expect ending([(1480, "dj"), (1832, "j"), (2000, "e")], 2174, [(1832, "f"), (2184, "dj")])
+    == "No trap, 0 to 6"
+}
+
+test "the countdown has three beats of 600 ms" {
+  tab = paused_at(1500, [])
+  tab.set_frame_rate(10)
+  wait(50ms)
+  for expected in ["Ready in 3", "Ready in 2", "Ready in 1", "Petal 2 of 8"] {
+    wait(100ms)
+    expect headline(tab) == expected
+    wait(400ms)
+    expect headline(tab) == expected
+    wait(100ms)
+  }
 }

@@ -72,6 +72,28 @@ for (const first of ["keys", "frame"]) {
   });
 }
 
+// Pauses at this time, and carries on at once. A time in the dance then comes 1800 ms later.
+async function pauseAt(tab, at) {
+  await tab.runUntil(at - 1);
+  await tab.frame(at);
+  await tab.click("Pause");
+  await tab.click("Carry on");
+  return 1800;
+}
+
+for (const device of ["keys", "pads"]) {
+  await test(`on the ${device}, the countdown's last 200 ms go by a press's time, and not by the frames`, async (tab) => {
+    await tab.play({ d: [...phrase, 3676, 4052], j: [3676, 4052] }, { device });
+    const from = await pauseAt(tab, 4460);
+
+    // These were made in the countdown, and are reported once it's over.
+    await tab.runUntil(from + 4750);
+    for (const [letter, at] of [["d", 4259], ["d", 4400], ["j", 4260], ["e", 4300]]) await tab.report(letter, from + at, device);
+    expectEqual([await tab.scoresAt(from + 5100), tab.texts(".prompt h2")], [[3, 2], ["Petal 2 of 8"]]);
+    expectEqual(tab.showsArm(), false);
+  });
+}
+
 // Lola calls a stop, and Mateo strums into it. No frames come between 4090 and `thaw`.
 async function playThroughFreeze(tab, thaw, first) {
   await tab.play({ d: [...phrase, 3676, 4052] });

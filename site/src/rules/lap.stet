@@ -25,6 +25,14 @@ pub fn Lap.new(take phrase: Phrase, round: Round, start: Int) -> Lap {
   Lap { phrase, round, start, repeat: Repeat(due) }
 }
 
+// How the lap before this one was laid out.
+pub fn Lap.previous(self) -> Lap {
+  proved require @round > 0
+  claim result.end() == @start
+
+  Lap(@phrase, @round - 1, @start - @phrase.length(@round - 1))
+}
+
 pub fn Lap.hear_stamp(edit self, stamp: Step) {
   if stamp.at >= @start { @repeat.add_stamp(stamp) }
 }

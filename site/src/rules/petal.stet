@@ -95,7 +95,7 @@ spec fn is_all_there(repeat: Repeat) -> Bool {
 }
 
 // A stamp stands for its nearest step, or the earlier of two, if that's due within 200 ms.
-spec fn stands_for(stamp: Int, step: Int, due: [Step]) -> Bool {
+pub spec fn stands_for(stamp: Int, step: Int, due: [Step]) -> Bool {
   distance = (stamp - step).abs()
   distance <= 200 and every other in due {
     distance < (stamp - other.at).abs()

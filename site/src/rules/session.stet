@@ -2,6 +2,7 @@
 import ./course { has_heard, has_waited, is_overdue, waits_add_up }
 import ./dance { Dance }
 import ./partner
+import ./pause { Pause }
 import ./replay { comes_of, replay }
 import ./show { Key, Player, Press, Show }
 
@@ -21,6 +22,7 @@ pub type Session {
   // These two are about the current dance.
   pub readonly began_at: Int = 0,
   pub readonly presses: List<Press> = [],
+  latest_pause: Pause? = none,
 }
   // Neither the dance nor a press is ever ahead of the clock.
   claim if @show.dance.phase is :dancing(lap) { lap.start <= @now }
@@ -63,7 +65,36 @@ fn Session.house_plans(self) -> List<Press> {
   })
 }
 
-// Takes a person's press.
+// Marks a pause at the time that the clock has reached.
+pub fn Session.pause(edit self) { @latest_pause = Pause(@now, @show, @presses) }
+
+// Takes a person's press, unless a pause rules it out. Returns true if an earlier one, which was
+// doubtful, has made way for it.
+pub fn Session.hear(edit self, press: Press) -> Bool {
+  // One that counts keeps its own time.
+  claim before Session.press(_, made) {
+    made.player == press.player and made.key == press.key and made.at == press.at
+  }
+
+  // One that's ignored changes nothing.
+  claim if (old @latest_pause) is some(pause) and pause.judge(press, old @presses) == :ignored {
+    identical(self, old self)
+  }
+
+  // Nothing is undone but a press that was doubtful.
+  claim every made in old @presses { made.is_doubtful or @presses.has(made) }
+
+  verdict = @latest_pause?.judge(press, @presses) else :counts
+  if verdict == :ignored { return false }
+  earlier = @presses.size
+  @press(Press { ..press, is_doubtful: verdict == :doubtful })
+  spare = @latest_pause?.find_spare(press.player, @presses) else return false
+  @presses.remove(spare)
+  replay(edit @show, @presses.sorted_by(made => made.at), @now)
+  spare < earlier
+}
+
+// Takes a person's press that counts.
 pub fn Session.press(edit self, press: Press) {
   claim @now == max(old @now, press.at)
     and @house == old @house

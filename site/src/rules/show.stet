@@ -23,7 +23,8 @@ pub fn dancer_of(dance: Int) -> Player {
 pub type Key = first | second | arm
 
 // An arm that's reported late is held back: it goes up at `at`, that long after it was pressed.
-pub data Press { player: Player, key: Key, at: Int, held_back: Size = 0 }
+// A doubtful press may yet be taken back, as pause.stet says.
+pub data Press { player: Player, key: Key, at: Int, held_back: Size = 0, is_doubtful: Bool = false }
 
 table move_for(is_dancer: Bool, key: Key) -> Move? {
   true  | :first  => :stamp(:heel)
