@@ -78,6 +78,9 @@ fn count_down() {
   @screen = if left > 0 { :resuming(left) } else { :playing }
 }
 
+// In the countdown's last beat, the spark has this long to run to where it stopped.
+pub live run_up = if @screen is :resuming(left) and left <= countdown_beat { left } else { 0 }
+
 // Makes the session's clock go on from where it stands.
 fn hold_clock() { @origin = @frame_time - F64(@session.now) }
 

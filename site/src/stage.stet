@@ -76,11 +76,10 @@ fn animate(canvas: HTMLCanvasElement) {
     _ = resize(canvas)
     camera = camera_for(canvas)
     brush.pen.clear_rect(0, 0, canvas.width, canvas.height)
-    brush.at(
-      camera.origin,
-      scale: camera.scale,
-      () => scene.paint(brush, camera.layout, camera.type_size(density()), game.session),
-    )
+    brush.at(camera.origin, scale: camera.scale, () => {
+      scene.paint(brush, camera.layout, camera.type_size(density()), game.session, game.run_up)
+    })
+
     _ = await Window.next_frame()
   }
 }

@@ -17,6 +17,9 @@ export class Tab {
   // its size and its ends in CSS pixels.
   written = [];
 
+  // How far round the hoop the spark was last painted, as a part of a turn from the first bead.
+  spark;
+
   // How many sounds the page has started.
   sounds = 0;
 
@@ -41,11 +44,17 @@ export class Tab {
 
     const { written } = this;
     const pens = page.CanvasRenderingContext2D.prototype;
-    const { fill, fillText } = pens;
+    const { ellipse, fill, fillText } = pens;
     let paper;
     pens.fill = function (...shape) {
       paper = this.fillStyle;
       fill.apply(this, shape);
+    };
+
+    const seeSpark = (x, y) => (this.spark = (Math.atan2(x, -y) / (2 * Math.PI) + 1) % 1);
+    pens.ellipse = function (x, y, ...shape) {
+      if (this.fillStyle === "#ffffff" && Math.round(Math.hypot(x, y)) === 158) seeSpark(x, y);
+      ellipse.call(this, x, y, ...shape);
     };
 
     pens.fillText = function (words, x, y) {

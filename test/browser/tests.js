@@ -94,6 +94,21 @@ for (const device of ["keys", "pads"]) {
   });
 }
 
+await test(`in "Ready in 1" the spark runs up to where it stopped, and goes on with no jump`, async (tab) => {
+  await tab.play({ d: [...phrase, ...due[0], 5156, 5508], e: [5676] });
+  const from = await pauseAt(tab, 5850);
+  for (const [at, headline, shown] of [
+    [4100, "Ready in 3", 5850], [5249, "Ready in 2", 5850], [5250, "Ready in 1", 5250], [5508, "Ready in 1", 5508],
+    [5849, "Ready in 1", 5849], [5850, "Petal 2 of 8", 5850], [5866, "Petal 2 of 8", 5866],
+  ]) {
+    await tab.runUntil(from + at - 1);
+    await tab.frame(from + at);
+
+    // A turn of the second repeat takes 1408 ms.
+    expectEqual([await tab.read(".prompt h2"), Math.round(5156 + tab.spark * 1408)], [[headline], shown]);
+  }
+});
+
 // Lola calls a stop, and Mateo strums into it. No frames come between 4090 and `thaw`.
 async function playThroughFreeze(tab, thaw, first) {
   await tab.play({ d: [...phrase, 3676, 4052] });

@@ -22,20 +22,21 @@ fn cast_of(session: Session) -> Cast {
   Cast { dancer, reader: if session.house == [dancer] { dancer.other() } else { dancer } }
 }
 
-pub fn paint(brush: Brush, session: Session) {
+// As a pause ends, the spark is `run_up` milliseconds short of the session's clock.
+pub fn paint(brush: Brush, session: Session, run_up: Int) {
   (show, now, cast) = (session.show, session.now, cast_of(session))
   brush.arc(radius, 0, tau, "#4a2812", 13)
   brush.arc(radius + 3.0, 0, tau, "#8c5a2b", 4)
   brush.arc(radius - 3.0, 0, tau, "#74461f", 4)
   match show.dance.phase {
     :inventing(stamps) => sketch(brush, cast, stamps, now)
-    :dancing(lap) => clock(brush, cast, lap, now)
-    :silent(lap, _) if now < lap.end() => clock(brush, cast, lap, now)
+    :dancing(lap) => clock(brush, cast, lap, now - run_up)
+    :silent(lap, _) if now < lap.end() => clock(brush, cast, lap, now - run_up)
     :silent(lap, _) => {
       // The spark runs on into a repeat that never comes, to tempt the guitarist.
       ghost = Lap(lap.phrase, lap.round, lap.end())
       opacity = 1.0 - progress(now - ghost.first_step_at(), 700)
-      brush.faded(opacity, () => clock(brush, cast, ghost, now))
+      brush.faded(opacity, () => clock(brush, cast, ghost, now - run_up))
     }
     :over(_, _) => return
   }

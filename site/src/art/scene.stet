@@ -15,7 +15,7 @@ import ./sign
 import ./speech
 import ./tribute
 
-pub fn paint(brush: Brush, layout: Layout, type_size: F64, session: Session) {
+pub fn paint(brush: Brush, layout: Layout, type_size: F64, session: Session, run_up: Int) {
   show = session.show
   now = session.now
 
@@ -27,7 +27,7 @@ pub fn paint(brush: Brush, layout: Layout, type_size: F64, session: Session) {
     embroidery.paint(brush, session, number, now)
   }
 
-  brush.faded(1.0 - embroidery.finale(show, now), () => hoop.paint(brush, session))
+  brush.faded(1.0 - embroidery.finale(show, now), () => hoop.paint(brush, session, run_up))
   for player in Player.all { artist(brush, layout, session, player) }
   tribute.paint(brush, layout, show, now)
   for player in Player.all {
