@@ -260,6 +260,17 @@ test "an arm is late by when it's pressed, and not by when it's reported" {
     == ("A clean stop", paid, 6)
 }
 
+test "an arm that a stutter holds up still stops its repeat, and its warning begins late" {
+  var script = with_arm_at(2, 2150)
+  seen = perform(script, late: (2150, 2300))
+  expect seen.ending() == ("A clean stop", 16, 6)
+  expect seen.says("Lola takes 16 in applause, with a flourish.")
+
+  (strum, ending) = each((2599, ("A clean stop", 16, 5)), (2600, ("Caught!", 32, 3)))
+  script.strums.push(strum)
+  expect perform(script, late: (2150, 2300)).ending() == ending
+}
+
 test "a flourish isn't handed on to the next dancer" {
   first = perform(with_arm_at(1, 500))
   expect first.ending() == ("A clean stop", 13, 3)

@@ -57,6 +57,16 @@ test "an arm that's reported late still gives its warning" {
   expect session.show.dance.arm_pressed_at == pressed
 }
 
+test "an arm that's lowered as the count-in ends comes down, though it's reported afterward" {
+  var session = Session([], 0)
+  for press in [stamp(0), stamp(400), stamp(800), arm(2876)] { session.press(press) }
+  session.advance(3420)
+  session.press(arm(3250))
+  session.advance(5000)
+  expect session.show.dance.arm_raised_at is none
+  expect session.show.dance.phase is :dancing(lap) and lap.round == 2
+}
+
 test "a strum in time locks its stitch, though a frame has ended the repeat before it's reported" {
   var session = before_last_step()
   for press in [arm(4100), stamp(4520)] { session.press(press) }
