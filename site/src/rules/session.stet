@@ -100,16 +100,16 @@ pub fn Session.press(edit self, press: Press) {
     and @house == old @house
     and identical(@show.earlier, old @show.earlier)
 
-  // It's kept with its own time, unless it's an arm's that was reported over 100 ms late.
+  // It's kept with its own time. An arm's is held back until 100 ms before it was reported.
   spec move = if (old @house).has(press.player) {
     none
   } else {
     old @show.meaning(press.player, press.key)
   }
 
-  spec heard_at = if press.key == :arm { max(press.at, (old @now) - 100) } else { press.at }
+  spec held_back = if press.key == :arm { max((old @now) - 100 - press.at, 0) } else { 0 }
   claim if move is not none and (@house.is_empty() or press.at < old @now) {
-    @presses == old @presses + [Press { ..press, at: heard_at, held_back: heard_at - press.at }]
+    @presses == old @presses + [Press { ..press, held_back }]
   }
 
   // One that's ahead of the clock is heard once.

@@ -139,7 +139,7 @@ test "a dance goes by the times of its presses, however late each is reported" (
   for i, press in made.sorted_by(press => press.at) {
     prompt.press(press)
 
-    // An arm that's over 100 ms late has a rule of its own, which is tested above.
+    // An arm that's over 100 ms late puts off the silence, which is tested below.
     delay = delays[i % delays.size]
     reports.push((press.at + (if press.key == :arm { min(delay, 100) } else { delay }), press))
   }
@@ -153,6 +153,53 @@ test "a dance goes by the times of its presses, however late each is reported" (
   delayed.advance(90_000)
   expect delayed.show.dance.phase == prompt.show.dance.phase
   expect delayed.show.dance.petals == prompt.show.dance.petals
+}
+
+type Nudge = Int where -400 <= it <= 400
+type Landmark = count_in_ends | last_step | next_last_step | eighth_begins
+data Signal { near: Landmark, nudge: Nudge, delay: Delay }
+type Signals = List<Signal> where 1 <= it.size <= 4
+
+// Lola stamps every step of the first repeat, and Mateo strums every 50 ms. Returns the dance, and
+// when a report last put her arm up.
+fn signaled(signals: [Signal], is_prompt: Bool) -> (Dance, Int?) {
+  var reports = [0, 400, 800, 3676, 4052, 4428].map(at => (at, stamp(at)))
+  for i, signal in signals {
+    near = match signal.near {
+      :count_in_ends => 3300
+      :last_step => 4428
+      :next_last_step => 5860
+      :eighth_begins => 11_812
+    }
+
+    // No two are pressed in the same millisecond, nor with a stamp.
+    at = (near + signal.nudge) / 8 * 8 + 2 * i + 1
+    reports.push((if is_prompt { at } else { at + signal.delay }, arm(at)))
+  }
+
+  for at in 4500..6500 by 50 { reports.push((at, strum(at))) }
+  var session = Session([], 0), shown_at: Int? = none
+  for (now, press) in reports.sorted_by(((now, _)) => now) {
+    session.advance(now)
+    was_down = session.show.dance.arm_raised_at is none
+    session.press(press)
+    if was_down and session.show.dance.arm_raised_at is not none { shown_at = now }
+  }
+
+  session.advance(20_000)
+  (session.show.dance, shown_at)
+}
+
+test "an arm chooses its repeat or comes down by when it's pressed, and always gives its warning" (
+  signals: Signals,
+) {
+  (prompt, _) = signaled(signals, true)
+  (delayed, shown_at) = signaled(signals, false)
+  expect delayed.petals.size == prompt.petals.size
+  expect delayed.arm_pressed_at == prompt.arm_pressed_at
+  if delayed.phase is :over(:caught, at) and shown_at is some(shown) {
+    expect at >= shown - 100 + 400
+  }
 }
 
 test "a strum doesn't reach back to a stamp at the end of the repeat before" {
