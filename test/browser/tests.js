@@ -137,6 +137,18 @@ for (const first of ["keys", "frame"]) {
   });
 }
 
+for (const device of ["keys", "pads"]) {
+  await test(`on the ${device}, an arm that's reported after a stutter stops the repeat that it was pressed in`, async (tab) => {
+    const steps = [...due[0], 5156, 5508];
+    await tab.play({ d: [...phrase, ...steps], j: steps }, { device });
+    await tab.frame(5750);
+    await tab.frame(5976);
+    for (const [letter, at] of [["e", 5826], ["d", 5860], ["j", 5860]]) await tab.report(letter, at, device);
+    for (const at of [5976, 6100, 6250]) await expectOnceMore(tab, at, false);
+    expectEqual([await tab.scoresAt(8000), tab.texts(".prompt h2")], [[16, 6], ["A clean stop"]]);
+  });
+}
+
 async function expectOnceMore(tab, at, isSaid) {
   await tab.runUntil(at - 1);
   await tab.frame(at);

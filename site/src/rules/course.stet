@@ -17,20 +17,26 @@ pub spec fn end_of(lap: Lap) -> Int {
   lap.start + at_pace(lap.phrase.span + lap.phrase.rest, lap.round)
 }
 
+// When the stop was called: by the arm's key, however late that was reported, or by the arm's going
+// up by itself.
+pub spec fn called_at(dance: Dance) -> Int? {
+  if dance.arm_pressed_at is none { dance.arm_raised_at } else { dance.arm_pressed_at }
+}
+
 // The repeat that the dance stops after, unless the arm is pressed again. It's none while there's
 // no phrase, or if the arm's time is beyond the lap that the dance has reached.
 pub spec fn last_repeat(dance: Dance) -> Int? {
   match dance.phase {
     :inventing(stamps) => {
       if stamps.size < 3 { return none }
-      raised = dance.arm_raised_at else return 8
-      if raised < stamps[stamps.size - 1].at + 900 { 1 } else { none }
+      called = called_at(dance) else return 8
+      if called < stamps[stamps.size - 1].at + 900 { 1 } else { none }
     }
     :dancing(lap) => {
-      raised = dance.arm_raised_at else return 8
-      is_in_time = raised <= last_due(lap) or raised <= finish_of(lap) <= last_due(lap) + 200
+      called = called_at(dance) else return 8
+      is_in_time = called <= last_due(lap) or called <= finish_of(lap) <= last_due(lap) + 200
       if lap.round == 8 or (lap.round > 0 and is_in_time) { return lap.round }
-      if raised < end_of(lap) { lap.round + 1 } else { none }
+      if called < end_of(lap) { lap.round + 1 } else { none }
     }
     :silent(_, _) | :over(_, _) => dance.petals.size
   }
@@ -91,8 +97,8 @@ spec fn is_blank(repeat: Repeat) -> Bool { repeat.stamps.is_empty() and repeat.s
 // What a move does to a dance. It never changes a repeat that has been sewn.
 pub spec fn has_heard(before: Dance, after: Dance, move: Move, at: Int, held_back: Size) -> Bool {
   after.repeats == before.repeats
-    and after.arm_raised_at == arm_after(before, move, at)
-    and has_timed_arm(before, after, at - held_back)
+    and after.arm_raised_at == arm_after(before, move, max(at + held_back, before.arm_held_until))
+    and has_timed_arm(before, after, at)
     and match (before.phase, move) {
       (:inventing(stamps), :stamp(foot))
         if stamps.size < 8 and every stamp in stamps { stamp.at + 100 <= at } =>
@@ -108,9 +114,9 @@ pub spec fn has_heard(before: Dance, after: Dance, move: Move, at: Int, held_bac
 }
 
 // Only the arm's key moves the arm, and once the repeats have begun it can't be lowered.
-spec fn arm_after(dance: Dance, move: Move, at: Int) -> Int? {
+spec fn arm_after(dance: Dance, move: Move, shown_at: Int) -> Int? {
   if move != :raise_arm { return dance.arm_raised_at }
-  if dance.arm_raised_at is none { return at }
+  if dance.arm_raised_at is none { return shown_at }
   may_lower = dance.phase is :inventing(_) or (dance.phase is :dancing(lap) and lap.round == 0)
   if may_lower { none } else { dance.arm_raised_at }
 }
@@ -137,15 +143,16 @@ spec fn has_added(before: Lap, after: Lap, move: Move, at: Int) -> Bool {
     }
 }
 
-// An arm that's up by a repeat's last step has stopped the dance 400 ms after that step, or 101 ms
-// after she stamps it if that's later.
+// An arm that's pressed by a repeat's last step has stopped the dance 400 ms after that step or
+// after it goes up, or 101 ms after she stamps that step if that's later.
 pub proof fn a_raised_arm_stops_the_dance(before: Dance, after: Dance, now: Int) {
   require has_waited(before, after, now) and not is_overdue(after, now)
   claim if before.phase is :dancing(lap)
       and lap.round > 0
       and before.arm_raised_at is some(raised)
-      and raised <= last_due(lap)
-      and now >= max(last_due(lap) + 400, finish_of(lap) + 101) {
+      and called_at(before) is some(called)
+      and called <= last_due(lap)
+      and now >= max(max(last_due(lap), raised) + 400, finish_of(lap) + 101) {
     after.phase is :silent(_, _) | :over(_, _) and after.petals.size == lap.round
   }
 }

@@ -1,8 +1,8 @@
 // One dance, from the first stamp of its phrase to the silence at its end.
 import ./applause { at_stake, earns_flourish, points_for_a_flourish }
 import ./course {
-  applause_owed, built_up, deadline, ends_in_flourish, final_stake, has_heard, has_waited,
-  is_current, is_overdue, last_due, last_repeat, must_end_with, next_repeat,
+  applause_owed, built_up, called_at, deadline, ends_in_flourish, final_stake, has_heard,
+  has_waited, is_current, is_overdue, last_due, last_repeat, must_end_with, next_repeat,
 }
 import ./lap { Lap }
 import ./petal { Petal, Repeat, finishes, sew }
@@ -35,9 +35,13 @@ pub type Phase =
 pub type Dance {
   pub readonly phase: Phase,
   pub readonly petals: List<Petal>,
+  // When the arm went up, and its warning began.
   pub readonly arm_raised_at: Int?,
-  // When she pressed the key that raised it, unless it went up by itself.
+  // When she pressed the key that raised it, unless it went up by itself. This chooses the repeat.
   pub readonly arm_pressed_at: Int? = none,
+  // A press that was reported late holds back those after it too, since it can turn one that
+  // lowered the arm into one that raises it.
+  pub readonly arm_held_until: Int = 0,
   // It's private, so that nothing can show it until it's paid.
   has_flourish: Bool = false,
   // The repeats that have been danced, which only claims need.
@@ -133,7 +137,8 @@ pub fn Dance.unraveled_points(self) -> Int {
 // When the dancer stops dead, if that's at the end of this lap.
 pub fn Dance.stop_in(self, lap: Lap) -> Int? {
   raised = try @arm_raised_at
-  if lap.is_count_in() or (raised > lap.last_call() and lap.round < most_repeats) { return none }
+  called = @arm_pressed_at else raised
+  if lap.is_count_in() or (called > lap.last_call() and lap.round < most_repeats) { return none }
 
   // The last stamp may be late, and the strum that meets it later still.
   last_stamp = max(lap.last_step_at() + allowance, lap.finish_at())
@@ -273,12 +278,12 @@ pub fn Dance.play(edit self, move: Move, at: Int, held_back: Size = 0) {
   // Nor is the guitarist left caught by a strum that was in time with the stamp after it.
   claim if move is :stamp(_) and @phase is :over(:caught, strum) { (strum - at).abs() > 100 }
 
-  // A dancer who finishes the phrase with her arm up is never made to dance it again.
+  // A dancer who has pressed her arm's key and finishes the phrase is never made to dance it again.
   claim if move is :stamp(_)
       and @phase is :dancing(lap)
-      and @arm_raised_at is some(raised)
+      and called_at(self) is some(called)
       and lap.round > 0
-      and at >= max(lap.start, raised)
+      and at >= max(lap.start, called)
       and lap.repeat.stamps.size == lap.repeat.due.size
       and every stamp in lap.repeat.stamps { stamp.at <= last_due(lap) + 200 } {
     last_repeat(self) == lap.round
@@ -326,9 +331,10 @@ pub fn Dance.is_warming_up(self) -> Bool {
 
 // Until the repeats begin, a second press lowers the arm, since people try their keys out.
 fn Dance.raise_arm(edit self, at: Int, held_back: Size) {
+  @arm_held_until = max(@arm_held_until, at + held_back)
   if @arm_raised_at is none {
-    @arm_raised_at = at
-    @arm_pressed_at = at - held_back
+    @arm_raised_at = @arm_held_until
+    @arm_pressed_at = at
   } else if @is_warming_up() {
     @arm_raised_at = none
     @arm_pressed_at = none

@@ -9,8 +9,8 @@ import ./show { Key, Player, Press, Show }
 // The house partner looks at the dance at least this often, in milliseconds.
 const house_glance = 20
 
-// An arm's press dates from no longer than this before it's reported, since its warning can't
-// have been seen meanwhile.
+// An arm's warning begins no longer than this before it's reported, since it can't have been seen
+// meanwhile.
 const longest_unseen_arm = 100
 
 pub type Session {
@@ -133,8 +133,8 @@ pub fn Session.press(edit self, press: Press) {
 
   @advance(press.at)
   if @house.has(press.player) { return }
-  at = if press.key == :arm { max(press.at, @now - longest_unseen_arm) } else { press.at }
-  if @make(Press { ..press, at, held_back: at - press.at }) and at < @now {
+  shown_at = if press.key == :arm { max(press.at, @now - longest_unseen_arm) } else { press.at }
+  if @make(Press { ..press, held_back: shown_at - press.at }) and press.at < @now {
     replay(edit @show, @presses.sorted_by(made => made.at), @now)
   }
 }

@@ -57,6 +57,18 @@ test "an arm that's reported late still gives its warning" {
   expect session.show.dance.arm_pressed_at == pressed
 }
 
+test "so does one that a late report turns from coming down to going up" {
+  var session = Session([], 0)
+  for press in [stamp(0), stamp(400), stamp(800), arm(3200), arm(3250)] { session.press(press) }
+  for at in [3676, 4052, 4428] { session.press(stamp(at)) }
+  session.advance(4500)
+  session.press(arm(3150))
+  session.press(strum(4799))
+  expect session.show.dance.arm_raised_at == 4400 and not session.show.dance.is_caught()
+  session.press(strum(4800))
+  expect session.show.dance.is_caught()
+}
+
 test "an arm that's lowered as the count-in ends comes down, though it's reported afterward" {
   var session = Session([], 0)
   for press in [stamp(0), stamp(400), stamp(800), arm(2876)] { session.press(press) }

@@ -22,7 +22,7 @@ pub fn dancer_of(dance: Int) -> Player {
 // Each player keeps the same three keys, whose meaning follows their role.
 pub type Key = first | second | arm
 
-// An arm that's reported late is held back: it goes up at `at`, that long after it was pressed.
+// An arm that's reported late is held back: it goes up that long after it was pressed.
 // A doubtful press may yet be taken back, as pause.stet says.
 pub data Press { player: Player, key: Key, at: Int, held_back: Size = 0, is_doubtful: Bool = false }
 
@@ -167,7 +167,7 @@ pub fn Show.press(edit self, player: Player, key: Key, at: Int, held_back: Size 
 
   // Only the dancer's own key makes an arm that could be late.
   claim if @dance.arm_pressed_at is some(pressed) and (old @dance.arm_pressed_at) != pressed {
-    player == @dancer() and key == :arm and pressed == at - held_back
+    player == @dancer() and key == :arm and pressed == at
   }
 
   claim result == (@meaning(player, key) is not none)
