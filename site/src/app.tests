@@ -84,6 +84,36 @@ test "the key that goes on after each dance doesn't throw away the finished shaw
   expect tab.is_visible("Dance 4 of 4") and headline(tab) == "A tie at 0. They share the shawl"
 }
 
+test "a strum that misses its pad as Lola is caught doesn't throw away the finished shawl" {
+  set_time_limit(180s)
+  tab = begin("Two players")
+  tab.resize(390, 664)
+  for steps in ["d d de", "j j ji", "d d de"] {
+    invent(tab, steps)
+    wait(1200ms)
+    tab.click("Swap roles")
+  }
+
+  invent(tab, "j j j")
+  play(tab, "jid jd jd - d", 376ms)
+  for pause in [200ms, 1700ms] {
+    wait(pause)
+    for button in ["Play again", "Menu"] {
+      box = tab.bounding_box(button)
+      tab.finger_down(css("main"), box.x + box.width / 2.0, box.y + box.height - 2.0)
+      tab.finger_up()
+      expect headline(tab) == "Mateo wins the shawl, 6 to 0" and tab.is_disabled(button)
+    }
+
+    if pause == 200ms { tab.click("Save the shawl") }
+  }
+
+  wait(200ms)
+  expect becomes_true(5s, () => tab.downloads().size == 1)
+  tab.tap("Play again")
+  expect scores(tab) == ["0", "0"] and tab.is_visible("Dance 1 of 4")
+}
+
 test "a held key is one step, and a browser's shortcut is none" {
   tab = begin("Two players")
   play(tab, "d f -", 200ms)
