@@ -291,6 +291,39 @@ await test("if both mash through the longest dance, the guitarist gets just a po
   expectEqual([await tab.scoresAt(58_000), tab.texts(".prompt h2")], [[0, 64], ["No trap"]]);
 });
 
+for (const [ending, extra, end, button] of [
+  ["a catch", { d: [5000] }, 5000, "Play again"],
+  ["a clean stop", {}, 6304, "Menu"],
+  ["a spoiled stop", { j: [5000] }, 5000, "Menu"],
+  ["an unfinished phrase", { k: [3800] }, 4629, "Play again"],
+]) {
+  await test(`for two seconds after a show ends in ${ending}, no button at all discards it`, async (tab) => {
+    for (const [number, [foot, arm]] of ["de", "ji", "de"].entries()) {
+      await tab.play({ [foot]: phrase, [arm]: [900] }, { from: number * 5000 });
+      await tab.runUntil(number * 5000 + 5000);
+      await tab.click("Swap roles");
+    }
+
+    const from = 15_000;
+    await tab.play({ ...extra, j: [...phrase, ...due[0], ...extra.j ?? []], i: [900] }, { from });
+    tab.page.HTMLAnchorElement.prototype.click = () => {};
+    const state = () => tab.read(".score strong, .marquee p, .prompt h2");
+    let finished;
+    for (const at of [0, 1, 700, 1400, 1999].map((age) => from + end + age)) {
+      await tab.runUntil(at - 1);
+      await tab.frame(at);
+      finished ??= await state();
+      for (const each of tab.all("header button, footer button")) each.click();
+      expectEqual([at, await state()], [at, finished]);
+    }
+
+    expectEqual(/the shawl/.test(finished.at(-1)), true);
+    await tab.frame(from + end + 2000);
+    await tab.click(button);
+    expectEqual(await tab.read(".marquee p"), button === "Menu" ? [] : ["Dance 1 of 4"]);
+  });
+}
+
 await test("the saved picture has each dance's stitches and slips, and the final scores", async (tab) => {
   const [first, second, third] = due[0];
   const stamps = [...phrase, ...due[0]];
