@@ -128,10 +128,12 @@ view Commentary() {
   </div>
   if game.session.show.is_over() {
     <div class="choices">
-      <button on.click={game.start(game.session.house)}>"Play again"</button>
+      <button disabled={game.has_just_ended} on.click={game.start(game.session.house)}>
+        "Play again"
+      </button>
       // The other two discard the shawl, and by now Space is pressed out of habit.
       <button class="primary" autofocus on.click={keepsake.save()}>"Save the shawl"</button>
-      <button on.click={game.leave()}>"Menu"</button>
+      <button disabled={game.has_just_ended} on.click={game.leave()}>"Menu"</button>
     </div>
   } else if game.session.show.dance.phase is :over(_, _) {
     <button class="primary" autofocus on.click={game.swap_roles()}>"Swap roles"</button>

@@ -68,6 +68,7 @@ test "a whole show names its winner, and can be saved and played again" {
   tab.click("Save the shawl")
   expect becomes_true(5s, () => tab.downloads().size == 1)
   expect tab.downloads()[0].name == "catch-my-heels.png" and tab.downloads()[0].body.size > 50_000
+  wait(1s)
   tab.click("Play again")
   expect scores(tab) == ["0", "0"] and tab.is_visible("Dance 1 of 4")
 }

@@ -9,6 +9,9 @@ const sound_lead = 60
 
 pub const countdown_beat = 600
 
+// For this long after the last dance, a tap on a button may be a strum that missed its pad.
+const curtain_call = 2000
+
 // `left` is how many milliseconds of the countdown remain.
 pub type Screen = title | playing | paused | resuming(left: Int)
 
@@ -51,6 +54,9 @@ task pause_when_left {
 
 pub live is_under_way =
   @screen is :playing | :resuming(_) and @session.show.dance.phase is not :over(_, _)
+
+pub live has_just_ended =
+  @session.show.dance.phase is :over(_, at) and @session.now - at < curtain_call
 
 // A second's wait for a frame means that the tab was hidden or the device asleep. Once the repeats
 // have begun, a much shorter one could hide the arm's whole warning.
