@@ -1,5 +1,6 @@
 // Whole dances, with what the meter, the caption and the scores make of their applause. Times are
 // from the first repeat's first step.
+import ./banter { tally }
 import ./caption { describe }
 import ./rules/lap { Lap }
 import ./rules/phrase { Phrase, Step }
@@ -153,6 +154,20 @@ test "her loops are hers whether or not the applause is paid" {
   expect perform(script).ending() == ("A clean stop", 15, 3)
   script.stamps.truncate(5)
   expect perform(script).ending() == ("No trap", 9, 3)
+}
+
+test "a strum that meets a late last stamp counts, whatever she dropped or added" {
+  (arm, stamps, strums, points) = each<(Int, List<Step>, List<Int>, Int)>(
+    (100, [heel(0), heel(902)], [0, 376, 962], 3),
+    (100, [heel(0), heel(902)], [0, 376, 1002], 3),
+    (100, [heel(0), heel(902)], [0, 376, 1003], 2),
+    (100, [heel(0), toe(376), toe(560), heel(902)], [0, 376, 962], 3),
+    (740, [heel(0), heel(1100)], [0, 376, 1150], 3),
+  )
+
+  seen = perform(Script { ..exactly(usual, 1), arm, stamps, strums })
+  expect seen.ending() == ("No trap", 0, points)
+  expect tally(seen.session.show, :mateo)?.words == "{points} tight  +{points}"
 }
 
 test "steps earn more once the pace has made them quick" {
