@@ -62,6 +62,10 @@ pub type Dance {
   claim if @phase is :silent(lap, from) {
     every stamp in lap.repeat.stamps { stamp.at + 100 < from }
   }
+  // However the dance ends, every stamp of its last repeat could be met for its whole allowance.
+  claim if @phase is :silent(_, at) | :over(_, at) {
+    @repeats.last() is some(repeat) and every stamp in repeat.stamps { stamp.at + 100 < at }
+  }
   // No trap is set, nobody is caught and no stop is clean, unless she finished the last repeat.
   claim if @phase is :silent(_, _) | :over(:caught | :held, _) {
     @repeats.last() is some(repeat) and finishes(repeat)
