@@ -42,14 +42,20 @@ pub spec fn last_repeat(dance: Dance) -> Int? {
   }
 }
 
+// The time from which the repeat that's being danced takes no more stamps, if it's the last.
+spec fn cutoff(dance: Dance) -> Int? {
+  :dancing(lap) = dance.phase else return none
+  if last_repeat(dance) != lap.round { return none }
+  max(max(last_due(lap) + 201, finish_of(lap) + 101), (try dance.arm_raised_at) + 400)
+}
+
 // When the phase that the dance is in has to end, if nobody presses anything.
 pub spec fn deadline(dance: Dance) -> Int? {
   match dance.phase {
     :inventing(stamps) => (try stamps.last()).at + 900
-    :dancing(lap) => if last_repeat(dance) == lap.round and dance.arm_raised_at is some(raised) {
-      max(max(last_due(lap) + 201, finish_of(lap) + 101), raised + 400)
-    } else {
-      end_of(lap)
+    :dancing(lap) => {
+      soonest = cutoff(dance) else return end_of(lap)
+      if lap.repeat.stamps.last() is some(stamp) { max(soonest, stamp.at + 101) } else { soonest }
     }
     :silent(lap, from) => max(end_of(lap), from) + 1500
     :over(_, _) => none
@@ -103,6 +109,8 @@ pub spec fn has_heard(before: Dance, after: Dance, move: Move, at: Int, held_bac
       (:inventing(stamps), :stamp(foot))
         if stamps.size < 8 and every stamp in stamps { stamp.at + 100 <= at } =>
           after.phase is :inventing(longer) and longer == stamps + [Step { foot, at }]
+      (:dancing(_), :stamp(_)) if cutoff(before) is some(from) and at >= from =>
+        after.phase == before.phase
       (:dancing(lap), _) if at >= lap.start =>
         after.phase is :dancing(next) and has_added(lap, next, move, at)
       (:silent(_, from), :stamp(_)) if at >= from => after.phase == :over(:spoiled, at)
@@ -144,7 +152,7 @@ spec fn has_added(before: Lap, after: Lap, move: Move, at: Int) -> Bool {
 }
 
 // An arm that's pressed by a repeat's last step has stopped the dance 400 ms after that step or
-// after it goes up, or 101 ms after she stamps that step if that's later.
+// after it goes up, or 101 ms after the latest stamp that's sewn if that's later.
 pub proof fn a_raised_arm_stops_the_dance(before: Dance, after: Dance, now: Int) {
   require has_waited(before, after, now) and not is_overdue(after, now)
   claim if before.phase is :dancing(lap)
@@ -152,7 +160,8 @@ pub proof fn a_raised_arm_stops_the_dance(before: Dance, after: Dance, now: Int)
       and before.arm_raised_at is some(raised)
       and called_at(before) is some(called)
       and called <= last_due(lap)
-      and now >= max(max(last_due(lap), raised) + 400, finish_of(lap) + 101) {
+      and now >= max(last_due(lap), raised) + 400
+      and is_latest(now - 101, lap.repeat.stamps) {
     after.phase is :silent(_, _) | :over(_, _) and after.petals.size == lap.round
   }
 }

@@ -138,8 +138,16 @@ pub fn Dance.unraveled_points(self) -> Int {
   if @is_caught() { @petals[@petals.size - 1].guitarist_points() } else { 0 }
 }
 
-// When the dancer stops dead, if that's at the end of this lap.
+// When the dancer stops dead, if that's at the end of this lap. It waits for any strum that could
+// meet a stamp.
 pub fn Dance.stop_in(self, lap: Lap) -> Int? {
+  cutoff = try @cutoff_in(lap)
+  latest = lap.repeat.stamps.last() else return cutoff
+  max(cutoff, latest.at + allowance + 1)
+}
+
+// If this lap is the last, it sews no stamp from this time on, or she could stamp on for ever.
+fn Dance.cutoff_in(self, lap: Lap) -> Int? {
   raised = try @arm_raised_at
   called = @arm_pressed_at else raised
   if lap.is_count_in() or (called > lap.last_call() and lap.round < most_repeats) { return none }
@@ -304,6 +312,8 @@ pub fn Dance.play(edit self, move: Move, at: Int, held_back: Size = 0) {
 
 // A busy page can report a key late. One from before the phase began doesn't count against it.
 fn Dance.stamp(edit self, step: Step) {
+  if @phase is :dancing(lap) and @cutoff_in(lap) is some(cutoff) and step.at >= cutoff { return }
+
   match edit @phase {
     :inventing(stamps) => if has_room(stamps, step.at) { stamps.push(step) }
     :dancing(lap) => lap.hear_stamp(step)

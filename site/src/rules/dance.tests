@@ -230,6 +230,39 @@ test "two players within the allowance sew a perfect carnation" (
   expect dance.dancer_points() == 8 * steps + quick
 }
 
+type InLastRepeat = Int where 3400 <= it <= 5200
+type LastStamps = List<InLastRepeat> where it.size <= 6
+type InTime = Int where 3300 <= it <= 4428
+
+test "whatever she stamps in the last repeat, each stamp that's sewn can be met" (
+  stamps: LastStamps,
+  arm: InTime,
+  lag: Error,
+) {
+  var sewn = List<Int>(), until = max(4629, arm + 400)
+  for at in stamps.sorted() {
+    if at < until { sewn.push(at) }
+    if sewn.size >= 3 { until = max(until, sewn[2] + 101) }
+  }
+
+  var dance = invented()
+  moves = [(Move.raise_arm, Int(arm))]
+    + stamps.map(at => (Move.stamp(:heel), Int(at)))
+    + sewn.map(at => (Move.strum, at + lag))
+  for (move, time) in moves.sorted_by(((_, time)) => time) { dance.make(move, time) }
+  dance.advance(60_000)
+  expect dance.petals.size == 1 and dance.phase is :over(:spoiled, _)
+  expect dance.petals[0].stitches[..sewn.size].map(stitch => stitch.at) == sewn
+  expect dance.petals[0].count(:loose) == 0
+}
+
+test "stamping on doesn't put off the stop for longer than it takes to meet the last that's sewn" {
+  var dance = invented()
+  dance.make(:raise_arm, 3400)
+  for at in 3678..6000 by 50 { dance.make(:stamp(:heel), at) }
+  expect dance.phase == :over(:spoiled, 4628 + 101) and dance.petals[0].count(:loose) == 20
+}
+
 test "presses score by their times, in whatever order they're reported" {
   var dance = Dance()
   for step in [heel(0), toe(160), heel(639)] { dance.make(:stamp(step.foot), step.at) }
