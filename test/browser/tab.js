@@ -130,6 +130,20 @@ export class Tab {
     await this.frame(this.lastFrame);
   }
 
+  // Does to the canvases what the browser does when it resets its graphics.
+  resetGraphics(canvases = this.all("canvas")) {
+    for (const canvas of canvases) {
+      canvas.dispatchEvent(new this.page.Event("contextlost", { cancelable: true }));
+      canvas.getContext("2d").reset();
+      canvas.dispatchEvent(new this.page.Event("contextrestored"));
+    }
+  }
+
+  // What each canvas has on it.
+  pictures() {
+    return this.all("canvas").map((canvas) => canvas.toDataURL());
+  }
+
   writing(pattern) {
     return this.written.find(({ words }) => pattern.test(words));
   }

@@ -324,6 +324,25 @@ for (const [ending, extra, end, button] of [
   });
 }
 
+// Says for each canvas whether it's back as it was, a frame after these are reset.
+async function comesBack(tab, canvases) {
+  await tab.frame(tab.lastFrame);
+  const before = tab.pictures();
+  tab.resetGraphics(canvases);
+  await tab.frame(tab.lastFrame);
+  return tab.pictures().map((picture, i) => picture === before[i]);
+}
+
+await test("after the browser resets its graphics, the whole stage comes back, paused or not", async (tab) => {
+  await tab.play({ d: [...phrase, ...due[0]], j: due[0], e: [3400] });
+  await tab.runUntil(6500);
+  await tab.click("Swap roles");
+  await tab.runUntil(8500);
+  expectEqual(await comesBack(tab), [true, true, true]);
+  await tab.click("Pause");
+  expectEqual(await comesBack(tab), [true, true, true]);
+});
+
 await test("the saved picture has each dance's stitches and slips, and the final scores", async (tab) => {
   const [first, second, third] = due[0];
   const stamps = [...phrase, ...due[0]];
