@@ -343,6 +343,27 @@ await test("after the browser resets its graphics, the whole stage comes back, p
   expectEqual(await comesBack(tab), [true, true, true]);
 });
 
+await test("so does any one canvas, at every stage of a show", async (tab) => {
+  async function resetEach(stage) {
+    for (const [i, canvas] of tab.all("canvas").entries()) {
+      expectEqual([stage, i, (await comesBack(tab, [canvas])).every(Boolean)], [stage, i, true]);
+    }
+  }
+
+  for (const [number, [foot, arm]] of ["de", "ji", "de", "ji"].entries()) {
+    const from = number * 6500;
+    if (number > 0) await tab.click("Swap roles");
+    await tab.play({ [foot]: [...phrase, ...due[0]], [arm]: [900] }, { from });
+    await resetEach(`dance ${number + 1}`);
+    await tab.runUntil(from + 6500);
+  }
+
+  await tab.runUntil(30_000);
+  await resetEach("the finished shawl");
+  await tab.click("Menu");
+  await resetEach("the title");
+});
+
 await test("the saved picture has each dance's stitches and slips, and the final scores", async (tab) => {
   const [first, second, third] = due[0];
   const stamps = [...phrase, ...due[0]];
