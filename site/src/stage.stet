@@ -30,19 +30,20 @@ pub view Stage() {
 
 // The room has a canvas of its own, since it only changes with the window or a finished flower.
 fn keep_room_painted(canvas: HTMLCanvasElement) {
-  brush = Brush { pen: canvas.get_context("2d") else return }
-  var flowers_painted = 0
+  brush = brush_for(canvas) else return
+
+  // Loops sway, so a flower is always painted as it was when it came to rest.
+  var flowers_painted = 0, rested_at = 0
   loop {
     flowers = embroidery.resting_count(game.session)
+    if flowers != flowers_painted { rested_at = game.session.now }
     if resize(canvas) or flowers != flowers_painted {
       flowers_painted = flowers
       camera = camera_for(canvas)
       brush.at(camera.origin, scale: camera.scale, () => {
         room.paint(brush, camera)
         shawl.paint(brush)
-        for number in 0..flowers {
-          embroidery.paint(brush, game.session, number, game.session.now)
-        }
+        for number in 0..flowers { embroidery.paint(brush, game.session, number, rested_at) }
       })
     }
 
@@ -52,7 +53,7 @@ fn keep_room_painted(canvas: HTMLCanvasElement) {
 
 // So has the audience, which would add half to every frame's work, and mostly sits still.
 fn keep_audience_painted(canvas: HTMLCanvasElement) {
-  brush = Brush { pen: canvas.get_context("2d") else return }
+  brush = brush_for(canvas) else return
   var painted: (Player, spectator.Pose)? = none
   loop {
     show = game.session.show
@@ -71,7 +72,7 @@ fn keep_audience_painted(canvas: HTMLCanvasElement) {
 }
 
 fn animate(canvas: HTMLCanvasElement) {
-  brush = Brush { pen: canvas.get_context("2d") else return }
+  brush = brush_for(canvas) else return
   loop {
     _ = resize(canvas)
     camera = camera_for(canvas)
@@ -82,6 +83,13 @@ fn animate(canvas: HTMLCanvasElement) {
 
     _ = await Window.next_frame()
   }
+}
+
+// A canvas comes back blank after the browser resets its graphics. Taking its size away then has it
+// painted afresh in the next frame, like one that's new.
+fn brush_for(canvas: HTMLCanvasElement) -> Brush? {
+  canvas.on_contextrestored(_ => canvas.width = 0)
+  Brush { pen: try canvas.get_context("2d") }
 }
 
 fn density() -> F64 { min(window.device_pixel_ratio, 2.0) }
