@@ -94,6 +94,23 @@ for (const device of ["keys", "pads"]) {
   });
 }
 
+await test("a stamp that takes a doubtful one's place is heard, like any other", async (tab) => {
+  for (let made = 0; made < 20; made++) await new Promise((resolve) => tab.page.setTimeout(resolve, 60));
+
+  // These steps are due at 2476, 2570 and 2664, and she plays the first again after the pause.
+  await tab.play({ d: [0, 100, 200, 2476] });
+  const from = await pauseAt(tab, 2500);
+  for (const at of [2476, 2570, 2664]) {
+    await tab.runUntil(from + at - 1);
+    await tab.frame(from + at);
+    const before = tab.sounds;
+    await tab.report("d", from + at);
+    expectEqual([at, tab.sounds - before], [at, 1]);
+  }
+
+  expectEqual(await tab.scoresAt(from + 3400), [9, 0]);
+});
+
 await test(`in "Ready in 1" the spark runs up to where it stopped, and goes on with no jump`, async (tab) => {
   await tab.play({ d: [...phrase, ...due[0], 5156, 5508], e: [5676] });
   const from = await pauseAt(tab, 5850);

@@ -1,5 +1,6 @@
 // Which presses count around a pause. Its countdown ends at the time that it began, so a press
 // whose time is before that was made during it.
+import ./dance { Dance }
 import ./lap { Lap }
 import ./petal { stands_for }
 import ./phrase { Step }
@@ -95,19 +96,22 @@ pub fn Pause.judge(self, press: Press, presses: [Press]) -> Verdict {
 
 // A doubtful press played a step again after all, if its player has gone on to make more presses in
 // that repeat than it has steps. This says where the first such press is.
-pub fn Pause.find_spare(self, player: Player, presses: [Press]) -> Size? {
+pub fn Pause.find_spare(self, player: Player, presses: [Press], dance: Dance) -> Size? {
   claim if result is some(i) {
     i < presses.size and presses[i].is_doubtful and presses[i].player == player
   }
 
   lap = try @lap
-  made = presses.count(press => is_in(lap, player, press))
+
+  // A press in the silence is no part of the repeat.
+  end = if dance.phase is :over(_, at) { min(at, lap.end()) } else { lap.end() }
+  made = presses.count(press => is_between(press, player, lap.start, end))
   if made <= lap.repeat.due.size { return none }
-  presses.find_where(press => press.is_doubtful and is_in(lap, player, press))
+  presses.find_where(press => press.is_doubtful and is_between(press, player, lap.start, end))
 }
 
-fn is_in(lap: Lap, player: Player, press: Press) -> Bool {
-  press.player == player and press.key != :arm and lap.start <= press.at < lap.end()
+fn is_between(press: Press, player: Player, start: Int, end: Int) -> Bool {
+  press.player == player and press.key != :arm and start <= press.at < end
 }
 
 // When the step that this press plays is due.

@@ -86,6 +86,15 @@ test "the computer's guitar still meets a stamp that was made in the countdown" 
   expect session.show.dance.petals[0].is_kept and session.show.score(:mateo) == 3
 }
 
+test "a press in the silence isn't one too many, and doesn't take a doubtful one back" {
+  var session = paused_at(4418, together([heel(3676), toe(4052)]) + [arm(3400)])
+
+  // His strum is nearer to the toe, which he has played.
+  session.play([strum(4230), stamp(heel(4328)), each(strum(4700), stamp(heel(4700)))])
+  expect session.show.dance.phase is :over(_, 4700)
+  expect session.show.dance.petals[0].count(:tight) == 3
+}
+
 type Gap = Int where 100 <= it < 900
 type Error = Int where -100 <= it <= 100
 data Beat { foot: Foot, gap: Gap, lean: Error, lag: Error }

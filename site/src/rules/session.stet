@@ -88,7 +88,7 @@ pub fn Session.hear(edit self, press: Press) -> Bool {
   if verdict == :ignored { return false }
   earlier = @presses.size
   @press(Press { ..press, is_doubtful: verdict == :doubtful })
-  spare = @latest_pause?.find_spare(press.player, @presses) else return false
+  spare = @latest_pause?.find_spare(press.player, @presses, @show.dance) else return false
   @presses.remove(spare)
   replay(edit @show, @presses.sorted_by(made => made.at), @now)
   spare < earlier
