@@ -71,14 +71,13 @@ pub fn Session.pause(edit self) { @latest_pause = Pause(@now, @show, @presses) }
 // Takes a person's press, unless a pause rules it out. Returns true if an earlier one, which was
 // doubtful, has made way for it.
 pub fn Session.hear(edit self, press: Press) -> Bool {
-  // One that counts keeps its own time.
+  spec is_ignored =
+    (old @latest_pause) is some(pause) and pause.judge(press, old @presses) == :ignored
+
+  // One that's ignored changes nothing. Any other is taken once, with its own time.
+  claim if is_ignored { identical(self, old self) } else { Session.press.calls.size == 1 }
   claim before Session.press(_, made) {
     made.player == press.player and made.key == press.key and made.at == press.at
-  }
-
-  // One that's ignored changes nothing.
-  claim if (old @latest_pause) is some(pause) and pause.judge(press, old @presses) == :ignored {
-    identical(self, old self)
   }
 
   // Nothing is undone but a press that was doubtful.
