@@ -74,8 +74,20 @@ export class Tab {
     await settle();
   }
 
+  // Gives the page the frames that are due by this time. The last may be well before it.
   async runUntil(at) {
     while (this.lastFrame + frameGap <= at) await this.frame(this.lastFrame + frameGap);
+  }
+
+  // Does the same, and ends with a frame at just this time.
+  async runTo(at) {
+    await this.runUntil(at - 1);
+    await this.frame(at);
+  }
+
+  // The page makes its sounds one at a time as it opens, and can't play one until it has been made.
+  async waitForSounds() {
+    for (let made = 0; made < 20; made++) await new Promise((resolve) => this.page.setTimeout(resolve, 60));
   }
 
   // Tells the page of a press that was made at this time, and gives it no frame.

@@ -74,8 +74,7 @@ for (const first of ["keys", "frame"]) {
 
 // Pauses at this time, and carries on at once. A time in the dance then comes 1800 ms later.
 async function pauseAt(tab, at) {
-  await tab.runUntil(at - 1);
-  await tab.frame(at);
+  await tab.runTo(at);
   await tab.click("Pause");
   await tab.click("Carry on");
   return 1800;
@@ -95,14 +94,13 @@ for (const device of ["keys", "pads"]) {
 }
 
 await test("a stamp that takes a doubtful one's place is heard, like any other", async (tab) => {
-  for (let made = 0; made < 20; made++) await new Promise((resolve) => tab.page.setTimeout(resolve, 60));
+  await tab.waitForSounds();
 
   // These steps are due at 2476, 2570 and 2664, and she plays the first again after the pause.
   await tab.play({ d: [0, 100, 200, 2476] });
   const from = await pauseAt(tab, 2500);
   for (const at of [2476, 2570, 2664]) {
-    await tab.runUntil(from + at - 1);
-    await tab.frame(from + at);
+    await tab.runTo(from + at);
     const before = tab.sounds;
     await tab.report("d", from + at);
     expectEqual([at, tab.sounds - before], [at, 1]);
@@ -118,8 +116,7 @@ await test(`in "Ready in 1" the spark runs up to where it stopped, and goes on w
     [4100, "Ready in 3", 5850], [5249, "Ready in 2", 5850], [5250, "Ready in 1", 5250], [5508, "Ready in 1", 5508],
     [5849, "Ready in 1", 5849], [5850, "Petal 2 of 8", 5850], [5866, "Petal 2 of 8", 5866],
   ]) {
-    await tab.runUntil(from + at - 1);
-    await tab.frame(from + at);
+    await tab.runTo(from + at);
 
     // A turn of the second repeat takes 1408 ms.
     expectEqual([await tab.read(".prompt h2"), Math.round(5156 + tab.spark * 1408)], [[headline], shown]);
@@ -167,8 +164,7 @@ for (const device of ["keys", "pads"]) {
 }
 
 async function expectOnceMore(tab, at, isSaid) {
-  await tab.runUntil(at - 1);
-  await tab.frame(at);
+  await tab.runTo(at);
   const caption = `The arm is up. ${isSaid ? "Once more" : "Finish the phrase"}, then not a sound.`;
   expectEqual([at, tab.onceMoreSize() > 0, await tab.read(".prompt p")], [at, isSaid, [caption]]);
 }
@@ -246,8 +242,7 @@ await test("between two people, the beads show the dancer's keys", async (tab) =
 
 // The meter, and the dancer's tally if it's up.
 async function meterAt(tab, at) {
-  await tab.runUntil(at - 1);
-  await tab.frame(at);
+  await tab.runTo(at);
   return [tab.writing(/^Applause/).words, tab.writing(/loop|phrase/)?.words];
 }
 
@@ -273,8 +268,7 @@ async function soundsUntil(tab, end) {
 
 for (const button of [undefined, "Mute", "Swap roles"]) {
   await test(`the audience claps once it has paid, until ${button ?? "it has had enough"}`, async (tab) => {
-    // The page makes its sounds one at a time as it opens.
-    for (let made = 0; made < 20; made++) await new Promise((resolve) => tab.page.setTimeout(resolve, 60));
+    await tab.waitForSounds();
     await tab.play({ d: [...phrase, ...due[0]], e: [3676] });
     await tab.frame(4500);
     expectEqual(await soundsUntil(tab, 6300), 0);
@@ -327,8 +321,7 @@ for (const [ending, extra, end, button] of [
     const state = () => tab.read(".score strong, .marquee p, .prompt h2");
     let finished;
     for (const at of [0, 1, 700, 1400, 1999].map((age) => from + end + age)) {
-      await tab.runUntil(at - 1);
-      await tab.frame(at);
+      await tab.runTo(at);
       finished ??= await state();
       for (const each of tab.all("header button, footer button")) each.click();
       expectEqual([at, await state()], [at, finished]);
