@@ -115,6 +115,14 @@ export class Tab {
     await this.frame(this.lastFrame);
   }
 
+  // Pauses at this time, and carries on at once. Returns how much later a time in the dance then comes.
+  async pauseAt(at) {
+    await this.runTo(at);
+    await this.click("Pause");
+    await this.click("Carry on");
+    return 1800;
+  }
+
   all(selector) {
     return [...this.page.document.querySelectorAll(selector)];
   }
