@@ -1,6 +1,6 @@
 // What's written on the stage: the beads' letters, the meter and the tallies.
 import { expectEqual, test } from "./check.js";
-import { due, phrase } from "./phrase.js";
+import { due, phrase, showBegins } from "./phrase.js";
 
 // Each letter on the beads, with the foot that its bead's color stands for.
 async function beadsAt(tab, at) {
@@ -10,23 +10,23 @@ async function beadsAt(tab, at) {
 }
 
 await test("against the computer's dance, Mateo's beads show his own keys", async (tab) => {
-  for (const at of [3000, 4000, 9000]) expectEqual(await beadsAt(tab, at), ["J heel", "K toe"]);
+  for (const at of [3000, 4000, 9000]) expectEqual(await beadsAt(tab, showBegins + at), ["J heel", "K toe"]);
 }, "Solo as Mateo");
 
 await test("Lola's show hers, both when she dances and when the computer does", async (tab) => {
-  await tab.play({ d: [0, 800], f: [400], e: [900] });
-  expectEqual(await beadsAt(tab, 2000), ["D heel", "F toe"]);
-  await tab.runUntil(5000);
+  await tab.play({ d: [0, 800], f: [400], e: [900] }, { from: showBegins });
+  expectEqual(await beadsAt(tab, showBegins + 2000), ["D heel", "F toe"]);
+  await tab.runUntil(1324);
   await tab.click("Swap roles");
-  expectEqual(await beadsAt(tab, 9000), ["D heel", "F toe"]);
+  expectEqual(await beadsAt(tab, 5324), ["D heel", "F toe"]);
 }, "Solo as Lola");
 
 await test("between two people, the beads show the dancer's keys", async (tab) => {
-  await tab.play({ d: phrase, e: [900] });
-  await tab.runUntil(5000);
+  await tab.play({ d: phrase, e: [showBegins + 900] });
+  await tab.runUntil(1324);
   await tab.click("Swap roles");
-  await tab.play({ j: [0, 800], k: [400] }, { from: 5000 });
-  expectEqual(await beadsAt(tab, 7000), ["J heel", "K toe"]);
+  await tab.play({ j: [0, 800], k: [400] }, { from: 1324 });
+  expectEqual(await beadsAt(tab, 3324), ["J heel", "K toe"]);
 });
 
 // The meter, and the dancer's tally if it's up.
@@ -37,20 +37,20 @@ async function meterAt(tab, at) {
 
 await test("the meter takes in a repeat with its tally, and holds still through the silence", async (tab) => {
   await tab.play({ d: [...phrase, ...due[0]], j: due[0] });
-  expectEqual(await meterAt(tab, 4803), ["Applause 0", undefined]);
-  expectEqual(await meterAt(tab, 4805), ["Applause 3", "No loops"]);
-  await tab.play({ d: due[1], j: due[1], e: [5156] });
-  for (const at of [6060, 6061, 6212, 7711]) expectEqual((await meterAt(tab, at))[0], "Applause 3");
-  expectEqual(await tab.scoresAt(7711), [0, 6]);
-  expectEqual(await meterAt(tab, 7713), ["Applause 6", "No loops"]);
-  expectEqual(await tab.scoresAt(7713), [6, 6]);
+  expectEqual(await meterAt(tab, 1127), ["Applause 0", undefined]);
+  expectEqual(await meterAt(tab, 1129), ["Applause 3", "No loops"]);
+  await tab.play({ d: due[1], j: due[1], e: [due[1][0]] });
+  for (const at of [2384, 2385, 2536, 4035]) expectEqual((await meterAt(tab, at))[0], "Applause 3");
+  expectEqual(await tab.scoresAt(4035), [0, 6]);
+  expectEqual(await meterAt(tab, 4037), ["Applause 6", "No loops"]);
+  expectEqual(await tab.scoresAt(4037), [6, 6]);
   await tab.click("Swap roles");
-  expectEqual(await meterAt(tab, 7800), ["Applause 0", undefined]);
+  expectEqual(await meterAt(tab, 4124), ["Applause 0", undefined]);
 });
 
 await test("on a phone held either way, the meter and even the longest tallies are 11 px, and lie apart", async (tab) => {
-  await tab.play({ d: phrase, j: Array.from({ length: 15 }, (_, i) => 3400 + i * 90) });
-  await tab.runUntil(5250);
+  await tab.play({ d: phrase, j: Array.from({ length: 15 }, (_, i) => -276 + i * 90) });
+  await tab.runUntil(1574);
   for (const [width, height] of [[568, 320], [390, 800]]) {
     await tab.resize(width, height);
     const [hers, his] = [tab.writing(/^Off the phrase$/), tab.writing(/^3 tight, 12 snags/)];

@@ -1,6 +1,6 @@
 // The stage, after the browser resets its graphics.
 import { expectEqual, test } from "./check.js";
-import { due, phrase } from "./phrase.js";
+import { due, phrase, showBegins } from "./phrase.js";
 
 // Says for each canvas whether it's back as it was, a frame after these are reset.
 async function comesBack(tab, canvases) {
@@ -12,10 +12,10 @@ async function comesBack(tab, canvases) {
 }
 
 await test("after the browser resets its graphics, the whole stage comes back, paused or not", async (tab) => {
-  await tab.play({ d: [...phrase, ...due[0]], j: due[0], e: [3400] });
-  await tab.runUntil(6500);
+  await tab.play({ d: [...phrase, ...due[0]], j: due[0], e: [-276] });
+  await tab.runUntil(2824);
   await tab.click("Swap roles");
-  await tab.runUntil(8500);
+  await tab.runUntil(4824);
   expectEqual(await comesBack(tab), [true, true, true]);
   await tab.click("Pause");
   expectEqual(await comesBack(tab), [true, true, true]);
@@ -31,12 +31,12 @@ await test("so does any one canvas, at every stage of a show", async (tab) => {
   for (const [number, [foot, arm]] of ["de", "ji", "de", "ji"].entries()) {
     const from = number * 6500;
     if (number > 0) await tab.click("Swap roles");
-    await tab.play({ [foot]: [...phrase, ...due[0]], [arm]: [900] }, { from });
+    await tab.play({ [foot]: [...phrase, ...due[0]], [arm]: [showBegins + 900] }, { from });
     await resetEach(`dance ${number + 1}`);
-    await tab.runUntil(from + 6500);
+    await tab.runUntil(from + showBegins + 6500);
   }
 
-  await tab.runUntil(30_000);
+  await tab.runUntil(showBegins + 30_000);
   await resetEach("the finished shawl");
   await tab.click("Menu");
   await resetEach("the title");

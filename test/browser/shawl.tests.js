@@ -1,23 +1,23 @@
 // The finished shawl, and its saved picture.
 import { expectEqual, test } from "./check.js";
-import { due, phrase } from "./phrase.js";
+import { due, phrase, showBegins } from "./phrase.js";
 import { savePicture } from "./picture.js";
 
 for (const [ending, extra, end, button] of [
-  ["a catch", { d: [5000] }, 5000, "Play again"],
-  ["a clean stop", {}, 6304, "Menu"],
-  ["a spoiled stop", { j: [5000] }, 5000, "Menu"],
-  ["an unfinished phrase", { k: [3800] }, 4629, "Play again"],
+  ["a catch", { d: [1324] }, 1324, "Play again"],
+  ["a clean stop", {}, 2628, "Menu"],
+  ["a spoiled stop", { j: [1324] }, 1324, "Menu"],
+  ["an unfinished phrase", { k: [124] }, 953, "Play again"],
 ]) {
   await test(`for two seconds after a show ends in ${ending}, no button at all discards it`, async (tab) => {
     for (const [number, [foot, arm]] of ["de", "ji", "de"].entries()) {
-      await tab.play({ [foot]: phrase, [arm]: [900] }, { from: number * 5000 });
-      await tab.runUntil(number * 5000 + 5000);
+      await tab.play({ [foot]: phrase, [arm]: [showBegins + 900] }, { from: number * 5000 });
+      await tab.runUntil(showBegins + (number + 1) * 5000);
       await tab.click("Swap roles");
     }
 
     const from = 15_000;
-    await tab.play({ ...extra, j: [...phrase, ...due[0], ...extra.j ?? []], i: [900] }, { from });
+    await tab.play({ ...extra, j: [...phrase, ...due[0], ...extra.j ?? []], i: [showBegins + 900] }, { from });
     tab.page.HTMLAnchorElement.prototype.click = () => {};
     const state = () => tab.read(".score strong, .marquee p, .prompt h2");
     let finished;
@@ -39,17 +39,17 @@ await test("the saved picture has each dance's stitches and slips, and the final
   const [first, second, third] = due[0];
   const stamps = [...phrase, ...due[0]];
   const dances = [
-    { d: stamps, e: [3400], j: [second] },
-    { j: stamps, i: [3400], d: [first, second] },
+    { d: stamps, e: [-276], j: [second] },
+    { j: stamps, i: [-276], d: [first, second] },
     // Lola's last stamp is late, so her loops are gray.
-    { d: [...phrase, first, second, third + 150], e: [3400], j: [first] },
+    { d: [...phrase, first, second, third + 150], e: [-276], j: [first] },
     // She strums into the silence, and the shawl is saved before that petal has come undone.
-    { j: stamps, i: [3400], d: [...due[0], 5000] },
+    { j: stamps, i: [-276], d: [...due[0], 1324] },
   ];
 
   for (const [number, presses] of dances.entries()) {
     const from = number * 7000;
-    await tab.runUntil(from);
+    await tab.runUntil(showBegins + from);
     if (number > 0) await tab.click("Swap roles");
     await tab.play(presses, { from });
   }

@@ -1,17 +1,18 @@
-// The built page in an iframe. Times are in milliseconds from the start of the show.
+// The built page in an iframe. Times are in milliseconds, as phrase.js counts them.
+import { showBegins } from "./phrase.js";
 
 // Frames are further apart than the whole allowance, so a frame's time is no use for judging.
 const frameGap = 250;
 
 // The browser's clock doesn't begin with the show.
-const showStart = 5000;
+const browserTime = (at) => 5000 + at - showBegins;
 
 const pads = { d: ".lola .first", e: ".lola .arm", j: ".mateo .first", i: ".mateo .arm" };
 
 const settle = () => new Promise((resolve) => setTimeout(resolve));
 
 export class Tab {
-  lastFrame = 0;
+  lastFrame = showBegins;
 
   // What the latest frame wrote on the stage, with the color that was filled in just before it, and
   // its size and its ends in CSS pixels.
@@ -31,8 +32,8 @@ export class Tab {
     });
 
     const tab = new Tab(iframe.contentWindow);
-    while (!tab.texts("button").includes("Two players")) await tab.frame(0);
-    await tab.frame(0);
+    while (!tab.texts("button").includes("Two players")) await tab.frame(showBegins);
+    await tab.frame(showBegins);
     await tab.click(choice);
     return tab;
   }
@@ -70,7 +71,7 @@ export class Tab {
   async frame(at) {
     this.lastFrame = at;
     this.written.length = 0;
-    this.page.runFrame(showStart + at);
+    this.page.runFrame(browserTime(at));
     await settle();
   }
 
@@ -95,7 +96,7 @@ export class Tab {
     const [target, event] = device === "keys"
       ? ["main", new this.page.KeyboardEvent("keydown", { key: letter, code: `Key${letter.toUpperCase()}`, bubbles: true })]
       : [pads[letter], new this.page.PointerEvent("pointerdown", { pointerType: "touch", bubbles: true })];
-    Object.defineProperty(event, "timeStamp", { value: showStart + at });
+    Object.defineProperty(event, "timeStamp", { value: browserTime(at) });
     this.all(target)[0].dispatchEvent(event);
     await settle();
   }
