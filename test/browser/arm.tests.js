@@ -1,6 +1,6 @@
 // The raised arm, and what the stage and the caption say of it.
 import { expectEqual, test } from "./check.js";
-import { due, firstSteps, lastStep, phrase } from "./phrase.js";
+import { due, firstSteps, fiveSteps, lastStep, phrase, sixthStep, together } from "./phrase.js";
 
 async function expectOnceMore(tab, at, isSaid) {
   await tab.runTo(at);
@@ -10,13 +10,22 @@ async function expectOnceMore(tab, at, isSaid) {
 
 for (const device of ["keys", "pads"]) {
   await test(`on the ${device}, an arm that's reported after a stutter stops the repeat that it was pressed in`, async (tab) => {
-    const steps = [...due[0], ...due[1].slice(0, 2)];
-    await tab.play({ d: [...phrase, ...steps], j: steps }, { device });
+    await tab.play({ d: [...phrase, ...fiveSteps], j: fiveSteps }, { device });
     await tab.frame(2074);
     await tab.frame(2300);
-    for (const [letter, at] of [["e", 2150], ["d", due[1][2]], ["j", due[1][2]]]) await tab.report(letter, at, device);
+    for (const [letter, at] of [["e", 2150], ["d", sixthStep], ["j", sixthStep]]) await tab.report(letter, at, device);
     for (const at of [2300, 2424, 2574]) await expectOnceMore(tab, at, false);
     expectEqual([await tab.scoresAt(4324), tab.texts(".prompt h2")], [[16, 6], ["A clean stop"]]);
+  });
+}
+
+for (const [pressed, petals, scores] of [[7900, 7, [37, 21]], [7950, 8, [32, 24]]]) {
+  await test(`an arm at ${pressed} stops after ${petals} petals, though it's reported once it's up by itself`, async (tab) => {
+    await tab.play(together(due.slice(0, 7).flat()));
+    await tab.runTo(8200);
+    await tab.report("e", pressed);
+    if (petals === 8) await tab.play({ d: [due[7][0], due[7][2]], f: [due[7][1]], j: due[7] });
+    expectEqual(await tab.stateAt(11_000), ["A clean stop", ...scores]);
   });
 }
 

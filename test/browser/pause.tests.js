@@ -1,6 +1,6 @@
 // Pauses and their countdowns, and the freezes that cause them.
 import { expectEqual, test } from "./check.js";
-import { due, firstSteps, lastStep, phrase, showBegins } from "./phrase.js";
+import { due, firstSteps, fiveSteps, lastStep, phrase, showBegins, sixthStep, together } from "./phrase.js";
 import { Tab } from "./tab.js";
 
 await test("a key that beats the first frame after a long freeze pauses the dance, and skips none of it", async (tab) => {
@@ -35,7 +35,7 @@ for (const device of ["keys", "pads"]) {
 }
 
 await test(`in "Ready in 1" the spark runs up to where it stopped, and goes on with no jump`, async (tab) => {
-  await tab.play({ d: [...phrase, ...due[0], ...due[1].slice(0, 2)], e: [2000] });
+  await tab.play({ d: [...phrase, ...fiveSteps], e: [2000] });
   const from = await tab.pauseAt(2174);
   for (const [at, headline, shown] of [
     [424, "Ready in 3", 2174], [1573, "Ready in 2", 2174], [1574, "Ready in 1", 1574], [1832, "Ready in 1", 1832],
@@ -46,6 +46,66 @@ await test(`in "Ready in 1" the spark runs up to where it stopped, and goes on w
     // A turn of the second repeat takes 1408 ms.
     expectEqual([await tab.read(".prompt h2"), Math.round(due[1][0] + tab.spark * 1408)], [[headline], shown]);
   }
+});
+
+for (const [strum, ending] of [[2799, ["A clean stop", 16, 6]], [2800, ["Caught!", 32, 3]]]) {
+  await test(`after a pause at 2800, in the silence, a strum at ${strum} gives "${ending[0]}"`, async (tab) => {
+    await tab.play({ ...together([...fiveSteps, sixthStep]), e: [2000] });
+    const from = await tab.pauseAt(2800);
+    await tab.play({ j: [strum] }, { from });
+    expectEqual(await tab.stateAt(from + 4400), ending);
+  });
+}
+
+for (const [fate, presses, scores] of [
+  ["meets a stamp that's 100 ms early", { j: [1984], d: [2084] }, [16, 6]],
+  ["misses one that's exact", { j: [1984], d: [sixthStep] }, [19, 5]],
+  ["is taken back if he strums again", { j: [1984, sixthStep], d: [sixthStep] }, [16, 6]],
+]) {
+  await test(`a strum in the countdown that's nearer to a step he has played ${fate}`, async (tab) => {
+    await tab.play({ ...together(fiveSteps), e: [2000] });
+    const from = await tab.pauseAt(2174);
+    await tab.play(presses, { from });
+    expectEqual(await tab.stateAt(from + 4400), ["A clean stop", ...scores]);
+  });
+}
+
+await test("a countdown adds no step to a phrase that's being invented, and raises no arm", async (tab) => {
+  await tab.play({ d: [phrase[0]], f: [phrase[1]] });
+  const pause = phrase[1] + 300;
+  const from = await tab.pauseAt(pause);
+  await tab.play({ d: [pause - 60, pause + 100], e: [pause - 40] }, { from });
+  await tab.runTo(from + pause + 100);
+  expectEqual(await tab.read(".prompt p"), ["That's 3 steps. Stand still to keep them."]);
+
+  // Her loops only score if this is the phrase.
+  await tab.play({ d: [due[0][0], due[0][2]], f: [due[0][1]] }, { from });
+  expectEqual(await tab.stateAt(from + due[1][0]), ["Petal 2 of 8", 9, 0]);
+});
+
+await test("a pause during the countdown begins it afresh, and loses nothing", async (tab) => {
+  await tab.play({ ...together(fiveSteps), e: [2000] });
+  await tab.pauseAt(2174);
+  await tab.runTo(2174 + 700);
+  expectEqual(await tab.read(".prompt h2"), ["Ready in 2"]);
+  const from = 700 + (await tab.pauseAt(2174 + 700));
+  expectEqual(await tab.read(".prompt h2"), ["Ready in 3"]);
+  await tab.play({ d: [2154], j: [2154] }, { from });
+  expectEqual(await tab.stateAt(from + 4400), ["A clean stop", 16, 6]);
+});
+
+await test("a countdown takes the same presses once the roles have swapped", async (tab) => {
+  let from = 0;
+  for (const [heel, toe, strum, arm] of ["dfje", "jkfi"]) {
+    if (from > 0) await tab.click("Swap roles");
+    await tab.play({ ...together(fiveSteps, [heel, toe, strum]), [arm]: [2000] }, { from });
+    from += await tab.pauseAt(from + 2174);
+    await tab.play({ [heel]: [2154], [strum]: [2154] }, { from });
+    await tab.runTo(from + 4400);
+    from += 4400 - showBegins;
+  }
+
+  expectEqual(await tab.stateAt(tab.lastFrame), ["A clean stop", 22, 22]);
 });
 
 // Lola calls a stop, and Mateo strums into it. No frames come between 414 and `thaw`.

@@ -1,6 +1,6 @@
 // When the page starts a sound.
 import { expectEqual, test } from "./check.js";
-import { due, invented, phrase, showBegins } from "./phrase.js";
+import { due, fiveSteps, invented, phrase, showBegins, together } from "./phrase.js";
 
 // How many sounds are started by frames that come 50 ms apart.
 async function soundsUntil(tab, end) {
@@ -21,6 +21,23 @@ for (const button of [undefined, "Mute", "Swap roles"]) {
   });
 }
 
+// How many sounds a press starts, if it comes just after a frame.
+async function soundsOf(tab, letter, at) {
+  await tab.runTo(at);
+  const before = tab.sounds;
+  await tab.report(letter, at);
+  return tab.sounds - before;
+}
+
+await test("in a countdown, a press makes one sound if it counts, and none if it doesn't", async (tab) => {
+  await tab.waitForSounds();
+  await tab.play({ ...together(fiveSteps), e: [2000] });
+  const from = await tab.pauseAt(2174);
+  for (const [letter, at, sounds] of [["d", 1900, 0], ["e", 2100, 0], ["d", 2154, 1], ["d", 2160, 0], ["j", 2165, 1]]) {
+    expectEqual([at, await soundsOf(tab, letter, from + at)], [at, sounds]);
+  }
+});
+
 await test("a stamp that takes a doubtful one's place is heard, like any other", async (tab) => {
   await tab.waitForSounds();
 
@@ -28,12 +45,6 @@ await test("a stamp that takes a doubtful one's place is heard, like any other",
   const steps = [2476, 2570, 2664].map((at) => showBegins + at);
   await tab.play({ d: [...invented([0, 100, 200]), steps[0]] });
   const from = await tab.pauseAt(steps[0] + 24);
-  for (const at of steps) {
-    await tab.runTo(from + at);
-    const before = tab.sounds;
-    await tab.report("d", from + at);
-    expectEqual([at, tab.sounds - before], [at, 1]);
-  }
-
+  for (const at of steps) expectEqual([at, await soundsOf(tab, "d", from + at)], [at, 1]);
   expectEqual(await tab.scoresAt(from + showBegins + 3400), [9, 0]);
 });

@@ -179,4 +179,10 @@ export class Tab {
     await this.runUntil(at);
     return (await this.read(".score strong")).map(Number);
   }
+
+  // The caption's headline, and the two scores.
+  async stateAt(at) {
+    const scores = await this.scoresAt(at);
+    return [...this.texts(".prompt h2"), ...scores];
+  }
 }
