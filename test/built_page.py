@@ -1,9 +1,10 @@
 #!/usr/bin/env python3
-"""Runs the tests in test/browser on the built site, in Chromium.
+"""Runs each test/browser/*.tests.js on the built site, in a Chromium of its own.
 
 They cover what a page test can't. Its tab runs a frame at the very moment of each press, so the
 two times never differ, and it has no way to decode the picture that's saved.
 """
+import concurrent.futures
 import http.server
 import os
 import pathlib
@@ -18,8 +19,9 @@ import threading
 SITE = pathlib.Path(os.environ["SITE"])
 TESTS = pathlib.Path(__file__).resolve().parent / "browser"
 TIME_LIMIT = 240
+BROWSERS_AT_ONCE = 4
 
-reports = queue.Queue()
+reports = {file.name: queue.Queue() for file in sorted(TESTS.glob("*.tests.js"))}
 
 
 class Handler(http.server.SimpleHTTPRequestHandler):
@@ -30,8 +32,8 @@ class Handler(http.server.SimpleHTTPRequestHandler):
         if self.path == "/":
             page = (SITE / "index.html").read_text()
             self.reply("text/html", page.replace("<head>", '<head><script src="/test/clock.js"></script>'))
-        elif self.path == "/test/":
-            self.reply("text/html", '<!doctype html><script type="module" src="tests.js"></script>')
+        elif self.path.startswith("/test/?"):
+            self.reply("text/html", '<!doctype html><script type="module" src="run.js"></script>')
         elif self.path.startswith("/test/"):
             self.reply("text/javascript", (TESTS / os.path.basename(self.path)).read_text())
         else:
@@ -40,7 +42,7 @@ class Handler(http.server.SimpleHTTPRequestHandler):
     def do_POST(self):
         report = self.rfile.read(int(self.headers["content-length"])).decode()
         self.reply("text/plain", "")
-        reports.put(report)
+        reports[os.path.basename(self.path)].put(report)
 
     def reply(self, content_type, text):
         self.send_response(200)
@@ -59,7 +61,8 @@ def find_chromium():
     sys.exit("Chromium wasn't found. Put it on PATH, or set CHROME_PATH.")
 
 
-def run_in_chromium(address):
+def run_in_chromium(name):
+    address = f"http://127.0.0.1:{server.server_port}/test/?{name}"
     with tempfile.TemporaryDirectory(ignore_cleanup_errors=True) as profile:
         flags = ["--headless", "--disable-gpu", "--disable-background-networking"]
         if os.geteuid() == 0:
@@ -71,9 +74,9 @@ def run_in_chromium(address):
             start_new_session=True,
         )
         try:
-            return reports.get(timeout=TIME_LIMIT)
+            return reports[name].get(timeout=TIME_LIMIT)
         except queue.Empty:
-            return f"FAILED: Chromium sent no report in {TIME_LIMIT} s"
+            return f"FAILED: Chromium sent no report on {name} in {TIME_LIMIT} s"
         finally:
             os.killpg(browser.pid, signal.SIGKILL)
             browser.wait()
@@ -81,6 +84,7 @@ def run_in_chromium(address):
 
 server = http.server.ThreadingHTTPServer(("127.0.0.1", 0), Handler)
 threading.Thread(target=server.serve_forever, daemon=True).start()
-report = run_in_chromium(f"http://127.0.0.1:{server.server_port}/test/")
+with concurrent.futures.ThreadPoolExecutor(BROWSERS_AT_ONCE) as pool:
+    report = "\n".join(pool.map(run_in_chromium, reports))
 print(report)
 sys.exit(0 if all(line.startswith("ok: ") for line in report.split("\n")) else 1)
