@@ -1,98 +1,84 @@
-import ./phrase { Foot, Phrase, Round }
+import ./phrase { Foot, Round }
+import ./rehearsal {
+  Rehearsal, first_steps, laps_of, last_step, played, raise_arm, stamp, strum, together, zero,
+}
 import ./samples { heel, toe }
-import ./session { Session }
 
-fn stamp(step: Step) -> Press {
-  Press { player: :lola, key: if step.foot == :heel { :first } else { :second }, at: step.at }
-}
-
-fn strum(at: Int) -> Press { Press { player: :mateo, key: :first, at } }
-fn arm(at: Int) -> Press { Press { player: :lola, key: :arm, at } }
-
-fn Session.play(edit self, presses: [Press]) {
-  for press in presses.sorted_by(press => press.at) { _ = @hear(press) }
-}
-
-fn together(steps: [Step]) -> List<Press> { steps.flat_map(step => [stamp(step), strum(step.at)]) }
-
-// The steps are due at 3676, 4052 and 4428, and then from 4804 at 5156, 5508 and 5860.
-fn paused_at(at: Int, before: [Press]) -> Session {
-  var session = Session([], 0)
-  session.play([heel(0), toe(400), heel(800)].map(stamp) + before)
-  session.advance(at)
-  session.pause()
-  session
+fn paused_at(at: Int, before: [Press]) -> Rehearsal {
+  var duet = played(before)
+  duet.pause_at(at)
+  duet
 }
 
 // Which of these presses count, if they're made in turn.
-fn counted(take session: Session, presses: [Press]) -> List<Press> {
-  earlier = session.presses.size
-  for press in presses { _ = session.hear(press) }
-  session.presses[earlier..]
+fn counted(take duet: Rehearsal, presses: [Press]) -> List<Press> {
+  already = duet.session.presses.size
+  for press in presses { duet.report(press) }
+  duet.session.presses[already..].map(press => Press { ..press, at: press.at - zero })
 }
 
 test "the countdown's last 200 ms take one press from each player for a step that's to be played" {
-  session = paused_at(4418, together([heel(3676), toe(4052)]))
-  expect counted(session, together([heel(4250), heel(4300)])) == together([heel(4250)])
+  duet = paused_at(742, together(first_steps))
+  expect counted(duet, together([heel(574), heel(624)])) == together([heel(574)])
 
   // This step was due before the pause.
-  dropped = paused_at(4200, together([heel(3676)]))
-  expect counted(dropped, together([toe(3999), toe(4000)])) == together([toe(4000)])
+  dropped = paused_at(524, together([heel(0)]))
+  expect counted(dropped, together([toe(323), toe(324)])) == together([toe(324)])
 }
 
 test "they take no arm, and no press that's over 200 ms from every step" {
-  session = paused_at(4700, [])
-  expect counted(session, [arm(4500), stamp(heel(4629)), strum(4699)]) == []
-  expect counted(session, [strum(4628), strum(4700), arm(4700)])
-    == [strum(4628), strum(4700), arm(4700)]
+  duet = paused_at(1024, [])
+  expect counted(duet, [raise_arm(824), stamp(heel(last_step + 201)), strum(1023)]) == []
+  taken = [strum(last_step + 200), strum(1024), raise_arm(1024)]
+  expect counted(duet, taken) == taken
 }
 
 test "nor any press before the repeats begin" {
-  expect counted(paused_at(each(900, 2100, 2950), []), together([heel(899)])) == []
-  expect counted(paused_at(2110, []), together([heel(2100)])) == []
+  // The phrase's last stamp was at -2876, and the count-in's first clap is at -1576.
+  expect counted(paused_at(each(-2776, -1576, -726), []), together([heel(-2777)])) == []
+  expect counted(paused_at(-1566, []), together([heel(-1576)])) == []
 }
 
 test "a step that only one of them played before the pause is still the other's to play" {
-  session = paused_at(4440, [stamp(heel(4428))])
-  at = each(4428, 4460)
-  expect counted(session, together([heel(at)])) == [strum(at)]
+  duet = paused_at(764, [stamp(heel(last_step))])
+  at = each(last_step, 784)
+  expect counted(duet, together([heel(at)])) == [strum(at)]
 }
 
 test "once the countdown is over, a step that was played in it can be played once too often" {
-  twice = together([heel(4400), heel(4430)])
-  expect counted(paused_at(4418, []), twice) == twice
+  twice = together([heel(724), heel(754)])
+  expect counted(paused_at(742, []), twice) == twice
 }
 
 test "a step that was played in one countdown isn't played again after a second pause" {
-  var session = paused_at(4418, [])
-  session.play(together([heel(4400)]))
-  session.pause()
-  expect counted(session, together([heel(4410), heel(4428)])) == []
+  var duet = paused_at(742, [])
+  duet.play(together([heel(724)]))
+  duet.pause_at(742)
+  expect counted(duet, together([heel(734), heel(last_step)])) == []
 }
 
 test "the countdown reaches a last step that's left over from the repeat before" {
-  var session = paused_at(4810, together([heel(3676), toe(4052)]))
-  session.play(together([heel(4620)]))
-  expect session.show.dance.petals[0].is_finished and session.show.score(:mateo) == 3
+  var duet = paused_at(1134, together(first_steps))
+  duet.play(together([heel(944)]))
+  expect duet.dance().petals[0].is_finished and duet.scores().1 == 3
 }
 
 test "the computer's guitar still meets a stamp that was made in the countdown" {
-  var session = Session([:mateo], 0)
-  session.play([heel(0), toe(400), heel(800), heel(3676), toe(4052)].map(stamp))
-  session.advance(4427)
-  session.pause()
-  session.play([stamp(heel(4420))])
-  session.advance(5000)
-  expect session.show.dance.petals[0].is_kept and session.show.score(:mateo) == 3
+  var solo = Rehearsal(house: [:mateo])
+  solo.play(first_steps.map(stamp))
+  solo.pause_at(last_step - 1)
+  solo.report(stamp(heel(744)))
+  solo.wait_until(1324)
+  expect solo.dance().petals[0].is_kept and solo.scores().1 == 3
 }
 
 test "a press in the silence isn't one too many, and doesn't take a doubtful one back" {
-  var session = paused_at(4418, together([heel(3676), toe(4052)]) + [arm(3400)])
+  var duet = paused_at(742, together(first_steps) + [raise_arm(-276)])
 
   // His strum is nearer to the toe, which he has played.
-  session.play([strum(4230), stamp(heel(4328)), each(strum(4700), stamp(heel(4700)))])
-  expect session.show.dance.phase is :over(_, 4700)
-  expect session.show.dance.petals[0].count(:tight) == 3
+  duet.play([strum(554), stamp(heel(652)), each(strum(1024), stamp(heel(1024)))])
+  expect duet.dance().phase is :over(_, at) and at == zero + 1024
+  expect duet.dance().petals[0].count(:tight) == 3
 }
 
 type Gap = Int where 100 <= it < 900
@@ -102,26 +88,18 @@ type Beats = List<Beat> where 3 <= it.size <= 8
 type Repeated = Round where it >= 1
 type Notice = Int where 0 <= it <= 200
 
-// The phrase's stamps, and the lap that it makes in this round.
-fn invent(beats: [Beat], round: Round) -> (List<Press>, Lap) {
-  steps = List.filled_by(beats.size, i => Step {
+// Both play every step within their allowance, and pause before one of them, having played all that
+// were due. They may come back in by playing the step before it again.
+fn is_unharmed(beats: [Beat], round: Round, next: Int, notice: Int, plays_again: Bool) -> Bool {
+  phrase = List.filled_by(beats.size, i => Step {
     foot: beats[i].foot,
     at: beats[..i].sum(beat => Int(beat.gap)),
   })
 
-  phrase = Phrase.of(steps) else panic("that's no phrase")
-  var lap = Lap(phrase, 0, phrase.span + 900)
-  for next in 1..=round { lap = Lap(phrase, next, lap.end()) }
-  (steps.map(stamp), lap)
-}
-
-// Both play every step within their allowance, and pause before one of them, having played all that
-// were due. They may come back in by playing the step before it again.
-fn is_unharmed(beats: [Beat], round: Round, next: Int, notice: Int, plays_again: Bool) -> Bool {
-  (phrase, lap) = invent(beats, round)
+  lap = laps_of(phrase)[round]
   due = lap.repeat.due
   pause = due[next].at - notice
-  var before = phrase, after = List<Press>()
+  var before = List<Press>(), after = List<Press>()
   for i, step in due {
     latest = if step.at < pause { pause } else { lap.end() }
     stamped = Step { ..step, at: min(step.at + beats[i].lean, latest) }
@@ -130,15 +108,14 @@ fn is_unharmed(beats: [Beat], round: Round, next: Int, notice: Int, plays_again:
     }
   }
 
-  var straight = Session([], 0), paused = Session([], 0)
+  var straight = Rehearsal(phrase: phrase), paused = Rehearsal(phrase: phrase)
   straight.play(before + after)
   paused.play(before)
-  paused.advance(pause)
-  paused.pause()
+  paused.pause_at(pause)
   paused.play(if plays_again { together([due[next - 1]]) + after } else { after })
-  straight.advance(lap.end() + 500)
-  paused.advance(lap.end() + 500)
-  paused.show.dance.petals == straight.show.dance.petals
+  straight.wait_until(lap.end() + 500)
+  paused.wait_until(lap.end() + 500)
+  paused.dance().petals == straight.dance().petals
 }
 
 test "however close the steps are, a pause before one costs players in time nothing" (

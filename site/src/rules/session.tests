@@ -1,3 +1,9 @@
+import ./rehearsal {
+  Rehearsal, due_at, first_steps, last_step, played, raise_arm, stamp, steps_of, strum, together,
+  zero,
+}
+import ./samples { heel, toe }
+
 fn house_dance(seed: Int) -> Session {
   var session = Session([:lola, :mateo], seed)
   session.advance(30_000)
@@ -31,68 +37,44 @@ test "the house leaves a person's part alone, and a person can't play the house'
   expect session.presses.is_empty()
 }
 
-fn stamp(at: Int) -> Press { Press { player: :lola, key: :first, at } }
-fn arm(at: Int) -> Press { Press { player: :lola, key: :arm, at } }
-fn strum(at: Int) -> Press { Press { player: :mateo, key: :first, at } }
-
-// Two people have met on two steps of the first repeat, whose last is due at 4428.
-fn before_last_step() -> Session {
-  var session = Session([], 0)
-  for at in [0, 400, 800, 3676, 4052] {
-    session.press(stamp(at))
-    session.press(strum(at))
-  }
-
-  session
-}
-
 test "an arm that's reported late still gives its warning" {
-  var session = before_last_step()
-  session.press(stamp(4428))
-  session.advance(4500)
-  (pressed, raised) = each((4100, 4400), (4400, 4400), (4401, 4401))
-  session.press(arm(pressed))
-  session.press(strum(4790))
-  expect session.show.dance.arm_raised_at == raised and not session.show.dance.is_caught()
-  expect session.show.dance.arm_pressed_at == pressed
+  var duet = played(together(first_steps) + [stamp(heel(last_step))])
+  duet.wait_until(824)
+  (pressed, raised) = each((424, 724), (724, 724), (725, 725))
+  duet.play([raise_arm(pressed), strum(1114)])
+  expect duet.dance().arm_raised_at == zero + raised and not duet.dance().is_caught()
+  expect duet.dance().arm_pressed_at == zero + pressed
 }
 
 test "so does one that a late report turns from coming down to going up" {
-  var session = Session([], 0)
-  for press in [stamp(0), stamp(400), stamp(800), arm(3200), arm(3250)] { session.press(press) }
-  for at in [3676, 4052, 4428] { session.press(stamp(at)) }
-  session.advance(4500)
-  session.press(arm(3150))
-  session.press(strum(4799))
-  expect session.show.dance.arm_raised_at == 4400 and not session.show.dance.is_caught()
-  session.press(strum(4800))
-  expect session.show.dance.is_caught()
+  var duet = played([raise_arm(-476), raise_arm(-426)] + steps_of(1).map(stamp))
+  duet.wait_until(824)
+  duet.play([raise_arm(-526), strum(1123)])
+  expect duet.dance().arm_raised_at == zero + 724 and not duet.dance().is_caught()
+  duet.report(strum(1124))
+  expect duet.dance().is_caught()
 }
 
 test "an arm that's lowered as the count-in ends comes down, though it's reported afterward" {
-  var session = Session([], 0)
-  for press in [stamp(0), stamp(400), stamp(800), arm(2876)] { session.press(press) }
-  session.advance(3420)
-  session.press(arm(3250))
-  session.advance(5000)
-  expect session.show.dance.arm_raised_at is none
-  expect session.show.dance.phase is :dancing(lap) and lap.round == 2
+  var duet = played([raise_arm(-800)])
+  duet.wait_until(-256)
+  duet.report(raise_arm(-426))
+  duet.wait_until(1324)
+  expect duet.dance().arm_raised_at is none and duet.lap().round == 2
 }
 
 test "a strum in time locks its stitch, though a frame has ended the repeat before it's reported" {
-  var session = before_last_step()
-  for press in [arm(4100), stamp(4520)] { session.press(press) }
-  session.advance(4630)
-  session.press(strum(4615))
-  expect (session.show.score(:lola), session.show.score(:mateo)) == (0, 3)
+  var duet = played(together(first_steps) + [raise_arm(424), stamp(heel(844))])
+  duet.wait_until(954)
+  duet.report(strum(939))
+  expect duet.scores() == (0, 3)
 }
 
 test "a last stamp that's reported after the stop still sets the trap" {
-  var session = before_last_step()
-  session.press(arm(4100))
-  session.advance(4630)
-  for press in [stamp(4500), strum(5156)] { session.press(press) }
-  expect session.show.dance.phase == :over(:caught, 5156)
+  var duet = played(together(first_steps) + [raise_arm(424)])
+  duet.wait_until(954)
+  duet.play([stamp(heel(824)), strum(due_at(2, 1))])
+  expect duet.dance().phase == :over(:caught, zero + due_at(2, 1))
 }
 
 type Seed = Int where 0 <= it < 1_000_000
@@ -175,31 +157,31 @@ type Signals = List<Signal> where 1 <= it.size <= 4
 // Lola stamps every step of the first repeat, and Mateo strums every 50 ms. Returns the dance, and
 // when a report last put her arm up.
 fn signaled(signals: [Signal], is_prompt: Bool) -> (Dance, Int?) {
-  var reports = [0, 400, 800, 3676, 4052, 4428].map(at => (at, stamp(at)))
+  var reports = steps_of(1).map(step => (step.at, stamp(step)))
   for i, signal in signals {
     near = match signal.near {
-      :count_in_ends => 3300
-      :last_step => 4428
-      :next_last_step => 5860
-      :eighth_begins => 11_812
+      :count_in_ends => -376
+      :last_step => last_step
+      :next_last_step => due_at(2, 3)
+      :eighth_begins => 8136
     }
 
     // No two are pressed in the same millisecond, nor with a stamp.
     at = (near + signal.nudge) / 8 * 8 + 2 * i + 1
-    reports.push((if is_prompt { at } else { at + signal.delay }, arm(at)))
+    reports.push((if is_prompt { at } else { at + signal.delay }, raise_arm(at)))
   }
 
-  for at in 4500..6500 by 50 { reports.push((at, strum(at))) }
-  var session = Session([], 0), shown_at: Int? = none
+  for at in 824..2824 by 50 { reports.push((at, strum(at))) }
+  var duet = Rehearsal(), shown_at: Int? = none
   for (now, press) in reports.sorted_by(((now, _)) => now) {
-    session.advance(now)
-    was_down = session.show.dance.arm_raised_at is none
-    session.press(press)
-    if was_down and session.show.dance.arm_raised_at is not none { shown_at = now }
+    duet.wait_until(now)
+    was_down = duet.dance().arm_raised_at is none
+    duet.report(press)
+    if was_down and duet.dance().arm_raised_at is not none { shown_at = duet.session.now }
   }
 
-  session.advance(20_000)
-  (session.show.dance, shown_at)
+  duet.wait_until(17_000)
+  (duet.dance(), shown_at)
 }
 
 test "an arm chooses its repeat or comes down by when it's pressed, and always gives its warning" (
@@ -215,18 +197,16 @@ test "an arm chooses its repeat or comes down by when it's pressed, and always g
 }
 
 test "a strum doesn't reach back to a stamp at the end of the repeat before" {
-  var session = before_last_step()
-  (strummed, points) = each((4803, 3), (4804, 2))
-  for press in [stamp(4800), strum(strummed)] { session.press(press) }
-  session.advance(5000)
-  expect session.show.score(:mateo) == points
+  (strummed, points) = each((1127, 3), (1128, 2))
+  var duet = played(together(first_steps) + [stamp(heel(1124)), strum(strummed)])
+  duet.wait_until(1324)
+  expect duet.scores().1 == points
 }
 
 test "a heel and a toe in the same millisecond count in the order that they're reported" {
-  var session = before_last_step()
-  session.advance(each(4428, 4500))
-  keys = each([Key.first, Key.second], [Key.second, Key.first])
-  for key in keys { session.press(Press { player: :lola, key, at: 4428 }) }
-  :dancing(lap) = session.show.dance.phase else panic("nobody is dancing")
-  expect lap.repeat.stamps[2..].map(step => step.foot == :heel) == keys.map(key => key == :first)
+  var duet = played(together(first_steps))
+  duet.wait_until(last_step + each(0, 72))
+  steps = each([heel(last_step), toe(last_step)], [toe(last_step), heel(last_step)])
+  for step in steps { duet.report(stamp(step)) }
+  expect duet.lap().repeat.stamps[2..].map(step => step.foot) == steps.map(step => step.foot)
 }
