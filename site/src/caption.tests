@@ -1,55 +1,24 @@
-import ./rules/phrase { Phrase, Round, Step }
+import ./rules/phrase { Round, Step }
+import ./rules/rehearsal { Rehearsal, due_at, first_steps, laps_of, last_step, steps_of }
 import ./rules/samples { heel, toe }
-import ./rules/show { Press }
+import ./rules/script { Account, Script, account_of, exactly, once_more }
 
-const once_more = "The arm is up. Once more, then not a sound."
 const finish = "The arm is up. Finish the phrase, then not a sound."
 
-// How a dance ended, and the times at which "Once more" came and went.
-data Account { once_more: List<Int>, ending: Text, petals: Int, guitarist: Int, dancer: Int = 0 }
-
-// Lola invents heel, toe, heel, and the caption is read in every millisecond. Times are from the
-// first repeat's first step. Its steps are due at 0, 376 and 752, and the second's from 1480.
-fn watch(arm: Int?, stamps: [Step], strums: [Int]) -> Account {
-  zero = 3676
-  steps = [heel(-zero), toe(400 - zero), heel(800 - zero)] + stamps
-  var session = Session([], 0), changes = List<Int>(), was_said = false
-  for at in 0..16_000 {
-    session.advance(at)
-    if arm == at - zero { session.press(Press { player: :lola, key: :arm, at }) }
-    for step in steps.filter(step => step.at == at - zero) {
-      session.press(Press {
-        player: :lola,
-        key: if step.foot == :heel { :first } else { :second },
-        at,
-      })
-    }
-
-    if strums.has(at - zero) { session.press(Press { player: :mateo, key: :first, at }) }
-    is_said = describe(session).detail == once_more
-    if is_said != was_said { changes.push(at - zero) }
-    was_said = is_said
-  }
-
-  Account {
-    once_more: changes,
-    ending: describe(session).headline,
-    petals: session.show.dance.petals.size,
-    guitarist: session.show.score(:mateo),
-    dancer: session.show.score(:lola),
-  }
+// Lola stamps these steps, and Mateo strums with each, and then on the second repeat's first step.
+fn played_on(stamps: [Step], arm: Int) -> Account {
+  account_of(Script { stamps, strums: stamps.map(step => step.at) + [due_at(2, 1)], arm })
 }
 
 test "an arm that's raised with the last stamp promises no more" {
-  expect watch(752, [heel(0), toe(376), heel(752)], [0, 376, 752, 1480])
+  expect played_on(steps_of(1), last_step)
     == Account { once_more: [], ending: "Caught!", petals: 1, guitarist: 0, dancer: 26 }
 }
 
 test "a later arm means once more, until that repeat's first step is due" {
-  arm = each(753, 760, 1300, 1479)
-  steps = [heel(0), toe(376), heel(752), heel(1480), toe(1832), heel(2184)]
-  expect watch(arm, steps, steps.map(step => step.at)) == Account {
-    once_more: [arm, 1480],
+  arm = each(last_step + 1, 760, 1300, due_at(2, 1) - 1)
+  expect account_of(Script { ..exactly(2), arm }) == Account {
+    once_more: [arm, due_at(2, 1)],
     ending: "A clean stop",
     petals: 2,
     guitarist: 6,
@@ -58,47 +27,52 @@ test "a later arm means once more, until that repeat's first step is due" {
 }
 
 test "nothing is promised while a late last stamp could still end the dance" {
-  expect watch(800, [heel(0), toe(376), heel(952)], [0, 376, 952, 1480])
+  promised: List<Int> = [last_step + 201, due_at(2, 1)]
+  expect played_on(first_steps + [heel(last_step + 200)], 800)
     == Account { once_more: [], ending: "Caught!", petals: 1, guitarist: 0 }
-  expect watch(800, [heel(0), toe(376), heel(953)], [0, 376, 953, 1480])
-    == Account { once_more: [953, 1480], ending: "No trap", petals: 2, guitarist: 4 }
-  expect watch(800, [], []).once_more == [953, 1480]
+  expect played_on(first_steps + [heel(last_step + 201)], 800)
+    == Account { once_more: promised, ending: "No trap", petals: 2, guitarist: 4 }
+  expect account_of(Script { arm: 800 }).once_more == promised
 }
 
 test "the arm that goes up by itself means once more" {
-  expect watch(none, [], [])
+  expect account_of(Script {})
     == Account { once_more: [8136, 8344], ending: "No trap", petals: 8, guitarist: 0 }
 }
 
 test "so does one that was raised in the count-in, once the repeats begin" {
-  expect watch(-1000, [], [])
+  expect account_of(Script { arm: -1000 })
     == Account { once_more: [-376, 0], ending: "No trap", petals: 1, guitarist: 0 }
 }
 
 test "a phrase that's rushed through sets no trap" {
-  expect watch(0, [heel(0), toe(1), heel(2)], [0, 376, 752, 1480])
+  strums = exactly(1).strums + [due_at(2, 1)]
+  expect account_of(Script { ..exactly(1), stamps: [heel(0), toe(1), heel(2)], strums })
     == Account { once_more: [], ending: "No trap", petals: 1, guitarist: 3 }
 }
 
 test "a step that's 200 ms out still finishes the phrase, and one that's 201 ms out doesn't" {
-  (near, far) = each((576, 577), (176, 175))
-  expect watch(0, [heel(0), toe(near), heel(752)], [0, near, 752, 1480])
-    == Account { once_more: [], ending: "Caught!", petals: 1, guitarist: 0 }
-  expect watch(0, [heel(0), toe(far), heel(752)], [0, far, 752, 1480])
-    == Account { once_more: [], ending: "No trap", petals: 1, guitarist: 3 }
+  (error, ending, guitarist) = each((200, "Caught!", 0), (201, "No trap", 3))
+  at = due_at(1, 2) + each(-error, error)
+  stamps: List<Step> = [heel(0), toe(at), heel(last_step)]
+  expect account_of(Script { stamps, strums: [0, at, last_step, due_at(2, 1)], arm: 0 })
+    == Account { once_more: [], ending, petals: 1, guitarist }
 }
 
 test "a finished phrase's loops and applause still need the 100 ms" {
-  (at, dancer) = each((476, 9 + 3), (477, 0))
-  expect watch(0, [heel(0), toe(at), heel(752)], [])
+  (lean, dancer) = each((100, 9 + 3), (101, 0))
+  expect account_of(Script { stamps: [heel(0), toe(due_at(1, 2) + lean), heel(last_step)], arm: 0 })
     == Account { once_more: [], ending: "A clean stop", petals: 1, guitarist: 0, dancer }
 }
 
 test "a dance's score has no more than a point a step from a petal" {
-  mashed: List<Int> = [0, 150, 300, 450, 600, 752]
-  expect watch(0, mashed.map(heel), mashed).guitarist == 3
-  expect watch(0, mashed.map(heel), mashed + [900]).guitarist == 2
-  expect watch(0, [heel(0), heel(120)], [0, 120, 376, 752]).guitarist == 3
+  mashed: List<Int> = [0, 150, 300, 450, 600, last_step]
+  script = Script { stamps: mashed.map(heel), strums: mashed, arm: 0 }
+  expect account_of(script).guitarist == 3
+  expect account_of(Script { ..script, strums: mashed + [900] }).guitarist == 2
+
+  dropping = Script { stamps: [heel(0), heel(120)], strums: exactly(1).strums + [120], arm: 0 }
+  expect account_of(dropping).guitarist == 3
 }
 
 type Gap = Int where 100 <= it < 900
@@ -108,16 +82,13 @@ data Beat { gap: Gap, footing: Footing }
 type Beats = List<Beat> where 3 <= it.size <= 8
 type Signal = near_first_step(Round, Lean) | near_last_step(Round, Lean) | by_itself
 
-// Lola dances every repeat alike, and Mateo strums on every step, even past the stop. Returns their
-// presses, and the count-in and all eight repeats as they'd fall.
-fn choreograph(beats: [Beat], signal: Signal) -> (List<Press>, List<Lap>) {
-  var stamps = List.filled_by(beats.size, i => beats[..i].sum(beat => Int(beat.gap)))
-  phrase = Phrase.of(stamps.map(heel)) else panic("that's no phrase")
-  var laps: List<Lap> = [Lap(phrase, 0, phrase.span + 900)], strums = List<Int>()
-  for round in 1..=8 {
-    laps.push(Lap(phrase, round, laps[round - 1].end()))
-    for i, step in laps[round].repeat.due {
-      strums.push(step.at)
+// Lola dances every repeat alike, and Mateo strums on every step, even past the stop.
+fn choreograph(beats: [Beat], signal: Signal) -> Script {
+  phrase = List.filled_by(beats.size, i => heel(beats[..i].sum(beat => Int(beat.gap))))
+  laps = laps_of(phrase)
+  var stamps = List<Int>()
+  for lap in laps[1..] {
+    for i, step in lap.repeat.due {
       match beats[i].footing {
         :exact => stamps.push(step.at)
         :leaning(lean) => stamps.push(step.at + lean)
@@ -127,16 +98,13 @@ fn choreograph(beats: [Beat], signal: Signal) -> (List<Press>, List<Lap>) {
     }
   }
 
-  arms: List<Int> = match signal {
-    :near_first_step(round, lean) => [laps[round].first_step_at() + lean]
-    :near_last_step(round, lean) => [laps[round].last_step_at() + lean]
-    :by_itself => []
+  arm: Int? = match signal {
+    :near_first_step(round, lean) => laps[round].first_step_at() + lean
+    :near_last_step(round, lean) => laps[round].last_step_at() + lean
+    :by_itself => none
   }
 
-  presses = stamps.map(at => Press { player: :lola, key: :first, at })
-    + strums.map(at => Press { player: :mateo, key: :first, at })
-    + arms.map(at => Press { player: :lola, key: :arm, at })
-  (presses, laps)
+  Script { ..exactly(8, phrase: phrase), stamps: stamps.map(heel), arm }
 }
 
 // The arm went up after a repeat's last step was due, and a stamp could yet make that the last.
@@ -151,25 +119,26 @@ test "whenever the arm goes up, the caption agrees with how the dance turns out"
   beats: Beats,
   signal: Signal,
 ) {
-  (presses, laps) = choreograph(beats, signal)
+  script = choreograph(beats, signal)
+  (presses, laps) = (script.presses(), laps_of(script.phrase))
   turns = presses.map(press => press.at)
     + laps.flat_map(lap => [lap.start, lap.first_step_at(), lap.last_step_at() + 201])
   var moments = turns.flat_map(at => [at - 1, at]).sorted()
   moments.dedup_by(at => at)
 
-  var session = Session([], 0), readings = List<(Int, Text, Bool)>()
+  var duet = Rehearsal(phrase: script.phrase), readings = List<(Int, Text, Bool)>()
   for now in moments {
-    session.advance(now)
-    for press in presses.filter(press => press.at == now) { session.press(press) }
-    readings.push((now, describe(session).detail, is_undecided(session)))
+    duet.wait_until(now)
+    duet.play(presses.filter(press => press.at == now))
+    readings.push((now, describe(duet.session).detail, is_undecided(duet.session)))
   }
 
-  session.advance(100_000)
-  dance = session.show.dance
+  duet.wait_until(100_000)
+  dance = duet.dance()
   (:over(_, ended), some(raised)) =
     (dance.phase, dance.arm_raised_at) else panic("it never stopped")
   for (now, words, was_undecided) in readings {
-    if not (max(raised, laps[1].start) <= now < ended) {
+    if not (max(raised - duet.zero, laps[1].start) <= now < ended - duet.zero) {
       expect words != once_more and words != finish
       continue
     }

@@ -2,97 +2,24 @@
 // from the first repeat's first step.
 import ./banter { tally }
 import ./caption { describe }
-import ./rules/lap { Lap }
-import ./rules/phrase { Phrase, Step }
+import ./rules/phrase { Step }
+import ./rules/rehearsal { due_at, played, zero }
 import ./rules/samples { heel, toe }
+import ./rules/script { Script, exactly, perform }
 import ./rules/session { Session }
-import ./rules/show { Key, Press }
-
-// Its steps are due at 0, 376 and 752, then at 1480, 1832 and 2184, then at 2864, 3192 and 3520.
-const usual = [heel(0), toe(400), heel(800)]
-
-// `zero` is the clock's time at the first repeat's first step.
-data Script { phrase: List<Step>, zero: Int, stamps: List<Step>, strums: List<Int>, arm: Int? }
-
-// Both play exactly, and the arm goes up at the last repeat's first step.
-fn exactly(steps: [Step], repeats: Int) -> Script {
-  phrase = Phrase.of(steps) else panic("that's no phrase")
-  var lap = Lap(phrase, 0, phrase.span + 900), due = List<Step>()
-  for round in 1..=repeats {
-    lap = Lap(phrase, round, lap.end())
-    due += lap.repeat.due
-  }
-
-  zero = due[0].at
-  stamps = due.map(step => Step { ..step, at: step.at - zero })
-  strums = stamps.map(step => step.at)
-  Script { phrase: steps, zero, stamps, strums, arm: lap.first_step_at() - zero }
-}
 
 // Moves the second repeat's toe, and its strum.
 fn with_toe_at(repeats: Int, at: Int) -> Script {
-  var script = exactly(usual, repeats)
+  var script = exactly(repeats)
   script.stamps[4].at = at
   script.strums[4] = at
   script
 }
 
-fn stamp(step: Step, zero: Int) -> Press {
-  Press {
-    player: :lola,
-    key: if step.foot == :heel { :first } else { :second },
-    at: zero + step.at,
-  }
-}
-
-// `meter` has each figure that it changed to, and `times` says when.
-data Takings { session: Session, meter: List<Int>, times: List<Int>, first_scored_at: Int? }
-
-// Lola's press that's made at `late.0` is only reported at `late.1`.
-fn perform(script: Script, late: (Int, Int)? = none) -> Takings {
-  zero = script.zero
-  var presses = script.phrase.map(step => stamp(step, 0))
-    + script.stamps.map(step => stamp(step, zero))
-    + script.strums.map(at => Press { player: :mateo, key: :first, at: zero + at })
-  if script.arm is some(at) {
-    presses.push(Press { player: :lola, key: :arm, at: zero + at })
-  }
-
-  var reports = Map<Int, List<Press>>()
-  for press in presses {
-    is_late = press.player == :lola and late?.0 == press.at - zero
-    at = if is_late and late is some((_, reported)) { zero + reported } else { press.at }
-    reports.get_or_insert(at, []).push(press)
-  }
-
-  var seen = Takings { session: Session([], 0), meter: [], times: [], first_scored_at: none }
-  for now in 0..(presses.map(press => press.at).max() else 0) + 3000 {
-    seen.session.advance(now)
-    for press in reports.get(now) else [] { seen.session.press(press) }
-    shown = seen.session.show.dance.applause_shown()
-    if shown != (seen.meter.last() else 0) {
-      seen.meter.push(shown)
-      seen.times.push(now - zero)
-    }
-
-    if seen.first_scored_at is none and seen.session.show.score(:lola) > 0 {
-      seen.first_scored_at = now - zero
-    }
-  }
-
-  seen
-}
-
-fn Takings.ending(self) -> (Text, Int, Int) {
-  (describe(@session).headline, @session.show.score(:lola), @session.show.score(:mateo))
-}
-
-fn Takings.says(self, sentence: Str) -> Bool { describe(@session).detail.ends_with(". {sentence}") }
-
 test "a clean stop pays the applause, and neither the meter nor the score gives the stop away" {
-  var seen = perform(exactly(usual, 2))
-  expect seen.session.show.dance.phase == :over(:held, 3676 + 4036)
-  expect seen.meter == [3, 6] and seen.times == [1128, 4036] and seen.first_scored_at == 4036
+  var seen = perform(exactly(2))
+  expect seen.session.show.dance.phase == :over(:held, zero + 4036)
+  expect seen.meter == [3, 6] and seen.meter_times == [1128, 4036] and seen.first_scored_at == 4036
   expect seen.ending() == ("A clean stop", 6, 6) and seen.says("Lola takes 6 in applause.")
 
   seen.session.swap_roles()
@@ -100,17 +27,17 @@ test "a clean stop pays the applause, and neither the meter nor the score gives 
 }
 
 test "a catch pays double, unless a stamp lets the guitarist off" {
-  var script = exactly(usual, 2)
-  script.strums.push(2864)
+  var script = exactly(2)
+  script.strums.push(due_at(3, 1))
   caught = perform(script)
   expect caught.ending() == ("Caught!", 12, 3) and caught.says("Lola takes double applause: 12.")
-  expect caught.meter == [3, 12] and caught.times == [1128, 2864]
+  expect caught.meter == [3, 12] and caught.meter_times == [1128, due_at(3, 1)]
 
-  let_off = perform(Script { ..script, stamps: script.stamps + [heel(2964)] })
+  let_off = perform(Script { ..script, stamps: script.stamps + [heel(due_at(3, 1) + 100)] })
   expect let_off.ending() == ("No trap", 0, 6) and let_off.says("No applause for Lola.")
   expect let_off.meter == [3, 12, 0]
 
-  too_late = perform(Script { ..script, stamps: script.stamps + [heel(2965)] })
+  too_late = perform(Script { ..script, stamps: script.stamps + [heel(due_at(3, 1) + 101)] })
   expect too_late.ending() == ("Caught!", 12, 3) and too_late.meter == [3, 12]
 }
 
@@ -124,32 +51,32 @@ test "a step that's over 100 ms out earns no applause, and one that's over 200 m
 
   ending = ("A clean stop", meter[meter.size - 1], 9)
   prompt = perform(with_toe_at(3, at))
-  expect prompt.meter == meter and prompt.times == times and prompt.ending() == ending
+  expect prompt.meter == meter and prompt.meter_times == times and prompt.ending() == ending
   expect perform(with_toe_at(3, at), late: (at, 2600)).ending() == ending
 }
 
 test "the meter is put right by a step that's reported late" {
   seen = perform(with_toe_at(3, 1932), late: (1932, 2600))
-  expect seen.meter == [3, 0, 6, 9] and seen.times == [1128, 2536, 2600, 5348]
+  expect seen.meter == [3, 0, 6, 9] and seen.meter_times == [1128, 2536, 2600, 5348]
 }
 
 test "a ragged last repeat adds nothing, but its catch doubles what she had" {
   var script = with_toe_at(2, 1982)
-  script.strums.push(2864)
+  script.strums.push(due_at(3, 1))
   expect perform(script).ending() == ("Caught!", 6, 3)
 }
 
 test "a stop with nothing at stake pays nothing, even for a catch" {
-  var script = exactly(usual, 1)
+  var script = exactly(1)
   script.stamps[1].at += 150
-  if each(false, true) { script.strums.push(1480) }
+  if each(false, true) { script.strums.push(due_at(2, 1)) }
   seen = perform(script)
   expect seen.ending().0 != "No trap" and seen.ending().1 == 0
   expect seen.says("No applause for Lola.") and seen.meter == []
 }
 
 test "her loops are hers whether or not the applause is paid" {
-  var script = exactly(usual, 2)
+  var script = exactly(2)
   script.strums.remove_range(0, 3)
   expect perform(script).ending() == ("A clean stop", 15, 3)
   script.stamps.truncate(5)
@@ -158,30 +85,30 @@ test "her loops are hers whether or not the applause is paid" {
 
 test "a strum that meets a late last stamp counts, whatever she dropped or added" {
   (arm, stamps, strums, points) = each<(Int, List<Step>, List<Int>, Int)>(
-    (100, [heel(0), heel(902)], [0, 376, 962], 3),
-    (100, [heel(0), heel(902)], [0, 376, 1002], 3),
-    (100, [heel(0), heel(902)], [0, 376, 1003], 2),
-    (100, [heel(0), toe(376), toe(560), heel(902)], [0, 376, 962], 3),
-    (740, [heel(0), heel(1100)], [0, 376, 1150], 3),
+    (100, [heel(0), heel(902)], [0, due_at(1, 2), 962], 3),
+    (100, [heel(0), heel(902)], [0, due_at(1, 2), 1002], 3),
+    (100, [heel(0), heel(902)], [0, due_at(1, 2), 1003], 2),
+    (100, [heel(0), toe(due_at(1, 2)), toe(560), heel(902)], [0, due_at(1, 2), 962], 3),
+    (740, [heel(0), heel(1100)], [0, due_at(1, 2), 1150], 3),
   )
 
-  seen = perform(Script { ..exactly(usual, 1), arm, stamps, strums })
+  seen = perform(Script { ..exactly(1), arm, stamps, strums })
   expect seen.ending() == ("No trap", 0, points)
   expect tally(seen.session.show, :mateo)?.words == "{points} tight  +{points}"
 }
 
 test "steps earn more once the pace has made them quick" {
-  seen = perform(Script { ..exactly(usual, 8), arm: none })
+  seen = perform(Script { ..exactly(8), arm: none })
   expect seen.meter == [3, 6, 9, 12, 17, 22, 27, 32] and seen.ending() == ("A clean stop", 32, 24)
 }
 
 test "steps that were invented alike may be due a millisecond either side of quick" {
-  script = exactly([heel(0), toe(320), heel(640)], 1)
+  script = exactly(1, phrase: [heel(0), toe(320), heel(640)])
   expect script.strums == [0, 300, 601] and perform(script).ending() == ("A clean stop", 4, 3)
 }
 
 test "the most daring dance earns 15 a repeat" {
-  var script = exactly(List.filled_by(8, i => heel(i * 180)), 8)
+  var script = exactly(8, phrase: List.filled_by(8, i => heel(i * 180)))
   seen = perform(script)
   expect seen.meter == List.filled_by(8, i => 15 * (i + 1))
   expect seen.ending() == ("A clean stop", 120, 64)
@@ -189,27 +116,27 @@ test "the most daring dance earns 15 a repeat" {
   expect perform(script).ending() == ("Caught!", 240, 56)
 }
 
-fn with_arm_at(repeats: Int, at: Int) -> Script { Script { ..exactly(usual, repeats), arm: at } }
+fn with_arm_at(repeats: Int, at: Int) -> Script { Script { ..exactly(repeats), arm: at } }
 
 test "an arm after the next-to-last step is a flourish, which shows only once the dance is over" {
-  late = perform(with_arm_at(2, 1833))
-  expect late.meter == [3, 16] and late.times == [1128, 4036] and late.first_scored_at == 4036
+  late = perform(with_arm_at(2, due_at(2, 2) + 1))
+  expect late.meter == [3, 16] and late.meter_times == [1128, 4036] and late.first_scored_at == 4036
   expect late.ending() == ("A clean stop", 16, 6)
   expect late.says("Lola takes 16 in applause, with a flourish.")
 
-  on_the_step = perform(with_arm_at(2, 1832))
+  on_the_step = perform(with_arm_at(2, due_at(2, 2)))
   expect on_the_step.ending() == ("A clean stop", 6, 6)
     and on_the_step.says("Lola takes 6 in applause.")
 }
 
 test "a catch doubles a flourish, and a stamp that lets the guitarist off takes it back" {
-  var script = with_arm_at(2, 2184)
-  script.strums.push(2864)
+  var script = with_arm_at(2, due_at(2, 3))
+  script.strums.push(due_at(3, 1))
   caught = perform(script)
   expect caught.ending() == ("Caught!", 32, 3)
   expect caught.says("Lola takes double applause, with a flourish: 32.")
 
-  let_off = perform(Script { ..script, stamps: script.stamps + [heel(2964)] })
+  let_off = perform(Script { ..script, stamps: script.stamps + [heel(due_at(3, 1) + 100)] })
   expect let_off.ending() == ("No trap", 0, 6) and let_off.says("No applause for Lola.")
   expect not let_off.session.show.dance.is_flourish_paid()
 }
@@ -256,14 +183,14 @@ test "nor if she finishes it without keeping to it" {
 
 test "the seventh repeat can end in a flourish, but the eighth's arm has gone up by itself" {
   (repeats, dancer, guitarist) = each((7, 37, 21), (8, 32, 24))
-  script = exactly(usual, repeats)
+  script = exactly(repeats)
   last_toe = script.stamps[repeats * 3 - 2].at
   expect perform(Script { ..script, arm: last_toe + 50 }).ending()
     == ("A clean stop", dancer, guitarist)
 }
 
 test "in a longer phrase too, the arm has to wait for the next-to-last step" {
-  script = exactly(List.filled_by(8, i => heel(i * 180)), 7)
+  script = exactly(7, phrase: List.filled_by(8, i => heel(i * 180)))
   (wait, paid) = each((0, 105), (1, 115))
   expect perform(Script { ..script, arm: script.stamps[54].at + wait }).ending()
     == ("A clean stop", paid, 56)
@@ -287,25 +214,15 @@ test "an arm that a stutter holds up still stops its repeat, and its warning beg
 }
 
 test "a flourish isn't handed on to the next dancer" {
-  first = perform(with_arm_at(1, 500))
-  expect first.ending() == ("A clean stop", 13, 3)
+  var duet = played(with_arm_at(1, 500).presses())
+  duet.wait_until(3500)
+  expect describe(duet.session).headline == "A clean stop" and duet.scores() == (13, 3)
 
-  var session = copy first.session
-  session.swap_roles()
-  start = session.now
-  for at in [0, 400, 800, 3676, 4052, 4428] {
-    key: Key = if at == 400 or at == 4052 { :second } else { :first }
-    session.press(Press { player: :mateo, key, at: start + at })
-    if at == 3676 {
-      session.press(Press { player: :mateo, key: :arm, at: start + at })
-    }
-
-    session.press(Press { player: :lola, key: :first, at: start + at })
-  }
-
-  session.advance(start + 7000)
-  expect describe(session).detail.ends_with(". Mateo takes 3 in applause.")
-  expect (session.show.score(:lola), session.show.score(:mateo)) == (16, 6)
+  duet.swap_roles()
+  duet.play(exactly(1).presses())
+  duet.wait_until(3500)
+  expect describe(duet.session).detail.ends_with(". Mateo takes 3 in applause.")
+  expect duet.scores() == (16, 6)
 }
 
 test "the computer earns applause by the same rules" {
