@@ -1,5 +1,5 @@
-// Plays a whole dance a millisecond at a time, and notes what the players would have seen. Times are
-// as in rehearsal.tests.
+// Plays a whole dance a millisecond at a time, and notes what the players would have seen. Times
+// are as in rehearsal.tests.
 import ../caption { describe }
 import ./phrase { Step }
 import ./rehearsal { Rehearsal, laps_of, raise_arm, stamp, strum, usual }
@@ -81,7 +81,13 @@ pub fn Performance.says(self, sentence: Str) -> Bool {
 }
 
 // How the dance came to stop.
-pub data Account { once_more: List<Int>, ending: Text, petals: Int, guitarist: Int, dancer: Int = 0 }
+pub data Account {
+  once_more: List<Int>,
+  ending: Text,
+  petals: Int,
+  guitarist: Int,
+  dancer: Int = 0,
+}
 
 pub fn account_of(script: Script) -> Account {
   seen = perform(script)

@@ -1,37 +1,37 @@
-// Dances one true repeat of three steps, and the guitarist meets the first few.
-fn Show.dance_once(edit self, met: Int) {
-  dancer = @dancer()
-  for at in [0, 400, 800] { _ = @press(dancer, :first, at) }
-  _ = @press(dancer, :arm, 3400)
-  for i, at in [3676, 4052, 4428] {
-    _ = @press(dancer, :first, at)
-    if i < met {
-      _ = @press(dancer.other(), if i == 0 { :first } else { :second }, at)
-    }
-  }
+import ./rehearsal { Rehearsal, raise_arm, stamp, steps_of, strum }
 
-  @advance(10_000)
+// One true repeat, of which the guitarist meets the first few steps, on both keys.
+fn dance_once(edit duet: Rehearsal, met: Int) {
+  steps = steps_of(1)
+  strums = List.filled_by(met, i => Press {
+    ..strum(steps[i].at),
+    key: if i == 0 { :first } else { :second },
+  })
+
+  duet.play([raise_arm(-276)] + steps.map(stamp) + strums)
+  duet.wait_until(6000)
 }
 
 test "the players take turns to dance, and their points follow them" {
-  var show = Show(), scores = List<(Int, Int)>()
+  var duet = Rehearsal(), scores = List<(Int, Int)>()
   for met in [2, 0, 3, 1] {
-    expect not show.is_over()
-    show.dance_once(met)
-    scores.push((show.score(:lola), show.score(:mateo)))
-    _ = show.swap_roles()
+    expect not duet.session.show.is_over()
+    dance_once(edit duet, met)
+    scores.push(duet.scores())
+    duet.swap_roles()
   }
 
   expect scores == [(6, 2), (6, 14), (9, 17), (10, 26)]
-  expect show.is_over() and show.leader() == :mateo
+  expect duet.session.show.is_over() and duet.session.show.leader() == :mateo
 }
 
 test "nobody leads when the scores are level" {
-  var show = Show()
-  show.dance_once(2)
-  expect show.leader() == :lola and show.swap_roles()
-  show.dance_once(2)
-  expect show.leader() is none
+  var duet = Rehearsal()
+  dance_once(edit duet, 2)
+  expect duet.session.show.leader() == :lola
+  duet.swap_roles()
+  dance_once(edit duet, 2)
+  expect duet.session.show.leader() is none
 }
 
 test "the guitarist can't call a stop" {

@@ -1,13 +1,16 @@
-test "the phrase is clapped back, and nothing sounds in the silence" {
-  var show = Show()
-  for at in [0, 400, 800] { _ = show.press(:lola, :first, at) }
-  show.advance(1700)
-  expect timed(show.dance) == [2100, 2500, 2900].map(at => Cue { sound: :clap, at })
+import ../rules/rehearsal {
+  Rehearsal, due_at, last_step, played, raise_arm, stamp, steps_of, strum, usual, zero,
+}
+import ../rules/samples { heel, toe }
 
-  _ = show.press(:lola, :arm, 3400)
-  for at in [3676, 4052, 4428] { _ = show.press(:lola, :first, at) }
-  show.advance(4700)
-  expect show.dance.phase is :silent(_, _) and timed(show.dance).is_empty()
+test "the phrase is clapped back, and nothing sounds in the silence" {
+  var duet = Rehearsal()
+  duet.wait_until(-1976)
+  expect timed(duet.dance()) == usual.map(step => Cue { sound: :clap, at: zero - 1576 + step.at })
+
+  duet.play([raise_arm(-276)] + steps_of(1).map(stamp))
+  duet.wait_until(1024)
+  expect duet.dance().phase is :silent(_, _) and timed(duet.dance()).is_empty()
 }
 
 test "a key's sound follows its player's role" {
@@ -16,54 +19,44 @@ test "a key's sound follows its player's role" {
 }
 
 test "the stop after a full carnation is heard as well as seen" {
-  var show = Show(), now = 800
-  for at in [0, 400, 800] { _ = show.press(:lola, :first, at) }
-  while show.dance.petals.size < 7 {
-    expect timed(show.dance).all(cue => cue.sound == :clap)
-    now += 100
-    show.advance(now)
+  var duet = Rehearsal()
+  while duet.dance().petals.size < 7 {
+    expect timed(duet.dance()).all(cue => cue.sound == :clap)
+    duet.session.advance(duet.session.now + 100)
   }
 
-  expect timed(show.dance).count(cue => cue.sound == :snap) == 1
+  expect timed(duet.dance()).count(cue => cue.sound == :snap) == 1
 }
 
-// One true repeat, with the arm up. Its silence runs from 4629 to 6304.
-fn stopped() -> Show {
-  var show = Show()
-  for at in [0, 400, 800, 3676, 4052, 4428] {
-    if at == 3676 { _ = show.press(:lola, :arm, at) }
-    _ = show.press(:lola, :first, at)
-  }
+// One true repeat, with the arm up. Its silence runs from 953 to 2628.
+fn stopped() -> Rehearsal { played([raise_arm(0)] + steps_of(1).map(stamp)) }
 
-  show
+fn claps(duet: Rehearsal) -> List<Cue> {
+  timed(duet.dance()).filter(cue => cue.sound is :applause(_))
 }
-
-fn claps(show: Show) -> List<Cue> { timed(show.dance).filter(cue => cue.sound is :applause(_)) }
 
 test "the audience claps more, longer and louder for double applause" {
   var clean = stopped(), caught = stopped()
-  clean.advance(6303)
+  clean.wait_until(2627)
   expect claps(clean).is_empty()
-  clean.advance(6304)
-  _ = caught.press(:mateo, :first, 5000)
+  clean.wait_until(2628)
+  caught.report(strum(1324))
   (few, many) = (claps(clean), claps(caught))
-  expect (few.size, many.size) == (17, 20) and few.all(cue => cue.at > 6304)
+  expect (few.size, many.size) == (17, 20) and few.all(cue => cue.at > zero + 2628)
   expect many[19].at - many[0].at > few[16].at - few[0].at and many[0].volume > few[0].volume
 }
 
 test "nobody claps for a catch that a stamp lets off, even for a moment" {
-  var show = stopped()
-  _ = show.press(:mateo, :first, 5000)
-  expect claps(show).size > 0 and claps(show).all(cue => cue.at > 5000 + 100 + 60)
-  _ = show.press(:lola, :first, 5100)
-  expect timed(show.dance).is_empty()
+  var duet = stopped()
+  duet.report(strum(1324))
+  expect claps(duet).size > 0 and claps(duet).all(cue => cue.at > zero + 1324 + 100 + 60)
+  duet.report(stamp(heel(1324 + 100)))
+  expect timed(duet.dance()).is_empty()
 }
 
 test "nobody claps for a clean stop that pays nothing" {
-  var show = Show()
-  for at in [0, 400, 800] { _ = show.press(:lola, :first, at) }
-  _ = show.press(:lola, :arm, 3400)
-  for at in [3676, 4202, 4428] { _ = show.press(:lola, :first, at) }
-  show.advance(7000)
-  expect show.dance.phase is :over(:held, _) and timed(show.dance).is_empty()
+  ragged = [heel(0), toe(due_at(1, 2) + 150), heel(last_step)]
+  var duet = played([raise_arm(-276)] + ragged.map(stamp))
+  duet.wait_until(3324)
+  expect duet.dance().phase is :over(:held, _) and timed(duet.dance()).is_empty()
 }

@@ -1,10 +1,10 @@
+import ../../rules/phrase { Step }
+import ../../rules/rehearsal { due_at, played, raise_arm, stamp, steps_of, strum }
+import ../../rules/samples { heel }
 import ../../rules/show { Press }
 
 test "the strumming hand follows the guitarist's own keys" {
-  var session = Session([], 0)
-  session.press(Press { player: :mateo, key: :second, at: 100 })
-  session.press(Press { player: :lola, key: :first, at: 130 })
-  pose = guitarist_pose(session)
+  pose = guitarist_pose(played([Press { ..strum(100), key: :second }, stamp(heel(130))]).session)
   expect pose.strum_age == 30 and pose.stroke == -1.0
 }
 
@@ -16,56 +16,51 @@ test "the dancer stops dead, and looks over her shoulder only at a guitarist who
   expect (pose.mood == :sly and pose.turned == 1.0) == session.show.dance.is_caught()
 }
 
-// Lola's steps in her first three repeats. These end at 4804, 6212 and 7524.
-const repeats = [[3676, 4052, 4428], [5156, 5508, 5860], [6540, 6868, 7196]]
+// These end at 1128, 2536 and 3848.
+const three_repeats = steps_of(1) + steps_of(2) + steps_of(3)
 
-// The audience at this time, if Lola stamps at those, and raises her arm.
-fn watching(stamps: [Int], now: Int, arm: Int = 6540) -> spectator.Pose {
-  var session = Session([], 0)
-  presses = ([0, 400, 800] + stamps).map(at => Press { player: :lola, key: :first, at })
-    + [Press { player: :lola, key: :arm, at: arm }]
-  for press in presses.sorted_by(press => press.at).filter(press => press.at <= now) {
-    session.press(press)
-  }
-
-  session.advance(now)
-  spectator.Pose { ..audience_pose(session.show.dance, now), blinking: none }
+// The audience at this time, if Lola stamps those steps, and raises her arm.
+fn watching(stamps: [Step], now: Int, arm: Int = due_at(3, 1)) -> spectator.Pose {
+  var duet = played((stamps.map(stamp) + [raise_arm(arm)]).filter(press => press.at <= now))
+  duet.wait_until(now)
+  spectator.Pose { ..audience_pose(duet.dance(), duet.session.now), blinking: none }
 }
 
 const at_rest = spectator.Pose { lean: 0.0, slump: 0.0, clapping: 0.0 }
 const slumped = spectator.Pose { lean: 0.0, slump: 1.0, clapping: 0.0 }
 
 test "the audience leans in with each tally, holds still in the silence, and then claps" {
-  stamps = repeats.flat_map(steps => steps[..])
-  expect watching(stamps, 4804) == at_rest
-  (first, second) = (watching(stamps, 6212), watching(stamps, 6600))
-  expect 0.0 < watching(stamps, 4850).lean < first.lean < second.lean
+  stamps = three_repeats
+  expect watching(stamps, 1128) == at_rest
+  (first, second) = (watching(stamps, 2536), watching(stamps, 2924))
+  expect 0.0 < watching(stamps, 1174).lean < first.lean < second.lean
 
-  // The silence runs from 7397 to 9024.
-  for now in [7396, 7397, 7524, 8000, 9024] { expect watching(stamps, now) == second }
-  expect watching(stamps, 9500).lean > second.lean and watching(stamps, 9500).clapping == 1.0
-  expect watching(stamps, 12_000).clapping == 0.0
+  // The silence runs from 3721 to 5348.
+  for now in [3720, 3721, 3848, 4324, 5348] { expect watching(stamps, now) == second }
+  expect watching(stamps, 5824).lean > second.lean and watching(stamps, 5824).clapping == 1.0
+  expect watching(stamps, 8324).clapping == 0.0
 }
 
 test "it takes in a flourish only when the dance is over, and then someone throws a carnation" {
-  stamps = repeats.flat_map(steps => steps[..])
-  for now in [7000, 7397, 8000, 9024] {
-    expect watching(stamps, now, arm: 6869) == watching(stamps, now)
+  stamps = three_repeats
+  late = due_at(3, 2) + 1
+  for now in [3324, 3721, 4324, 5348] {
+    expect watching(stamps, now, arm: late) == watching(stamps, now)
   }
 
-  (cheering, plain) = (watching(stamps, 9400, arm: 6869), watching(stamps, 9400))
+  (cheering, plain) = (watching(stamps, 5724, arm: late), watching(stamps, 5724))
   expect cheering.lean > plain.lean and (cheering.throwing, plain.throwing) == (1.0, 0.0)
-  expect watching(stamps, 10_000, arm: 6869).throwing == 0.0
+  expect watching(stamps, 6324, arm: late).throwing == 0.0
 }
 
 test "it slumps when the applause is lost, until she earns more" {
-  stamps = repeats[0][..] + repeats[2][..]
-  expect watching(stamps, 6212).lean > 0.0 and watching(stamps, 6212).slump == 0.0
-  expect watching(stamps, 6600) == slumped and watching(stamps, 9024) == slumped
-  expect watching(stamps, 9500).lean > 0.0 and watching(stamps, 9500).slump == 0.0
+  stamps = steps_of(1) + steps_of(3)
+  expect watching(stamps, 2536).lean > 0.0 and watching(stamps, 2536).slump == 0.0
+  expect watching(stamps, 2924) == slumped and watching(stamps, 5348) == slumped
+  expect watching(stamps, 5824).lean > 0.0 and watching(stamps, 5824).slump == 0.0
 }
 
 test "it slumps at a stop that she spoils, but not if there was nothing to lose" {
-  expect watching(repeats.flat_map(steps => steps[..]) + [8000], 8500) == slumped
-  expect watching([], each(5500, 8500)) == at_rest
+  expect watching(three_repeats + [heel(4324)], 4824) == slumped
+  expect watching([], each(1824, 4824)) == at_rest
 }
