@@ -1,6 +1,6 @@
 import ./rules/phrase { Round, Step }
 import ./rules/rehearsal { Rehearsal, due_at, first_steps, laps_of, last_step, steps_of }
-import ./rules/samples { heel, toe }
+import ./rules/samples { heel }
 import ./rules/script { Account, Script, account_of, exactly, once_more }
 
 const finish = "The arm is up. Finish the phrase, then not a sound."
@@ -43,36 +43,6 @@ test "the arm that goes up by itself means once more" {
 test "so does one that was raised in the count-in, once the repeats begin" {
   expect account_of(Script { arm: -1000 })
     == Account { once_more: [-376, 0], ending: "No trap", petals: 1, guitarist: 0 }
-}
-
-test "a phrase that's rushed through sets no trap" {
-  strums = exactly(1).strums + [due_at(2, 1)]
-  expect account_of(Script { ..exactly(1), stamps: [heel(0), toe(1), heel(2)], strums })
-    == Account { once_more: [], ending: "No trap", petals: 1, guitarist: 3 }
-}
-
-test "a step that's 200 ms out still finishes the phrase, and one that's 201 ms out doesn't" {
-  (error, ending, guitarist) = each((200, "Caught!", 0), (201, "No trap", 3))
-  at = due_at(1, 2) + each(-error, error)
-  stamps: List<Step> = [heel(0), toe(at), heel(last_step)]
-  expect account_of(Script { stamps, strums: [0, at, last_step, due_at(2, 1)], arm: 0 })
-    == Account { once_more: [], ending, petals: 1, guitarist }
-}
-
-test "a finished phrase's loops and applause still need the 100 ms" {
-  (lean, dancer) = each((100, 9 + 3), (101, 0))
-  expect account_of(Script { stamps: [heel(0), toe(due_at(1, 2) + lean), heel(last_step)], arm: 0 })
-    == Account { once_more: [], ending: "A clean stop", petals: 1, guitarist: 0, dancer }
-}
-
-test "a dance's score has no more than a point a step from a petal" {
-  mashed: List<Int> = [0, 150, 300, 450, 600, last_step]
-  script = Script { stamps: mashed.map(heel), strums: mashed, arm: 0 }
-  expect account_of(script).guitarist == 3
-  expect account_of(Script { ..script, strums: mashed + [900] }).guitarist == 2
-
-  dropping = Script { stamps: [heel(0), heel(120)], strums: exactly(1).strums + [120], arm: 0 }
-  expect account_of(dropping).guitarist == 3
 }
 
 type Gap = Int where 100 <= it < 900

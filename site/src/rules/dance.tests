@@ -1,8 +1,10 @@
+import ../banter { tally }
 import ./rehearsal {
-  Rehearsal, first_steps, laps_of, last_step, played, raise_arm, stamp, steps_of, strum, together,
-  zero,
+  Rehearsal, due_at, first_steps, laps_of, last_step, played, raise_arm, stamp, steps_of, strum,
+  together, zero,
 }
 import ./samples { heel, toe }
+import ./script { Account, Script, account_of, exactly, perform }
 import ./session { Session }
 import ./show { Press }
 
@@ -104,6 +106,20 @@ test "a strum that meets a late last stamp locks its stitch, and unravels nothin
   expect dance.guitarist_points() == points
 }
 
+test "a strum that meets a late last stamp counts, whatever she dropped or added" {
+  (arm, stamps, strums, points) = each<(Int, List<Step>, List<Int>, Int)>(
+    (100, [heel(0), heel(902)], [0, due_at(1, 2), 962], 3),
+    (100, [heel(0), heel(902)], [0, due_at(1, 2), 1002], 3),
+    (100, [heel(0), heel(902)], [0, due_at(1, 2), 1003], 2),
+    (100, [heel(0), toe(due_at(1, 2)), toe(560), heel(902)], [0, due_at(1, 2), 962], 3),
+    (740, [heel(0), heel(1100)], [0, due_at(1, 2), 1150], 3),
+  )
+
+  seen = perform(Script { ..exactly(1), arm, stamps, strums })
+  expect seen.ending() == ("No trap", 0, points)
+  expect tally(seen.session.show, :mateo)?.words == "{points} tight  +{points}"
+}
+
 test "if both play on, a strum that's just ahead of the stamp unravels nothing" {
   var duet = stopped(424)
   (lead, outcome) = each((6, Outcome.spoiled), (100, Outcome.spoiled), (101, Outcome.caught))
@@ -120,6 +136,36 @@ test "the dancer can't lure the guitar by stamping in her own silence" {
 test "a phrase that isn't finished sets no trap" {
   dance = played(together([heel(0)]) + [raise_arm(24), strum(1474)]).dance()
   expect dance.phase is :over(:spoiled, _) and dance.guitarist_points() == 1
+}
+
+test "a phrase that's rushed through sets no trap" {
+  strums = exactly(1).strums + [due_at(2, 1)]
+  expect account_of(Script { ..exactly(1), stamps: [heel(0), toe(1), heel(2)], strums })
+    == Account { once_more: [], ending: "No trap", petals: 1, guitarist: 3 }
+}
+
+test "a step that's 200 ms out still finishes the phrase, and one that's 201 ms out doesn't" {
+  (error, ending, guitarist) = each((200, "Caught!", 0), (201, "No trap", 3))
+  at = due_at(1, 2) + each(-error, error)
+  stamps: List<Step> = [heel(0), toe(at), heel(last_step)]
+  expect account_of(Script { stamps, strums: [0, at, last_step, due_at(2, 1)], arm: 0 })
+    == Account { once_more: [], ending, petals: 1, guitarist }
+}
+
+test "a finished phrase's loops and applause still need the 100 ms" {
+  (lean, dancer) = each((100, 9 + 3), (101, 0))
+  expect account_of(Script { stamps: [heel(0), toe(due_at(1, 2) + lean), heel(last_step)], arm: 0 })
+    == Account { once_more: [], ending: "A clean stop", petals: 1, guitarist: 0, dancer }
+}
+
+test "a dance's score has no more than a point a step from a petal" {
+  mashed: List<Int> = [0, 150, 300, 450, 600, last_step]
+  script = Script { stamps: mashed.map(heel), strums: mashed, arm: 0 }
+  expect account_of(script).guitarist == 3
+  expect account_of(Script { ..script, strums: mashed + [900] }).guitarist == 2
+
+  dropping = Script { stamps: [heel(0), heel(120)], strums: exactly(1).strums + [120], arm: 0 }
+  expect account_of(dropping).guitarist == 3
 }
 
 test "the arm can be lowered before the repeats begin, and not after" {

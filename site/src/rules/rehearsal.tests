@@ -106,6 +106,13 @@ pub fn played(presses: [Press]) -> Rehearsal {
   rehearsal
 }
 
+// The computer has danced both parts.
+pub fn house_dance(seed: Int) -> Session {
+  var session = Session([:lola, :mateo], seed)
+  session.advance(30_000)
+  session
+}
+
 test "the usual phrase's laps fall where they were worked out to" {
   expect Rehearsal().zero == zero
   for round in 1..=usual_repeats.size { expect laps_of(usual)[round].repeat.due == steps_of(round) }

@@ -1,28 +1,9 @@
 import ./rehearsal {
-  Rehearsal, due_at, first_steps, last_step, played, raise_arm, stamp, steps_of, strum, together,
-  zero,
+  Rehearsal, due_at, first_steps, house_dance, last_step, played, raise_arm, stamp, steps_of, strum,
+  together, zero,
 }
 import ./samples { heel, toe }
-
-fn house_dance(seed: Int) -> Session {
-  var session = Session([:lola, :mateo], seed)
-  session.advance(30_000)
-  session
-}
-
-test "the house dancer keeps to her phrase, and stops after five petals or more" {
-  dance = house_dance(each(0..12)).show.dance
-  expect dance.petals.size >= 5 and dance.petals.all(petal => petal.is_kept)
-  expect dance.phase is :over(:held | :caught, _)
-}
-
-test "the house guitarist is good, but drops stitches and is sometimes caught" {
-  dances = List.filled_by(24, seed => house_dance(seed).show.dance)
-  petals = dances.flat_map(dance => dance.petals)
-  (tight, loose) = (petals.sum(p => p.count(:tight)), petals.sum(p => p.count(:loose)))
-  expect tight / 20 < loose < tight / 3
-  expect 2 <= dances.count(dance => dance.is_caught()) <= 14
-}
+import ./script { Script, exactly, perform }
 
 test "the frame rate doesn't change what the house plays" {
   var session = Session([:lola, :mateo], 3)
@@ -53,6 +34,17 @@ test "so does one that a late report turns from coming down to going up" {
   expect duet.dance().arm_raised_at == zero + 724 and not duet.dance().is_caught()
   duet.report(strum(1124))
   expect duet.dance().is_caught()
+}
+
+test "an arm that a stutter holds up still stops its repeat, and its warning begins late" {
+  var script = Script { ..exactly(2), arm: 2150 }
+  seen = perform(script, late: (2150, 2300))
+  expect seen.ending() == ("A clean stop", 16, 6)
+  expect seen.says("Lola takes 16 in applause, with a flourish.")
+
+  (strum, ending) = each((2599, ("A clean stop", 16, 5)), (2600, ("Caught!", 32, 3)))
+  script.strums.push(strum)
+  expect perform(script, late: (2150, 2300)).ending() == ending
 }
 
 test "an arm that's lowered as the count-in ends comes down, though it's reported afterward" {

@@ -1,5 +1,5 @@
 import ../../rules/phrase { Step }
-import ../../rules/rehearsal { due_at, played, raise_arm, stamp, steps_of, strum }
+import ../../rules/rehearsal { due_at, house_dance, played, raise_arm, stamp, steps_of, strum }
 import ../../rules/samples { heel }
 import ../../rules/show { Press }
 
@@ -9,8 +9,7 @@ test "the strumming hand follows the guitarist's own keys" {
 }
 
 test "the dancer stops dead, and looks over her shoulder only at a guitarist who's caught" {
-  var session = Session([:lola, :mateo], each(0..12))
-  session.advance(30_000)
+  session = house_dance(each(0..12))
   pose = dancer_pose(session)
   expect pose.arm == 1.0 and pose.sway == 0.0
   expect (pose.mood == :sly and pose.turned == 1.0) == session.show.dance.is_caught()
