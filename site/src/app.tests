@@ -1,5 +1,7 @@
 import test_tabs { BrowserTab, becomes_true, css, open_tab, wait }
-import ./playing { begin, first_repeat, headline, invent, play, scores }
+import ./playing {
+  beat, begin, first_repeat, headline, invent, play, scores, skip_dance, skip_to_last_dance,
+}
 
 with test_tabs
 
@@ -25,7 +27,7 @@ test "mashing earns neither player anything" {
   tab = begin("Two players")
   invent(tab, "d f d")
   first_repeat(tab, "dfd dfd dfd")
-  play(tab, "djk fjk djk", 352ms)
+  play(tab, "djk fjk djk", beat(2))
   wait(700ms)
   expect scores(tab) == ["0", "0"] and headline(tab) == "Petal 3 of 8"
 }
@@ -35,7 +37,7 @@ test "a strum into the silence unravels the last petal, and then the roles swap"
   tab = begin("Two players")
   invent(tab, "d f d")
   first_repeat(tab, "dj f dk")
-  play(tab, "dj fke dj - j", 352ms)
+  play(tab, "dj fke dj - j", beat(2))
   expect tab.is_visible(
     "Mateo strummed into the silence, and unraveled 3 points. Lola takes double applause: 12."
   )
@@ -76,9 +78,8 @@ test "a whole show names its winner, and can be saved and played again" {
 test "the key that goes on after each dance doesn't throw away the finished shawl" {
   set_time_limit(180s)
   tab = begin("Two players")
-  for i in 0..4 {
-    invent(tab, if i % 2 == 0 { "d d de" } else { "j j ji" })
-    wait(1200ms)
+  for number in 1..=4 {
+    skip_dance(tab, number)
     tab.press("space")
   }
 
@@ -89,14 +90,8 @@ test "a strum that misses its pad as Lola is caught doesn't throw away the finis
   set_time_limit(180s)
   tab = begin("Two players")
   tab.resize(390, 664)
-  for steps in ["d d de", "j j ji", "d d de"] {
-    invent(tab, steps)
-    wait(1200ms)
-    tab.click("Swap roles")
-  }
-
-  invent(tab, "j j j")
-  play(tab, "jid jd jd - d", 376ms)
+  skip_to_last_dance(tab)
+  play(tab, "jid jd jd - d", beat(1))
   for pause in [200ms, 1700ms] {
     wait(pause)
     for button in ["Play again", "Menu"] {
@@ -133,7 +128,7 @@ test "the pads on the screen work like the keys" {
   for pad in ["first", "second", "first"] {
     tab.click(css(".lola .{pad}"))
     if pad == "second" { tab.click(css(".mateo .first")) }
-    wait(376ms)
+    wait(beat(1))
   }
 
   wait(300ms)
@@ -175,7 +170,7 @@ test "two people can play on a phone, with their fingers down at once" {
     tab.finger_down(css(".mateo .second"), 20, 20, finger: 2)
     tab.finger_up(finger: 1)
     tab.finger_up(finger: 2)
-    wait(376ms)
+    wait(beat(1))
   }
 
   wait(300ms)
@@ -221,11 +216,10 @@ test "everything fits the window, from the title to the end of a show" {
   var found = misfits(tab)
   tab.click("Two players")
   found += misfits(tab)
-  for i in 0..4 {
-    if i > 0 { tab.click("Swap roles") }
-    invent(tab, if i % 2 == 0 { "d d de" } else { "j j ji" })
-    wait(1200ms)
-    if i == 0 or i == 3 { found += misfits(tab) }
+  for number in 1..=4 {
+    if number > 1 { tab.click("Swap roles") }
+    skip_dance(tab, number)
+    if number == 1 or number == 4 { found += misfits(tab) }
   }
 
   expect tab.is_visible("Play again") and found == []
@@ -237,22 +231,16 @@ test "so do the hint and a flourish's caption, after the first dance and the las
   tab.resize(568, 320)
   invent(tab, "d d d")
   var found = misfits(tab)
-  play(tab, "dj dj dej - j", 376ms)
+  play(tab, "dj dj dej - j", beat(1))
   expect tab.is_visible(
     "Mateo strummed into the silence, and unraveled 3 points. Lola takes double applause, with a flourish: 26."
   )
   found += misfits(tab)
 
   tab.resize(568, 320)
-  for steps in ["j j ji", "d d de"] {
-    tab.click("Swap roles")
-    invent(tab, steps)
-    wait(1200ms)
-  }
-
   tab.click("Swap roles")
-  invent(tab, "j j j")
-  play(tab, "jd jd jid - d", 376ms)
+  skip_to_last_dance(tab, from: 2)
+  play(tab, "jd jd jid - d", beat(1))
   expect tab.is_visible(
     "Lola strummed into the silence, and unraveled 3 points. Mateo takes double applause, with a flourish: 26."
   )
@@ -263,8 +251,7 @@ test "so does the computer's name, beside a score that applause has taken to thr
   set_time_limit(180s)
   tab = begin("Solo as Lola")
   tab.resize(568, 320)
-  invent(tab, "d d de")
-  wait(1200ms)
+  skip_dance(tab, 1)
   tab.click("Swap roles")
   expect becomes_true(30s, () => headline(tab) == "A clean stop")
   expect scores(tab)[1].size == 3 and misfits(tab) == []
@@ -285,7 +272,7 @@ test "the caption signals a raised arm, which can be lowered only before the rep
 test "an arm that's raised just after the last stamp doesn't call for silence yet" {
   tab = begin("Two players")
   invent(tab, "d f d")
-  play(tab, "dj fj dj", 376ms)
+  play(tab, "dj fj dj", beat(1))
   wait(8ms)
   tab.press("e")
   wait(250ms)

@@ -1,6 +1,7 @@
 // What happens when a show is interrupted.
 import test_tabs { BrowserTab, css, wait }
-import ./playing { begin, first_repeat, headline, invent, play, scores }
+import ./playing { beat, begin, first_repeat, headline, invent, play, scores }
+import ./rules/rehearsal { due_at, steps_of }
 
 with test_tabs
 
@@ -8,13 +9,13 @@ test "a pause holds the dance where it is, and keys do nothing until it goes on"
   tab = begin("Two players")
   invent(tab, "d f d")
   tab.set_frame_rate(30)
-  play(tab, "dj f", 376ms)
+  play(tab, "dj f", beat(1))
   tab.press("escape")
   play(tab, "dj dj", 1s)
   tab.click("Carry on")
   expect headline(tab) == "Ready in 3"
   tab.press("d")
-  wait(1800ms + 376ms)
+  wait(1800ms + beat(1))
   first_repeat(tab, "dj")
   expect scores(tab) == ["3", "2"] and headline(tab) == "Petal 2 of 8"
 }
@@ -72,14 +73,19 @@ fn play_between(tab: BrowserTab, from: Int, keys: [(Int, Str)], until: Int) {
   wait(Duration.from_ms(until - now))
 }
 
-// Both play the first repeat exactly, and then these keys in the second, whose steps are due at
-// 1480, 1832 and 2184. There's a pause, and "Ready in 3" has just appeared.
-fn paused_at(pause: Int, before: [(Int, Str)]) -> BrowserTab {
+// Both have played the first repeat exactly, and the second's first step is due.
+fn at_second_repeat() -> BrowserTab {
   tab = begin("Two players")
   tab.resize(700, 360)
   invent(tab, "d f d")
   first_repeat(tab, "dj fj dj")
-  play_between(tab, 1480, before, pause)
+  tab
+}
+
+// They play these keys in the second. There's a pause, and "Ready in 3" has just appeared.
+fn paused_at(pause: Int, before: [(Int, Str)]) -> BrowserTab {
+  tab = at_second_repeat()
+  play_between(tab, due_at(2, 1), before, pause)
   tab.press("escape")
   wait(300ms)
   tab.click("Carry on")
@@ -93,7 +99,7 @@ fn ending(before: [(Int, Str)], pause: Int, after: [(Int, Str)]) -> Text {
   "{headline(tab)}, {scores(tab).join(" to ")}"
 }
 
-const until_last_step: [(Int, Str)] = [(1480, "dj"), (1832, "fj"), (2000, "e")]
+const until_last_step: [(Int, Str)] = [(due_at(2, 1), "dj"), (due_at(2, 2), "fj"), (2000, "e")]
 
 test "a step that's played in the countdown's last 200 ms counts, at its own time" {
   set_time_limit(180s)
@@ -106,15 +112,13 @@ test "a step that's played in the countdown's last 200 ms counts, at its own tim
 test "every step that's due just after a pause keeps both players' whole allowances" {
   set_time_limit(180s)
   (notice, lean) = (each(0, 60, 128), each(-100, 100))
-  tab = begin("Two players")
-  tab.resize(700, 360)
-  invent(tab, "d f d")
-  first_repeat(tab, "dj fj dj")
-  play_between(tab, 1480, [(1480, "dj")], 1500)
+  tab = at_second_repeat()
+  play_between(tab, due_at(2, 1), [(due_at(2, 1), "dj")], 1500)
 
   // Her stamp leans away from its step, and his strum as far again.
   var now = 1500
-  for (due, foot) in [(1832, "f"), (2184, "d"), (2864, "d"), (3192, "f"), (3520, "d")] {
+  for step in steps_of(2)[1..] + steps_of(3) {
+    (due, foot) = (step.at, if step.foot == :heel { "d" } else { "f" })
     wait(Duration.from_ms(due - notice - now))
     tab.press("escape")
     tab.click("Carry on")
@@ -122,20 +126,23 @@ test "every step that's due just after a pause keeps both players' whole allowan
     play_between(tab, due - notice - 1800, [(due + lean, foot), (due + 2 * lean, "j")], now)
   }
 
-  play_between(tab, now, [(3750, "e"), (4152, "dj"), (4456, "fj"), (4760, "dj")], 6700)
+  fourth: [(Int, Str)] = [(due_at(4, 1), "dj"), (due_at(4, 2), "fj"), (due_at(4, 3), "dj")]
+  play_between(tab, now, [(3750, "e")] + fourth, 6700)
   expect headline(tab) == "A clean stop" and scores(tab) == ["12", "12"]
 }
 
 test "a step that was played before the pause is ignored if it's played again" {
   set_time_limit(180s)
-  expect ending(until_last_step + [(2184, "dj")], 2190, [(each(2184, 2220), "dj")])
-    == "A clean stop, 16 to 6"
+  expect ending(until_last_step + [(due_at(2, 3), "dj")], 2190, [
+    (due_at(2, 3) + each(0, 36), "dj"),
+  ]) == "A clean stop, 16 to 6"
 }
 
 test "a step that was dropped can't be made up earlier in the countdown" {
   set_time_limit(180s)
-  expect ending([(1480, "dj"), (1832, "j"), (2000, "e")], 2174, [(1832, "f"), (2184, "dj")])
-    == "No trap, 0 to 6"
+  expect ending([(due_at(2, 1), "dj"), (due_at(2, 2), "j"), (2000, "e")], 2174, [
+    (due_at(2, 2), "f"), (due_at(2, 3), "dj"),
+  ]) == "No trap, 0 to 6"
 }
 
 test "the countdown has three beats of 600 ms" {

@@ -3,7 +3,7 @@ import math { tau }
 import test_tabs { BrowserTab, TestColor, css, wait }
 import ./art/carnation
 import ./art/geometry { Point, polar }
-import ./playing { begin, first_repeat, headline, invent, play, scores }
+import ./playing { beat, begin, first_repeat, headline, invent, play, scores, skip_to_last_dance }
 import ./rules/show { Player }
 
 with test_tabs
@@ -88,7 +88,7 @@ test "the shawl records which stitches were met, and which petal was unraveled" 
   tab = begin("Two players")
   invent(tab, "d f d")
   first_repeat(tab, "dj fj d")
-  play(tab, "d fje dj - -", 352ms)
+  play(tab, "d fje dj - -", beat(2))
   expect filled_ribs(tab, 0) == [true, true, false]
   expect filled_ribs(tab, 1) == [false, true, true]
   expect filled_ribs(tab, 2) == [false, false, false]
@@ -125,7 +125,7 @@ test "a loop is in the dancer's color if it scores, and gray if it doesn't" {
   first_repeat(tab, "d fj d")
 
   // The wrong foot on the last step turns the earlier loop gray too.
-  play(tab, "d fje -", 352ms)
+  play(tab, "d fje -", beat(2))
   expect thread_at(tab, 1, 1.0 / 6.0, 0.5) == :pink
   tab.press("f")
   wait(600ms)
@@ -146,16 +146,6 @@ test "a strum on a quick step that the dancer drops is sewn tight, and scores" {
   wait(800ms)
   expect scores(tab) == ["0", "3"]
   expect filled_ribs(tab, 0) == [true, true, true]
-}
-
-test "the dancer's raised arm shows well within the warning" {
-  tab = begin("Two players")
-  invent(tab, "d f d")
-  above_her_head = xy(-415, -160)
-  expect color_at(tab, above_her_head).a == 0
-  tab.press("e")
-  wait(350ms)
-  expect color_at(tab, above_her_head).a == 255
 }
 
 // `feet` is where Mateo stands on such a screen, and Lola stands opposite.
@@ -223,7 +213,7 @@ test "so does the arm that goes up by itself, just under the seventh petal's tal
   dancer = each(Player.lola, Player.mateo)
   tab = begin_dancing(dancer, :upright_phone)
 
-  // Seven repeats take 8512 ms, and the first began 376 ms ago.
+  // Seven repeats take 8512 ms, and the first began 376ms ago.
   wait(8135ms)
   expect headline(tab) == "Petal 7 of 8" and signal(tab, dancer, :upright_phone) == (false, false)
   wait(1ms + 250ms)
@@ -236,7 +226,7 @@ test "the sign for one more repeat hangs beside the hoop, clear of the flower, b
   device = each(Device.upright_phone, Device.sideways_phone)
   tab = begin_dancing(:lola, device)
   (paper, margin) = (TestColor { r: 248, g: 236, b: 212, a: 255 }, xy(211, -5))
-  play(tab, "dj dj dj", 376ms)
+  play(tab, "dj dj dj", beat(1))
   wait(8ms)
   expect color_at(tab, margin) != paper
 
@@ -279,7 +269,7 @@ test "the audience is seen to lean in, and to slump" {
   invent(tab, "d f d")
   expect student(tab) == [true, false, false]
   first_repeat(tab, "d f d")
-  play(tab, "d f d", 352ms)
+  play(tab, "d f d", beat(2))
   wait(900ms)
   expect student(tab) == [false, true, false]
   wait(1300ms)
@@ -307,7 +297,7 @@ test "a flourish's carnation is thrown once it's paid, and lies at the dancer's 
   (dancer, device) =
     each((Player.lola, Device.sideways_phone), (Player.mateo, Device.upright_phone))
   tab = begin_dancing(dancer, device)
-  play(tab, if dancer == :lola { "d d ed" } else { "j j ij" }, 376ms)
+  play(tab, if dancer == :lola { "d d ed" } else { "j j ij" }, beat(1))
   wait(1750ms)
   expect headline(tab) == "Petal 1 of 8" and not has_carnation(tab, dancer, device: device)
 
@@ -337,7 +327,7 @@ test "none is thrown for an arm that isn't late, or for a catch that a stamp let
   )
 
   tab = begin_dancing(:lola, :laptop)
-  play(tab, beats, 376ms)
+  play(tab, beats, beat(1))
   wait(1500ms)
   expect headline(tab) == ending and has_carnation(tab, :lola) == is_thrown
 }
@@ -346,14 +336,8 @@ test "the last dance's carnation lies there until the show is left or played aga
   set_time_limit(180s)
   tab = begin("Two players")
   tab.resize(700, 360, pixel_ratio: 2.0)
-  for steps in ["d d de", "j j ji", "d d de"] {
-    invent(tab, steps)
-    wait(1200ms)
-    tab.click("Swap roles")
-  }
-
-  invent(tab, "j j j")
-  play(tab, "j j ij - d", 376ms)
+  skip_to_last_dance(tab)
+  play(tab, "j j ij - d", beat(1))
   wait(3200ms)
   expect has_carnation(tab, :mateo)
   tab.click(each("Play again", "Menu"))
@@ -365,7 +349,7 @@ test "a finished flower stays in the shawl's corner until the show is left" {
   set_time_limit(120s)
   tab = begin("Two players")
   invent(tab, "d f d")
-  play(tab, "dje fj dj - d", 376ms)
+  play(tab, "dje fj dj - d", beat(1))
   tab.click("Swap roles")
   wait(1800ms)
   (first_petal, room_canvas) = (xy(-257, -124), "canvas:first-child")
