@@ -10,9 +10,9 @@ import ./sound/speaker
 import ./stage { Stage }
 
 // Every press comes by one of these two, which pass on its event's own time.
-claim never uses game.press except [pads.hear_key, pads.hear_pad]
-claim never uses Session.hear except [game.press]
-claim never uses Session.press except [Session.hear]
+claim never uses game.hear_press except [pads.hear_key, pads.hear_pad]
+claim never uses Session.report except [game.hear_press]
+claim never uses Session.admit except [Session.report]
 
 var shows_help = false
 

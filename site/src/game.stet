@@ -25,8 +25,7 @@ var frame_time = 0.0
 // The session's time at which the latest countdown ends.
 var countdown_end = 0
 
-// How many of the dance's presses have been sounded, and how far ahead its cues have been booked.
-var presses_sounded = 0
+// How far ahead the dance's cues have been booked.
 var booked_until = 0
 
 task keep_time {
@@ -102,7 +101,6 @@ pub fn leave() { open(:title, demonstration()) }
 fn open(next_screen: Screen, take next_session: Session) {
   @screen = next_screen
   @session = next_session
-  @presses_sounded = 0
   @booked_until = 0
   hold_clock()
 }
@@ -120,10 +118,10 @@ fn keep_demonstrating() {
   }
 }
 
-// A press is judged by its event's time, which doesn't depend on the frame rate.
-pub fn press(player: Player, key: Key, time_stamp: F64) {
+// Reports a press to the session with its event's time, which doesn't depend on the frame rate.
+pub fn hear_press(player: Player, key: Key, time_stamp: F64) {
   claim before session_time(browser_time) { identical(browser_time, time_stamp) }
-  claim before Session.hear(_, made) {
+  claim before Session.report(_, made) {
     made.player == player and made.key == key and last session_time returned at and made.at == at
   }
 
@@ -135,21 +133,14 @@ pub fn press(player: Player, key: Key, time_stamp: F64) {
     return
   }
 
-  if @session.hear(Press { player, key, at: session_time(time_stamp) }) { @presses_sounded -= 1 }
+  @session.report(Press { player, key, at: session_time(time_stamp) })
   make_sounds()
 }
 
-pub fn swap_roles() {
-  @session.swap_roles()
-  @presses_sounded = @session.presses.size
-}
+pub fn swap_roles() { @session.swap_roles() }
 
 fn make_sounds() {
-  for made in @session.presses[@presses_sounded..] {
-    speaker.play(cues.sound_of(made, @session.show))
-  }
-
-  @presses_sounded = @session.presses.size
+  for made in @session.take_unsounded() { speaker.play(cues.sound_of(made, @session.show)) }
 
   horizon = @session.now + sound_lead
   for cue in cues.timed(@session.show.dance) {

@@ -12,20 +12,20 @@ table meaning(is_dancer: Bool, key: Key) -> Str {
 }
 
 pub fn hear_key(event: KeyEvent) {
-  claim before game.press(_, _, time_stamp) { identical(time_stamp, event.time_stamp) }
+  claim before game.hear_press(_, _, time_stamp) { identical(time_stamp, event.time_stamp) }
 
   if event.repeat or event.ctrl or event.alt or event.meta { return }
   for player in Player.all {
     for key in Key.all {
-      if event.code == "Key{letter(player, key)}" { game.press(player, key, event.time_stamp) }
+      if event.code == "Key{letter(player, key)}" { game.hear_press(player, key, event.time_stamp) }
     }
   }
 }
 
 pub fn hear_pad(player: Player, key: Key, event: PointerEvent) {
-  claim before game.press(_, _, time_stamp) { identical(time_stamp, event.time_stamp) }
+  claim before game.hear_press(_, _, time_stamp) { identical(time_stamp, event.time_stamp) }
 
-  game.press(player, key, event.time_stamp)
+  game.hear_press(player, key, event.time_stamp)
 }
 
 pub view Pads(player: Player) {

@@ -72,7 +72,7 @@ pub fn Rehearsal.swap_roles(edit self) {
 // A press whose time has passed is reported late.
 pub fn Rehearsal.report(edit self, press: Press) {
   player = if @session.show.dancer() == :lola { press.player } else { press.player.other() }
-  _ = @session.hear(Press { ..press, player, at: @zero + press.at })
+  @session.report(Press { ..press, player, at: @zero + press.at })
 }
 
 // Reports these in order of time.

@@ -15,7 +15,7 @@ pub fn replay(edit show: Show, presses: [Press], now: Int) {
     invariant if show.dance.phase is :dancing(lap) { lap.start <= now }
 
     befores = proof_only(befores + [show])
-    _ = show.press(press.player, press.key, press.at, held_back: press.held_back)
+    _ = show.apply(press)
   }
 
   prove has_taken_all(show, presses)

@@ -1,4 +1,5 @@
 // A show as it's being played: its clock, and the presses that the stage has to act out.
+// A person's press comes in by `report`, and the house's by `advance`. Both end up in `record`.
 import ./course { has_heard, has_waited, is_overdue, waits_add_up }
 import ./dance { Dance }
 import ./partner
@@ -19,14 +20,17 @@ pub type Session {
   // The players whose parts the house partner takes, and the seed for its choices.
   pub readonly house: List<Player>,
   seed: Int,
-  // These two are about the current dance.
+  // These three are about the current dance.
   pub readonly began_at: Int = 0,
   pub readonly presses: List<Press> = [],
+  // How many of those presses, from the first, have been sounded.
+  sounded: Size = 0,
   latest_pause: Pause? = none,
 }
   // Neither the dance nor a press is ever ahead of the clock.
   claim if @show.dance.phase is :dancing(lap) { lap.start <= @now }
   claim every press in @presses { press.at <= @now }
+  claim @sounded <= @presses.size
 
 pub fn Session.new(house: [Player], seed: Int) -> Session { Session { show: Show(), house, seed } }
 
@@ -37,7 +41,7 @@ pub fn Session.advance(edit self, now: Int) {
   claim if now > old @now { not is_overdue(@show.dance, now) }
 
   // The house never presses a person's keys, and between two people a frame only lets time pass.
-  claim before Show.press(_, player, _, _, _) { (old @house).has(player) }
+  claim before Show.apply(_, press) { (old @house).has(press.player) }
   claim if @house.is_empty() { has_waited(old @show.dance, @show.dance, @now) }
   claim if @house.is_empty() or now <= old @now { @presses == old @presses }
 
@@ -45,7 +49,7 @@ pub fn Session.advance(edit self, now: Int) {
     spec before = self
     next = min(@now + house_glance, now)
     due = @house_plans().filter(press => @now < press.at <= next)
-    for press in due.sorted_by(press => press.at) { _ = @make(press) }
+    for press in due.sorted_by(press => press.at) { _ = @record(press) }
     @now = next
     @show.advance(next)
     proof waits_add_up(old @show.dance, before.show.dance, @show.dance, before.now, next)
@@ -68,15 +72,14 @@ fn Session.house_plans(self) -> List<Press> {
 // Marks a pause at the time that the clock has reached.
 pub fn Session.pause(edit self) { @latest_pause = Pause(@now, @show, @presses) }
 
-// Takes a person's press, unless a pause rules it out. Returns true if an earlier one, which was
-// doubtful, has made way for it.
-pub fn Session.hear(edit self, press: Press) -> Bool {
+// Takes a person's press, unless a pause rules it out. It may show that a doubtful one was spare.
+pub fn Session.report(edit self, press: Press) {
   spec is_ignored =
     (old @latest_pause) is some(pause) and pause.judge(press, old @presses) == :ignored
 
   // One that's ignored changes nothing. Any other is taken once, with its own time.
-  claim if is_ignored { identical(self, old self) } else { Session.press.calls.size == 1 }
-  claim before Session.press(_, made) {
+  claim if is_ignored { identical(self, old self) } else { Session.admit.calls.size == 1 }
+  claim before Session.admit(_, made) {
     made.player == press.player and made.key == press.key and made.at == press.at
   }
 
@@ -84,17 +87,15 @@ pub fn Session.hear(edit self, press: Press) -> Bool {
   claim every made in old @presses { made.is_doubtful or @presses.has(made) }
 
   verdict = @latest_pause?.judge(press, @presses) else :counts
-  if verdict == :ignored { return false }
-  earlier = @presses.size
-  @press(Press { ..press, is_doubtful: verdict == :doubtful })
-  spare = @latest_pause?.find_spare(press.player, @presses, @show.dance) else return false
-  @presses.remove(spare)
-  replay(edit @show, @presses.sorted_by(made => made.at), @now)
-  spare < earlier
+  if verdict == :ignored { return }
+  @admit(Press { ..press, is_doubtful: verdict == :doubtful })
+  spare = @latest_pause?.find_spare(press.player, @presses, @show.dance) else return
+  @take_back(spare)
 }
 
-// Takes a person's press that counts.
-pub fn Session.press(edit self, press: Press) {
+// Gives a person's press its place in the dance, at its own time, though the clock may be past
+// that.
+fn Session.admit(edit self, press: Press) {
   claim @now == max(old @now, press.at)
     and @house == old @house
     and identical(@show.earlier, old @show.earlier)
@@ -133,17 +134,33 @@ pub fn Session.press(edit self, press: Press) {
   @advance(press.at)
   if @house.has(press.player) { return }
   shown_at = if press.key == :arm { max(press.at, @now - longest_unseen_arm) } else { press.at }
-  if @make(Press { ..press, held_back: shown_at - press.at }) and press.at < @now {
-    replay(edit @show, @presses.sorted_by(made => made.at), @now)
-  }
+  is_recorded = @record(Press { ..press, held_back: shown_at - press.at })
+  if is_recorded and press.at < @now { @replay_dance() }
 }
 
-// Returns false if the key means nothing in the player's role.
-fn Session.make(edit self, press: Press) -> Bool {
+// Plays a press on the dance as it stands, and keeps it for any replay. Returns false if the key
+// means nothing in the player's role.
+fn Session.record(edit self, press: Press) -> Bool {
   @now = max(@now, press.at)
-  if not @show.press(press.player, press.key, press.at, held_back: press.held_back) { return false }
+  if not @show.apply(press) { return false }
   @presses.push(press)
   true
+}
+
+fn Session.take_back(edit self, position: Size) {
+  @presses.remove(position)
+  if position < @sounded { @sounded -= 1 }
+  @replay_dance()
+}
+
+fn Session.replay_dance(edit self) {
+  replay(edit @show, @presses.sorted_by(press => press.at), @now)
+}
+
+// The presses that have been recorded since this was last called, and haven't been taken back.
+pub fn Session.take_unsounded(edit self) -> List<Press> {
+  from = replace(edit @sounded, @presses.size)
+  @presses[from..]
 }
 
 pub fn Session.swap_roles(edit self) {
@@ -160,6 +177,7 @@ pub fn Session.swap_roles(edit self) {
   if not @show.swap_roles() { return }
   @began_at = @now
   @presses.clear()
+  @sounded = 0
 }
 
 pub fn Session.time_since(self, player: Player, key: Key) -> Int? {

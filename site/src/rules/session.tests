@@ -13,7 +13,7 @@ test "the frame rate doesn't change what the house plays" {
 
 test "the house leaves a person's part alone, and a person can't play the house's" {
   var session = Session([:mateo], 0)
-  session.press(Press { player: :mateo, key: :first, at: 10 })
+  session.report(Press { player: :mateo, key: :first, at: 10 })
   session.advance(5000)
   expect session.presses.is_empty()
 }
@@ -82,7 +82,7 @@ test "a dance against the house goes just as it would if a person made the house
 ) {
   var solo = Session([person.other()], seed), made = List<Press>()
   for at in [0, 300, 600] { made.push(Press { player: person, key: :first, at }) }
-  for press in made { solo.press(press) }
+  for press in made { solo.report(press) }
 
   var now = 2500
   for i in 0..60 {
@@ -90,14 +90,14 @@ test "a dance against the house goes just as it would if a person made the house
     if touch.has_frame { solo.advance(now + touch.wait / 2) }
     now += touch.wait
     press = Press { player: person, key: touch.key, at: now }
-    solo.press(press)
+    solo.report(press)
     made.push(press)
   }
 
   solo.advance(40_000)
   var duet = Session([], 0)
   both = solo.presses.filter(press => press.player != person) + made
-  for press in both.sorted_by(press => press.at) { duet.press(press) }
+  for press in both.sorted_by(press => press.at) { duet.report(press) }
   duet.advance(40_000)
   expect solo.show.dance.phase is :over(_, _) and solo.show.dance.phase == duet.show.dance.phase
   expect solo.show.dance.petals == duet.show.dance.petals
@@ -123,7 +123,7 @@ test "a dance goes by the times of its presses, however late each is reported" (
 
   var prompt = Session([], 0), delayed = Session([], 0), reports = List<(Int, Press)>()
   for i, press in made.sorted_by(press => press.at) {
-    prompt.press(press)
+    prompt.report(press)
 
     // An arm that's over 100 ms late puts off the silence, which is tested below.
     delay = delays[i % delays.size]
@@ -132,7 +132,7 @@ test "a dance goes by the times of its presses, however late each is reported" (
 
   for (now, press) in reports.sorted_by(((now, _)) => now) {
     delayed.advance(now)
-    delayed.press(press)
+    delayed.report(press)
   }
 
   prompt.advance(90_000)
@@ -201,4 +201,17 @@ test "a heel and a toe in the same millisecond count in the order that they're r
   steps = each([heel(last_step), toe(last_step)], [toe(last_step), heel(last_step)])
   for step in steps { duet.report(stamp(step)) }
   expect duet.lap().repeat.stamps[2..].map(step => step.foot) == steps.map(step => step.foot)
+}
+
+test "each press is sounded once, even if it takes a doubtful one's place" {
+  var duet = played(together(first_steps))
+  expect duet.session.take_unsounded().size == 3 + 4 and duet.session.take_unsounded() == []
+
+  duet.pause_at(last_step - 10)
+  for at in [last_step - 200, last_step] {
+    duet.report(strum(at))
+    expect duet.session.take_unsounded().map(press => press.at) == [zero + at]
+  }
+
+  expect duet.session.presses.count(press => press.player == :mateo) == 3
 }

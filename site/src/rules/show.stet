@@ -160,22 +160,22 @@ pub spec fn has_taken(before: Show, after: Show, press: Press) -> Bool {
   }
 }
 
-// Returns false if the key means nothing in the player's role.
-pub fn Show.press(edit self, player: Player, key: Key, at: Int, held_back: Size = 0) -> Bool {
+// Makes the move that a press means in its player's role. Returns false if it means none.
+pub fn Show.apply(edit self, press: Press) -> Bool {
   // Nothing that the dancer presses can count as the guitarist's blunder.
-  claim if player == @dancer() and @dance.is_caught() { old @dance.is_caught() }
+  claim if press.player == @dancer() and @dance.is_caught() { old @dance.is_caught() }
 
   // Only the dancer's own key makes an arm that could be late.
   claim if @dance.arm_pressed_at is some(pressed) and (old @dance.arm_pressed_at) != pressed {
-    player == @dancer() and key == :arm and pressed == at
+    press.player == @dancer() and press.key == :arm and pressed == press.at
   }
 
-  claim result == (@meaning(player, key) is not none)
-  claim has_taken(old self, self, Press { player, key, at, held_back })
+  claim result == (@meaning(press.player, press.key) is not none)
+  claim has_taken(old self, self, press)
 
-  move = move_for(player == @dancer(), key) else return false
-  @dance.advance(at)
-  @dance.play(move, at, held_back: held_back)
+  move = move_for(press.player == @dancer(), press.key) else return false
+  @dance.advance(press.at)
+  @dance.play(move, press.at, held_back: press.held_back)
   true
 }
 

@@ -36,6 +36,6 @@ test "nobody leads when the scores are level" {
 
 test "the guitarist can't call a stop" {
   var show = Show()
-  expect not show.press(:mateo, :arm, 0)
+  expect not show.apply(Press { player: :mateo, key: :arm, at: 0 })
   expect show.dance.arm_raised_at is none
 }
