@@ -41,7 +41,7 @@ fn counting_in(show: Show) -> Caption {
 }
 
 fn early_arm(show: Show) -> Text? {
-  _ = try show.dance.arm_raised_at
+  if not show.dance.arm.is_up() { return none }
   "A raised arm stops the dance after one petal. {letter(show.dancer(), :arm)} lowers it."
 }
 
@@ -54,7 +54,7 @@ fn repeating(show: Show, lap: Lap, now: Int, is_house_dancing: Bool) -> Caption 
   dancer = show.dancer()
   hint = if show.dance.has_one_more(now) {
     "The arm is up. Once more, then not a sound."
-  } else if show.dance.arm_raised_at is not none {
+  } else if show.dance.arm.is_up() {
     "The arm is up. Finish the phrase, then not a sound."
   } else if is_house_dancing {
     chase(show)

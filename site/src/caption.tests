@@ -80,7 +80,7 @@ fn choreograph(beats: [Beat], signal: Signal) -> Script {
 // The arm went up after a repeat's last step was due, and a stamp could yet make that the last.
 fn is_undecided(session: Session) -> Bool {
   session.show.dance.phase is :dancing(lap)
-    and session.show.dance.arm_raised_at is some(raised)
+    and session.show.dance.arm.up_at() is some(raised)
     and lap.last_step_at() < raised <= session.now <= lap.last_step_at() + 200
     and lap.repeat.stamps.size < lap.repeat.due.size
 }
@@ -105,8 +105,7 @@ test "whenever the arm goes up, the caption agrees with how the dance turns out"
 
   duet.wait_until(100_000)
   dance = duet.dance()
-  (:over(_, ended), some(raised)) =
-    (dance.phase, dance.arm_raised_at) else panic("it never stopped")
+  (:over(_, ended), some(raised)) = (dance.phase, dance.arm.up_at()) else panic("it never stopped")
   for (now, words, was_undecided) in readings {
     if not (max(raised - duet.zero, laps[1].start) <= now < ended - duet.zero) {
       expect words != once_more and words != finish

@@ -1,5 +1,6 @@
 // The course that a dance has to take, for claims to use. None of this runs. It's written from the
 // rules in README.md, with its own numbers, so that a slip in the code can't change it too.
+import ./arm { Arm }
 import ./dance { Dance, Move }
 import ./lap { Lap }
 import ./petal { Repeat, finishes, is_latest, keeps_to }
@@ -17,10 +18,20 @@ pub spec fn end_of(lap: Lap) -> Int {
   lap.start + at_pace(lap.phrase.span + lap.phrase.rest, lap.round)
 }
 
+// When she pressed the key that raised the arm, unless it's down or went up by itself.
+pub spec fn pressed_at(arm: Arm) -> Int? {
+  if arm is :pressed(at, _) { at } else { none }
+}
+
+// When the arm's warning began.
+pub spec fn up_since(arm: Arm) -> Int? {
+  if arm is :pressed(_, since) | :by_itself(since) { since } else { none }
+}
+
 // When the stop was called: by the arm's key, however late that was reported, or by the arm's going
 // up by itself.
 pub spec fn called_at(dance: Dance) -> Int? {
-  if dance.arm_pressed_at is none { dance.arm_raised_at } else { dance.arm_pressed_at }
+  if dance.arm is :by_itself(at) { at } else { pressed_at(dance.arm) }
 }
 
 // The repeat that the dance stops after, unless the arm is pressed again. It's none while there's
@@ -46,7 +57,7 @@ pub spec fn last_repeat(dance: Dance) -> Int? {
 spec fn cutoff(dance: Dance) -> Int? {
   :dancing(lap) = dance.phase else return none
   if last_repeat(dance) != lap.round { return none }
-  max(max(last_due(lap) + 201, finish_of(lap) + 101), (try dance.arm_raised_at) + 400)
+  max(max(last_due(lap) + 201, finish_of(lap) + 101), (try up_since(dance.arm)) + 400)
 }
 
 // When the phase that the dance is in has to end, if nobody presses anything.
@@ -72,8 +83,8 @@ pub spec fn has_waited(before: Dance, after: Dance, now: Int) -> Bool {
   is_overdue(before, now)
     and (last_repeat(before) is none or last_repeat(after) == last_repeat(before))
     and after.is_caught() == before.is_caught()
-    and (after.arm_pressed_at == before.arm_pressed_at
-      or (last_repeat(before) is none and after.arm_pressed_at is none))
+    and (pressed_at(after.arm) == pressed_at(before.arm)
+      or (last_repeat(before) is none and pressed_at(after.arm) is none))
     and after.repeats.size >= begun.size
     and (every i, repeat in after.repeats {
       if i < begun.size { repeat == begun[i] } else { is_blank(repeat) }
@@ -101,10 +112,9 @@ spec fn repeats_begun(dance: Dance) -> [Repeat] {
 spec fn is_blank(repeat: Repeat) -> Bool { repeat.stamps.is_empty() and repeat.strums.is_empty() }
 
 // What a move does to a dance. It never changes a repeat that has been sewn.
-pub spec fn has_heard(before: Dance, after: Dance, move: Move, at: Int, held_back: Size) -> Bool {
+pub spec fn has_heard(before: Dance, after: Dance, move: Move, at: Int) -> Bool {
   after.repeats == before.repeats
-    and after.arm_raised_at == arm_after(before, move, max(at + held_back, before.arm_held_until))
-    and has_timed_arm(before, after, at)
+    and has_moved_arm(before, after.arm, move, at)
     and match (before.phase, move) {
       (:inventing(stamps), :stamp(foot))
         if stamps.size < 8 and every stamp in stamps { stamp.at + 100 <= at } =>
@@ -121,19 +131,20 @@ pub spec fn has_heard(before: Dance, after: Dance, move: Move, at: Int, held_bac
     }
 }
 
-// Only the arm's key moves the arm, and once the repeats have begun it can't be lowered.
-spec fn arm_after(dance: Dance, move: Move, shown_at: Int) -> Int? {
-  if move != :raise_arm { return dance.arm_raised_at }
-  if dance.arm_raised_at is none { return shown_at }
-  may_lower = dance.phase is :inventing(_) or (dance.phase is :dancing(lap) and lap.round == 0)
-  if may_lower { none } else { dance.arm_raised_at }
-}
-
-// The press that raises the arm is kept with its own time, for as long as the arm stays up.
-spec fn has_timed_arm(before: Dance, after: Dance, pressed: Int) -> Bool {
-  if after.arm_raised_at is none { return after.arm_pressed_at is none }
-  if before.arm_raised_at is none { return after.arm_pressed_at is some(at) and at == pressed }
-  after.arm_pressed_at == before.arm_pressed_at
+// Only the arm's key moves the arm, and once the repeats have begun it can't be lowered. The press
+// that raises it is kept with its own time. It goes up no earlier than 100 ms before that press was
+// reported, or than any press before it could have raised it.
+spec fn has_moved_arm(before: Dance, after: Arm, move: Move, at: Int) -> Bool {
+  :raise_arm(late_by) = move else return after == before.arm
+  soonest = max(at, at + late_by - 100)
+  may_lower = before.phase is :inventing(_) or (before.phase is :dancing(lap) and lap.round == 0)
+  match before.arm {
+    :down(held_until) =>
+      after is :pressed(pressed, since) and pressed == at and since == max(soonest, held_until)
+    :pressed(_, since) | :by_itself(since) if may_lower =>
+      after is :down(held_until) and held_until == max(soonest, since)
+    else => after == before.arm
+  }
 }
 
 // The lap gains this one press, with its own time and foot, and nothing else about it changes.
@@ -147,7 +158,7 @@ spec fn has_added(before: Lap, after: Lap, move: Move, at: Int) -> Bool {
         and (if is_latest(at, stamps) { after.repeat.stamps == stamps + [Step { foot, at }] })
         and after.repeat.strums == strums
       :strum => is_permutation(after.repeat.strums, strums + [at]) and after.repeat.stamps == stamps
-      :raise_arm => after.repeat == before.repeat
+      :raise_arm(_) => after.repeat == before.repeat
     }
 }
 
@@ -157,7 +168,7 @@ pub proof fn a_raised_arm_stops_the_dance(before: Dance, after: Dance, now: Int)
   require has_waited(before, after, now) and not is_overdue(after, now)
   claim if before.phase is :dancing(lap)
       and lap.round > 0
-      and before.arm_raised_at is some(raised)
+      and up_since(before.arm) is some(raised)
       and called_at(before) is some(called)
       and called <= last_due(lap)
       and now >= max(last_due(lap), raised) + 400
@@ -169,7 +180,7 @@ pub proof fn a_raised_arm_stops_the_dance(before: Dance, after: Dance, now: Int)
 // The dance has been brought up to this time, and has no stamp or arm from after it.
 pub spec fn is_current(dance: Dance, now: Int) -> Bool {
   not is_overdue(dance, now)
-    and (if dance.arm_raised_at is some(raised) { raised <= now })
+    and (if up_since(dance.arm) is some(raised) { raised <= now })
     and if dance.phase is :dancing(lap) { is_latest(now, lap.repeat.stamps) }
 }
 
@@ -186,7 +197,7 @@ pub spec fn must_end_with(dance: Dance, round: Int, now: Int) -> Bool {
     :dancing(lap) => {
       may_yet_finish = lap.repeat.stamps.size < lap.repeat.due.size and now <= last_due(lap) + 200
       lap.round > 0
-        and dance.arm_raised_at is not none
+        and dance.arm is not :down(_)
         and is_latest(now, lap.repeat.stamps)
         and (lap.round == round or not may_yet_finish)
     }
@@ -196,9 +207,7 @@ pub spec fn must_end_with(dance: Dance, round: Int, now: Int) -> Bool {
 
 // Time has passed until `at`, or a press that was made then has been heard.
 spec fn follows(before: Dance, after: Dance, at: Int) -> Bool {
-  has_waited(before, after, at) or any move: Move {
-    any held_back: Size { has_heard(before, after, move, at, held_back) }
-  }
+  has_waited(before, after, at) or any move: Move { has_heard(before, after, move, at) }
 }
 
 // After "Once more", whatever is pressed in order of time, the next repeat is the last. Until its
@@ -254,7 +263,7 @@ pub spec fn ends_in_flourish(repeats: [Repeat], arm_pressed_at: Int?) -> Bool {
 // What's at stake once the dance has stopped.
 pub spec fn final_stake(dance: Dance) -> Int {
   built_up(dance.repeats)
-    + (if ends_in_flourish(dance.repeats, dance.arm_pressed_at) { 10 } else { 0 })
+    + (if ends_in_flourish(dance.repeats, pressed_at(dance.arm)) { 10 } else { 0 })
 }
 
 pub spec fn applause_owed(dance: Dance) -> Int {

@@ -1,8 +1,10 @@
 // One dance, from the first stamp of its phrase to the silence at its end.
 import ./applause { at_stake, earns_flourish, points_for_a_flourish }
+import ./arm { Arm }
 import ./course {
   applause_owed, built_up, called_at, deadline, ends_in_flourish, final_stake, has_heard,
-  has_waited, is_current, is_overdue, last_due, last_repeat, must_end_with, next_repeat,
+  has_waited, is_current, is_overdue, last_due, last_repeat, must_end_with, next_repeat, pressed_at,
+  up_since,
 }
 import ./lap { Lap }
 import ./petal { Petal, Repeat, finishes, sew }
@@ -17,7 +19,8 @@ const warning = 400
 // The silence runs this far into the repeat that never comes.
 const silence_length = 1500
 
-pub type Move = stamp(Foot) | strum | raise_arm
+// An arm's warning depends on how late its press was reported.
+pub type Move = stamp(Foot) | strum | raise_arm(late_by: Size)
 
 // A stop is spoiled if the dancer doesn't finish her phrase, or stamps in her own silence.
 pub table Outcome | applause_times: Int {
@@ -35,13 +38,7 @@ pub type Phase =
 pub type Dance {
   pub readonly phase: Phase,
   pub readonly petals: List<Petal>,
-  // When the arm went up, and its warning began.
-  pub readonly arm_raised_at: Int?,
-  // When she pressed the key that raised it, unless it went up by itself. This chooses the repeat.
-  pub readonly arm_pressed_at: Int? = none,
-  // A press that was reported late holds back those after it too, since it can turn one that
-  // lowered the arm into one that raises it.
-  pub readonly arm_held_until: Int = 0,
+  pub readonly arm: Arm = :down(0),
   // It's private, so that nothing can show it until it's paid.
   has_flourish: Bool = false,
   // The repeats that have been danced, which only claims need.
@@ -54,10 +51,10 @@ pub type Dance {
   // Every stop is signaled, and in good time.
   claim match @phase {
     :inventing(_) => true
-    :dancing(lap) => lap.round < most_repeats or @arm_raised_at is not none
-    :silent(_, at) | :over(_, at) => @arm_raised_at is some(raised) and raised + 400 <= at
+    :dancing(lap) => lap.round < most_repeats or @arm is not :down(_)
+    :silent(_, at) | :over(_, at) => up_since(@arm) is some(raised) and raised + 400 <= at
   }
-  claim if @arm_pressed_at is some(pressed) { @arm_raised_at is some(raised) and pressed <= raised }
+  claim if @arm is :pressed(at, up_at) { at <= up_at }
   // No strum in the silence is in time with a stamp that she has made.
   claim if @phase is :silent(lap, from) {
     every stamp in lap.repeat.stamps { stamp.at + 100 < from }
@@ -72,7 +69,7 @@ pub type Dance {
   }
   // A flourish is settled as the dance stops.
   claim @has_flourish
-    == (@phase is :silent(_, _) | :over(_, _) and ends_in_flourish(@repeats, @arm_pressed_at))
+    == (@phase is :silent(_, _) | :over(_, _) and ends_in_flourish(@repeats, pressed_at(@arm)))
   // There's one petal for each repeat that has been danced.
   claim match @phase {
     :inventing(_) => @petals.size == 0
@@ -82,9 +79,7 @@ pub type Dance {
   }
   claim if @phase is :inventing(stamps) { stamps.size <= 8 and are_spaced(stamps) }
 
-pub fn Dance.new() -> Dance {
-  Dance { phase: :inventing([]), petals: [], arm_raised_at: none }
-}
+pub fn Dance.new() -> Dance { Dance { phase: :inventing([]), petals: [] } }
 
 pub fn Dance.is_caught(self) -> Bool { @phase is :over(:caught, _) }
 
@@ -108,7 +103,7 @@ pub fn Dance.applause_paid(self) -> Int {
 
 pub fn Dance.is_flourish_paid(self) -> Bool {
   claim result
-    == (@phase is :over(:held | :caught, _) and ends_in_flourish(@repeats, @arm_pressed_at))
+    == (@phase is :over(:held | :caught, _) and ends_in_flourish(@repeats, pressed_at(@arm)))
 
   @has_flourish and @applause_paid() > 0
 }
@@ -148,8 +143,7 @@ pub fn Dance.stop_in(self, lap: Lap) -> Int? {
 
 // If this lap is the last, it sews no stamp from this time on, or she could stamp on for ever.
 fn Dance.cutoff_in(self, lap: Lap) -> Int? {
-  raised = try @arm_raised_at
-  called = @arm_pressed_at else raised
+  (called, raised) = (try @arm.called_at(), try @arm.up_at())
   if lap.is_count_in() or (called > lap.last_call() and lap.round < most_repeats) { return none }
 
   // The last stamp may be late, and the strum that meets it later still.
@@ -162,7 +156,7 @@ pub fn Dance.has_one_more(self, now: Int) -> Bool {
   claim if is_current(self, now) { result == must_end_with(self, next_repeat(self, now), now) }
 
   :dancing(lap) = @phase else return false
-  if lap.is_count_in() or @arm_raised_at is none { return false }
+  if lap.is_count_in() or not @arm.is_up() { return false }
   if @stop_in(lap) is none { not lap.awaits_last_stamp(now) } else { now < lap.first_step_at() }
 }
 
@@ -175,7 +169,7 @@ pub fn Dance.advance(edit self, now: Int) {
   claim if (old @phase) is :over(_, _) { identical(self, old self) }
 
   // The arm that goes up by itself is never taken for one that she raised.
-  claim @arm_pressed_at is none or @arm_pressed_at == old @arm_pressed_at
+  claim @arm is not :pressed(_, _) or @arm == old @arm
 
   // No phase ends early or outlasts its time, and the dance stops after the repeat that the arm
   // chose.
@@ -203,7 +197,7 @@ fn Dance.change(edit self, at: Int) {
   // The pause makes her stamps the phrase, which is counted in at once, unless they're too few.
   claim if (old @phase) is :inventing(stamps) {
     if stamps.size < 3 {
-      @phase == :inventing([]) and @arm_raised_at is none
+      @phase == :inventing([]) and @arm is :down(_)
     } else {
       @phase is :dancing(lap)
         and Phrase.of(stamps) == lap.phrase
@@ -229,8 +223,11 @@ fn Dance.change(edit self, at: Int) {
 
   // The arm goes up by itself as the eighth repeat begins, and no sooner.
   claim if (old @phase) is :dancing(lap) {
-    @arm_raised_at
-      == if lap.round == 7 and (old @arm_raised_at) is none { some(at) } else { old @arm_raised_at }
+    if lap.round == 7 and (old @arm) is :down(_) {
+      @arm == :by_itself(at)
+    } else {
+      @arm == old @arm
+    }
   }
 
   claim if (old @phase) is :silent(_, _) { @phase == :over(:held, at) }
@@ -249,13 +246,13 @@ fn Dance.change(edit self, at: Int) {
       }
 
       if is_stopping {
-        @has_flourish = @arm_pressed_at is some(pressed) and earns_flourish(lap.repeat, pressed)
+        @has_flourish = @arm is :pressed(pressed, _) and earns_flourish(lap.repeat, pressed)
         @phase = if lap.repeat.is_finished() { :silent(lap, at) } else { :over(:spoiled, at) }
         return
       }
 
       // A full carnation ends the dance, and that stop is signaled like any other.
-      if lap.round + 1 == most_repeats and @arm_raised_at is none { @arm_raised_at = at }
+      if lap.round + 1 == most_repeats and not @arm.is_up() { @arm = :by_itself(at) }
       @phase = :dancing(Lap(lap.phrase, lap.round + 1, at))
     }
     :silent(_, _) => @phase = :over(:held, at)
@@ -264,7 +261,7 @@ fn Dance.change(edit self, at: Int) {
 }
 
 // Makes a player's move. The dance should first be advanced to its time.
-pub fn Dance.play(edit self, move: Move, at: Int, held_back: Size = 0) {
+pub fn Dance.play(edit self, move: Move, at: Int) {
   // A strum into the silence unravels the guitarist's last petal, and nothing else does. Only a
   // stamp that's in time with that strum gives it back.
   spec is_trapped = move == :strum and (old @phase) is :silent(_, from) and at >= from
@@ -301,12 +298,14 @@ pub fn Dance.play(edit self, move: Move, at: Int, held_back: Size = 0) {
     last_repeat(self) == lap.round
   }
 
-  claim has_heard(old self, self, move, at, held_back)
+  claim has_heard(old self, self, move, at)
 
   match move {
     :stamp(foot) => @stamp(Step { foot, at })
     :strum => @strum(at)
-    :raise_arm => @raise_arm(at, held_back)
+
+    // Until the repeats begin, a second press lowers the arm, since people try their keys out.
+    :raise_arm(late_by) => @arm.press(at, late_by, @is_warming_up())
   }
 }
 
@@ -341,16 +340,4 @@ fn Dance.strum(edit self, at: Int) {
 // Whether the repeats have yet to begin.
 pub fn Dance.is_warming_up(self) -> Bool {
   @phase is :inventing(_) or (@phase is :dancing(lap) and lap.is_count_in())
-}
-
-// Until the repeats begin, a second press lowers the arm, since people try their keys out.
-fn Dance.raise_arm(edit self, at: Int, held_back: Size) {
-  @arm_held_until = max(@arm_held_until, at + held_back)
-  if @arm_raised_at is none {
-    @arm_raised_at = @arm_held_until
-    @arm_pressed_at = at
-  } else if @is_warming_up() {
-    @arm_raised_at = none
-    @arm_pressed_at = none
-  }
 }

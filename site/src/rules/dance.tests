@@ -168,20 +168,6 @@ test "a dance's score has no more than a point a step from a petal" {
   expect account_of(dropping).guitarist == 3
 }
 
-test "the arm can be lowered before the repeats begin, and not after" {
-  // The early dancer has yet to invent a phrase.
-  var early = Rehearsal { session: Session([], 0), zero }, late = Rehearsal()
-  early.play([raise_arm(-276), raise_arm(-176)])
-  late.play([raise_arm(-276), raise_arm(-176)])
-  expect early.dance().arm_raised_at is none and late.dance().arm_raised_at == zero - 276
-  expect early.dance().arm_pressed_at is none and late.dance().arm_pressed_at == zero - 276
-}
-
-test "the arm that goes up by itself wasn't pressed, even if its key is pressed afterward" {
-  dance = played([raise_arm(8624)]).dance()
-  expect dance.arm_raised_at == zero + 8136 and dance.arm_pressed_at is none
-}
-
 type Gap = Int where 100 <= it < 900
 type Error = Int where -100 <= it <= 100
 
@@ -197,7 +183,7 @@ test "two players within the allowance sew a perfect carnation" (
   var duet = Rehearsal(phrase: phrase), quick = 0
   for lap in laps_of(phrase)[1..] {
     duet.wait_until(lap.start)
-    expect (duet.dance().arm_raised_at is not none) == (lap.round == 8)
+    expect (duet.dance().arm.is_up()) == (lap.round == 8)
     due = lap.repeat.due
     quick += due.count(step => due.any(other => 0 < step.at - other.at <= 300))
     duet.play(

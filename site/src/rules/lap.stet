@@ -55,7 +55,8 @@ pub fn Lap.finish_at(self) -> Int {
   max(@last_step_at(), stamp.at)
 }
 
-// An arm that's up by this time makes this lap the last. A stamp that's too late can't put it off.
+// An arm whose key is pressed by this time makes this lap the last, however late that's reported.
+// A stamp that's too late can't put it off.
 pub fn Lap.last_call(self) -> Int {
   if is_in_reach(@finish_at(), @last_step_at()) { @finish_at() } else { @last_step_at() }
 }

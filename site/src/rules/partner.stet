@@ -25,7 +25,7 @@ pub fn as_dancer(dance: Dance, began_at: Int, seed: Int) -> List<Intention> {
 pub fn as_guitarist(dance: Dance, seed: Int) -> List<Intention> {
   match dance.phase {
     :dancing(lap) if not lap.is_count_in() => roughly(lap.repeat.due, 50 + 19 * lap.round, seed + 1)
-    :silent(lap, from) => blunder(lap, dance.arm_raised_at else from, seed)
+    :silent(lap, from) => blunder(lap, dance.arm.up_at() else from, seed)
     else => []
   }
 }
@@ -67,9 +67,9 @@ fn key_for(foot: Foot) -> Key {
 }
 
 // The later the arm went up, the likelier the partner is to play on.
-fn blunder(lap: Lap, arm_raised_at: Int, seed: Int) -> List<Intention> {
+fn blunder(lap: Lap, arm_up_at: Int, seed: Int) -> List<Intention> {
   var dice = random.new(seed + lap.round)
-  percent = if lap.last_step_at() - arm_raised_at < 450 { 25 + 6 * lap.round } else { 12 }
+  percent = if lap.last_step_at() - arm_up_at < 450 { 25 + 6 * lap.round } else { 12 }
   if dice.below(100) >= percent { return [] }
   [Intention { key: :first, at: lap.first_step_at() + lap.length() }]
 }

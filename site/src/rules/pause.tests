@@ -14,7 +14,7 @@ fn paused_at(at: Int, before: [Press]) -> Rehearsal {
 fn counted(take duet: Rehearsal, presses: [Press]) -> List<Press> {
   already = duet.session.presses.size
   for press in presses { duet.report(press) }
-  duet.session.presses[already..].map(press => Press { ..press, at: press.at - zero })
+  duet.session.presses[already..].map(press => Press { ..press, at: press.at - zero, late_by: 0 })
 }
 
 test "the countdown's last 200 ms take one press from each player for a step that's to be played" {

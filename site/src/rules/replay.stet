@@ -38,6 +38,6 @@ spec fn has_taken_all(show: Show, presses: [Press]) -> Bool {
 spec fn are_stages(stages: [Show], presses: [Press]) -> Bool {
   stages.size == presses.size + 1
     and stages[0].dance.phase == :inventing([])
-    and stages[0].dance.arm_raised_at is none
+    and stages[0].dance.arm is :down(_)
     and every i, press in presses { has_taken(stages[i], stages[i + 1], press) }
 }

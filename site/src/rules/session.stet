@@ -10,10 +10,6 @@ import ./show { Key, Player, Press, Show }
 // The house partner looks at the dance at least this often, in milliseconds.
 const house_glance = 20
 
-// An arm's warning begins no longer than this before it's reported, since it can't have been seen
-// meanwhile.
-const longest_unseen_arm = 100
-
 pub type Session {
   pub readonly show: Show,
   pub readonly now: Int = 0,
@@ -88,7 +84,7 @@ pub fn Session.report(edit self, press: Press) {
 
   verdict = @latest_pause?.judge(press, @presses) else :counts
   if verdict == :ignored { return }
-  @admit(Press { ..press, is_doubtful: verdict == :doubtful })
+  @admit(Press { ..press, late_by: max(@now - press.at, 0), is_doubtful: verdict == :doubtful })
   spare = @latest_pause?.find_spare(press.player, @presses, @show.dance) else return
   @take_back(spare)
 }
@@ -96,20 +92,15 @@ pub fn Session.report(edit self, press: Press) {
 // Gives a person's press its place in the dance, at its own time, though the clock may be past
 // that.
 fn Session.admit(edit self, press: Press) {
+  proved require press.late_by == max(@now - press.at, 0)
   claim @now == max(old @now, press.at)
     and @house == old @house
     and identical(@show.earlier, old @show.earlier)
 
-  // It's kept with its own time. An arm's is held back until 100 ms before it was reported.
-  spec move = if (old @house).has(press.player) {
-    none
-  } else {
-    old @show.meaning(press.player, press.key)
-  }
-
-  spec held_back = if press.key == :arm { max((old @now) - 100 - press.at, 0) } else { 0 }
+  // It's kept as it is.
+  spec move = if (old @house).has(press.player) { none } else { old @show.meaning(press) }
   claim if move is not none and (@house.is_empty() or press.at < old @now) {
-    @presses == old @presses + [Press { ..press, held_back }]
+    @presses == old @presses + [press]
   }
 
   // One that's ahead of the clock is heard once.
@@ -117,7 +108,7 @@ fn Session.admit(edit self, press: Press) {
     any waited: Dance {
       (if @house.is_empty() { has_waited(old @show.dance, waited, @now) })
         and not is_overdue(waited, press.at)
-        and has_heard(waited, @show.dance, meant, press.at, 0)
+        and has_heard(waited, @show.dance, meant, press.at)
     }
   }
 
@@ -127,15 +118,13 @@ fn Session.admit(edit self, press: Press) {
   }
 
   // The guitarist's arm key only lets time pass.
-  claim if @house.is_empty() and @show.meaning(press.player, press.key) is none {
+  claim if @house.is_empty() and @show.meaning(press) is none {
     has_waited(old @show.dance, @show.dance, @now)
   }
 
   @advance(press.at)
   if @house.has(press.player) { return }
-  shown_at = if press.key == :arm { max(press.at, @now - longest_unseen_arm) } else { press.at }
-  is_recorded = @record(Press { ..press, held_back: shown_at - press.at })
-  if is_recorded and press.at < @now { @replay_dance() }
+  if @record(press) and press.late_by > 0 { @replay_dance() }
 }
 
 // Plays a press on the dance as it stands, and keeps it for any replay. Returns false if the key
@@ -168,7 +157,7 @@ pub fn Session.swap_roles(edit self) {
   claim if (old @show.dance.phase) is :over(_, _) and old @show.earlier.size < 3 {
     identical(@show.earlier, old @show.earlier + [old @show.dance])
       and @show.dance.phase == :inventing([])
-      and @show.dance.arm_raised_at is none
+      and @show.dance.arm is :down(_)
       and @presses.is_empty()
   } else {
     identical(self, old self)

@@ -1,9 +1,7 @@
 import ./rehearsal {
-  Rehearsal, due_at, first_steps, house_dance, last_step, played, raise_arm, stamp, steps_of, strum,
-  together, zero,
+  due_at, first_steps, house_dance, last_step, played, raise_arm, stamp, strum, together, zero,
 }
 import ./samples { heel, toe }
-import ./script { Script, exactly, perform }
 
 test "the frame rate doesn't change what the house plays" {
   var session = Session([:lola, :mateo], 3)
@@ -16,43 +14,6 @@ test "the house leaves a person's part alone, and a person can't play the house'
   session.report(Press { player: :mateo, key: :first, at: 10 })
   session.advance(5000)
   expect session.presses.is_empty()
-}
-
-test "an arm that's reported late still gives its warning" {
-  var duet = played(together(first_steps) + [stamp(heel(last_step))])
-  duet.wait_until(824)
-  (pressed, raised) = each((424, 724), (724, 724), (725, 725))
-  duet.play([raise_arm(pressed), strum(1114)])
-  expect duet.dance().arm_raised_at == zero + raised and not duet.dance().is_caught()
-  expect duet.dance().arm_pressed_at == zero + pressed
-}
-
-test "so does one that a late report turns from coming down to going up" {
-  var duet = played([raise_arm(-476), raise_arm(-426)] + steps_of(1).map(stamp))
-  duet.wait_until(824)
-  duet.play([raise_arm(-526), strum(1123)])
-  expect duet.dance().arm_raised_at == zero + 724 and not duet.dance().is_caught()
-  duet.report(strum(1124))
-  expect duet.dance().is_caught()
-}
-
-test "an arm that a stutter holds up still stops its repeat, and its warning begins late" {
-  var script = Script { ..exactly(2), arm: 2150 }
-  seen = perform(script, late: (2150, 2300))
-  expect seen.ending() == ("A clean stop", 16, 6)
-  expect seen.says("Lola takes 16 in applause, with a flourish.")
-
-  (strum, ending) = each((2599, ("A clean stop", 16, 5)), (2600, ("Caught!", 32, 3)))
-  script.strums.push(strum)
-  expect perform(script, late: (2150, 2300)).ending() == ending
-}
-
-test "an arm that's lowered as the count-in ends comes down, though it's reported afterward" {
-  var duet = played([raise_arm(-800)])
-  duet.wait_until(-256)
-  duet.report(raise_arm(-426))
-  duet.wait_until(1324)
-  expect duet.dance().arm_raised_at is none and duet.lap().round == 2
 }
 
 test "a strum in time locks its stitch, though a frame has ended the repeat before it's reported" {
@@ -125,7 +86,7 @@ test "a dance goes by the times of its presses, however late each is reported" (
   for i, press in made.sorted_by(press => press.at) {
     prompt.report(press)
 
-    // An arm that's over 100 ms late puts off the silence, which is tested below.
+    // An arm that's over 100 ms late puts off the silence, which arm.tests checks.
     delay = delays[i % delays.size]
     reports.push((press.at + (if press.key == :arm { min(delay, 100) } else { delay }), press))
   }
@@ -139,53 +100,6 @@ test "a dance goes by the times of its presses, however late each is reported" (
   delayed.advance(90_000)
   expect delayed.show.dance.phase == prompt.show.dance.phase
   expect delayed.show.dance.petals == prompt.show.dance.petals
-}
-
-type Nudge = Int where -400 <= it <= 400
-type Landmark = count_in_ends | last_step | next_last_step | eighth_begins
-data Signal { near: Landmark, nudge: Nudge, delay: Delay }
-type Signals = List<Signal> where 1 <= it.size <= 4
-
-// Lola stamps every step of the first repeat, and Mateo strums every 50 ms. Returns the dance, and
-// when a report last put her arm up.
-fn signaled(signals: [Signal], is_prompt: Bool) -> (Dance, Int?) {
-  var reports = steps_of(1).map(step => (step.at, stamp(step)))
-  for i, signal in signals {
-    near = match signal.near {
-      :count_in_ends => -376
-      :last_step => last_step
-      :next_last_step => due_at(2, 3)
-      :eighth_begins => 8136
-    }
-
-    // No two are pressed in the same millisecond, nor with a stamp.
-    at = (near + signal.nudge) / 8 * 8 + 2 * i + 1
-    reports.push((if is_prompt { at } else { at + signal.delay }, raise_arm(at)))
-  }
-
-  for at in 824..2824 by 50 { reports.push((at, strum(at))) }
-  var duet = Rehearsal(), shown_at: Int? = none
-  for (now, press) in reports.sorted_by(((now, _)) => now) {
-    duet.wait_until(now)
-    was_down = duet.dance().arm_raised_at is none
-    duet.report(press)
-    if was_down and duet.dance().arm_raised_at is not none { shown_at = duet.session.now }
-  }
-
-  duet.wait_until(17_000)
-  (duet.dance(), shown_at)
-}
-
-test "an arm chooses its repeat or comes down by when it's pressed, and always gives its warning" (
-  signals: Signals,
-) {
-  (prompt, _) = signaled(signals, true)
-  (delayed, shown_at) = signaled(signals, false)
-  expect delayed.petals.size == prompt.petals.size
-  expect delayed.arm_pressed_at == prompt.arm_pressed_at
-  if delayed.phase is :over(:caught, at) and shown_at is some(shown) {
-    expect at >= shown - 100 + 400
-  }
 }
 
 test "a strum doesn't reach back to a stamp at the end of the repeat before" {

@@ -1,6 +1,6 @@
 // A whole game: four dances, with the roles swapped after each.
 import ./applause { only_kept_repeats_earn }
-import ./course { applause_owed, has_heard, has_waited, is_overdue }
+import ./course { applause_owed, has_heard, has_waited, is_overdue, pressed_at }
 import ./dance { Dance, Move }
 import ./petal { keeps_to, sew }
 
@@ -22,16 +22,18 @@ pub fn dancer_of(dance: Int) -> Player {
 // Each player keeps the same three keys, whose meaning follows their role.
 pub type Key = first | second | arm
 
-// An arm that's reported late is held back: it goes up that long after it was pressed.
-// A doubtful press may yet be taken back, as pause.stet says.
-pub data Press { player: Player, key: Key, at: Int, held_back: Size = 0, is_doubtful: Bool = false }
+// `late_by` is how far the clock had run past a press when it was reported. A doubtful press may
+// yet be taken back, as pause.stet says.
+pub data Press { player: Player, key: Key, at: Int, late_by: Size = 0, is_doubtful: Bool = false }
 
-table move_for(is_dancer: Bool, key: Key) -> Move? {
-  true  | :first  => :stamp(:heel)
-  true  | :second => :stamp(:toe)
-  true  | :arm    => :raise_arm
-  false | :arm    => none
-  false | _       => :strum
+fn move_for(press: Press, is_dancer: Bool) -> Move? {
+  match (is_dancer, press.key) {
+    (true, :first) => :stamp(:heel)
+    (true, :second) => :stamp(:toe)
+    (true, :arm) => :raise_arm(press.late_by)
+    (false, :arm) => none
+    (false, _) => :strum
+  }
 }
 
 pub type Show { pub readonly earlier: List<Dance>, pub readonly dance: Dance }
@@ -137,26 +139,26 @@ pub fn Show.advance(edit self, now: Int) { @dance.advance(now) }
 
 pub fn Show.restart_dance(edit self) { @dance = Dance() }
 
-// What a key has to do for a player in this dance.
-pub spec fn Show.meaning(self, player: Player, key: Key) -> Move? {
-  if not is_dancing_in(@earlier.size, player) {
-    return if key == :arm { none } else { :strum }
+// What a press has to do in this dance.
+pub spec fn Show.meaning(self, press: Press) -> Move? {
+  if not is_dancing_in(@earlier.size, press.player) {
+    return if press.key == :arm { none } else { :strum }
   }
 
-  if key == :arm {
-    :raise_arm
+  if press.key == :arm {
+    :raise_arm(press.late_by)
   } else {
-    :stamp(if key == :first { :heel } else { :toe })
+    :stamp(if press.key == :first { :heel } else { :toe })
   }
 }
 
 // The dance is brought up to the press's time, and then hears it.
 pub spec fn has_taken(before: Show, after: Show, press: Press) -> Bool {
-  move = before.meaning(press.player, press.key) else return identical(after, before)
+  move = before.meaning(press) else return identical(after, before)
   identical(after.earlier, before.earlier) and any waited: Dance {
     has_waited(before.dance, waited, press.at)
       and not is_overdue(waited, press.at)
-      and has_heard(waited, after.dance, move, press.at, press.held_back)
+      and has_heard(waited, after.dance, move, press.at)
   }
 }
 
@@ -166,16 +168,16 @@ pub fn Show.apply(edit self, press: Press) -> Bool {
   claim if press.player == @dancer() and @dance.is_caught() { old @dance.is_caught() }
 
   // Only the dancer's own key makes an arm that could be late.
-  claim if @dance.arm_pressed_at is some(pressed) and (old @dance.arm_pressed_at) != pressed {
+  claim if pressed_at(@dance.arm) is some(pressed) and pressed_at(old @dance.arm) != pressed {
     press.player == @dancer() and press.key == :arm and pressed == press.at
   }
 
-  claim result == (@meaning(press.player, press.key) is not none)
+  claim result == (@meaning(press) is not none)
   claim has_taken(old self, self, press)
 
-  move = move_for(press.player == @dancer(), press.key) else return false
+  move = move_for(press, press.player == @dancer()) else return false
   @dance.advance(press.at)
-  @dance.play(move, press.at, held_back: press.held_back)
+  @dance.play(move, press.at)
   true
 }
 

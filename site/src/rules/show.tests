@@ -37,5 +37,5 @@ test "nobody leads when the scores are level" {
 test "the guitarist can't call a stop" {
   var show = Show()
   expect not show.apply(Press { player: :mateo, key: :arm, at: 0 })
-  expect show.dance.arm_raised_at is none
+  expect not show.dance.arm.is_up()
 }

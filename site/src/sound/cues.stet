@@ -37,7 +37,7 @@ pub fn timed(dance: Dance) -> List<Cue> {
 
 // An arm that goes up by itself is heard like any other, as it reaches the top.
 fn closing_signal(dance: Dance, lap: Lap) -> List<Cue> {
-  if lap.round < most_repeats or dance.arm_raised_at != lap.start { return [] }
+  if lap.round < most_repeats or dance.arm.up_at() != lap.start { return [] }
   [Cue { sound: :snap, at: lap.start + 100 }]
 }
 

@@ -18,7 +18,7 @@ pub fn dancer_pose(session: Session) -> dancer.Pose {
     mood: dancer_mood(dance),
     heel_age: session.time_since(session.show.dancer(), :first) else long_ago,
     toe_age: session.time_since(session.show.dancer(), :second) else long_ago,
-    arm: dance.arm_raised_at.map(at => progress(now - at + 30, 150)) else 0.0,
+    arm: dance.arm.up_at().map(at => progress(now - at + 30, 150)) else 0.0,
     turned: if dance.phase is :over(:caught, at) { progress(now - at - 150, 320) } else { 0.0 },
     sway: sway(dance, now),
   }
@@ -36,7 +36,7 @@ fn dancer_mood(dance: Dance) -> Mood {
 
 // The dancer settles into her pose as the arm goes up, so that she can stop dead.
 fn sway(dance: Dance, now: Int) -> F64 {
-  stillness = dance.arm_raised_at.map(at => progress(now - at, 400)) else 0.0
+  stillness = dance.arm.up_at().map(at => progress(now - at, 400)) else 0.0
   (F64(now) / 480.0).sin() * (1.0 - stillness)
 }
 
