@@ -5,7 +5,7 @@ import ../keys { letter }
 import ../rules/lap { Lap }
 import ../rules/phrase { Foot, Phrase, Step, are_spaced, closing_pause, is_quick }
 import ../rules/session { Session }
-import ../rules/show { Player }
+import ../rules/show { Player, key_for }
 import ../rules/timing { allowance }
 import ./brush { Brush }
 import ./geometry { Point, mix, polar, progress, xy }
@@ -127,11 +127,6 @@ fn bead(brush: Brush, cast: Cast, foot: Foot, angle: F64, age: Int) {
       brush.fill(diamond, ivory)
     }
 
-    brush.write(
-      letter(cast.reader, if foot == :heel { :first } else { :second }),
-      xy(0, 1),
-      18,
-      ink,
-    )
+    brush.write(letter(cast.reader, key_for(foot)), xy(0, 1), 18, ink)
   })
 }

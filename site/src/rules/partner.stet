@@ -3,8 +3,8 @@
 import random
 import ./dance { Dance }
 import ./lap { Lap }
-import ./phrase { Foot, Step }
-import ./show { Key }
+import ./phrase { Step }
+import ./show { Key, key_for }
 
 // H is a heel, t is a toe and a dot is a rest.
 const repertoire: [Str] = ["H.H.ttH", "H.ttH.H", "ttH.ttH", "H.t.H.tH", "HtH.t.H", "H.tH.tH"]
@@ -35,7 +35,7 @@ fn invention(seed: Int, start: Int) -> List<Intention> {
   for i, symbol in repertoire[seed.floor_mod(repertoire.size)].bytes {
     if symbol == '.' { continue }
     steps.push(Intention {
-      key: if symbol == 'H' { :first } else { :second },
+      key: key_for(if symbol == 'H' { :heel } else { :toe }),
       at: start + i * pulse,
     })
   }
@@ -60,10 +60,6 @@ fn roughly(steps: [Step], worst_error: Int, seed: Int) -> List<Intention> {
     error = dice.below(worst_error) - dice.below(worst_error)
     Intention { key: key_for(step.foot), at: step.at + error }
   })
-}
-
-fn key_for(foot: Foot) -> Key {
-  if foot == :heel { :first } else { :second }
 }
 
 // The later the arm went up, the likelier the partner is to play on.

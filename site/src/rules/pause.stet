@@ -2,9 +2,9 @@
 // whose time is before that was made during it.
 import ./dance { Dance }
 import ./lap { Lap }
-import ./petal { stands_for }
+import ./petal { nearest_step, stands_for }
 import ./phrase { Step }
-import ./show { Key, Player, Press, Show }
+import ./show { Key, Player, Press, Show, key_for }
 import ./timing { allowance, is_in_reach, is_in_time }
 
 // The end of the countdown has room for an early stamp, and a strum that's earlier still.
@@ -121,9 +121,7 @@ fn Pause.step_of(self, press: Press) -> Int? {
     any step in @due { step.at == at }
   }
 
-  if press.key == :arm { return none }
-  nearest = try @due.min_by(step => (press.at - step.at).abs())
-  if is_in_reach(press.at, nearest.at) { nearest.at } else { none }
+  if press.key == :arm { none } else { nearest_step(press.at, @due) }
 }
 
 fn Pause.could_be_for(self, press: Press, step: Step) -> Bool {
@@ -131,7 +129,7 @@ fn Pause.could_be_for(self, press: Press, step: Step) -> Bool {
 
   if press.key == :arm { return false }
   if press.player != @dancer { return is_in_reach(press.at, step.at) }
-  is_in_time(press.at, step.at) and (press.key == :first) == (step.foot == :heel)
+  is_in_time(press.at, step.at) and press.key == key_for(step.foot)
 }
 
 fn Pause.is_surely_for(self, press: Press, step: Step) -> Bool {

@@ -229,6 +229,21 @@ fn sew_with(repeat: Repeat, unstamped: [Int]) -> Petal {
 
 fn times_of(steps: [Step]) -> List<Int> { steps.map(step => step.at) }
 
+// When the step that's nearest to this time is due, if it's within reach.
+pub fn nearest_step(at: Int, due: [Step]) -> Int? {
+  proved require every j in 0..due.size {
+    every i in 0..j { due[i].at < due[j].at }
+  }
+
+  claim every step in due { (result == step.at) == stands_for(at, step.at, due) }
+  claim if result is some(found) {
+    any step in due { step.at == found }
+  }
+
+  nearest = try due.min_by(step => (at - step.at).abs())
+  if is_in_reach(at, nearest.at) { nearest.at } else { none }
+}
+
 // A stamp stands for the step that's nearest to it, unless every step has its own stamp in turn.
 fn dropped_steps(repeat: Repeat) -> List<Int> {
   claim repeat.due.size - repeat.stamps.size <= result.size <= repeat.due.size
@@ -244,15 +259,10 @@ fn dropped_steps(repeat: Repeat) -> List<Int> {
   var dropped = due
   for done, stamp in stamps {
     invariant are_left_out(dropped, repeat.due, repeat.stamps[..done])
-    invariant due.size - done <= dropped.size <= due.size
+    invariant repeat.due.size - done <= dropped.size <= repeat.due.size
 
-    nearest = due.min_by(at => (stamp - at).abs()) else continue
-    prove every step in repeat.due {
-      stands_for(stamp, step.at, repeat.due)
-        == (step.at == nearest and -200 <= stamp - nearest <= 200)
-    }
-
-    if is_in_reach(stamp, nearest) and dropped.find(nearest) is some(i) { dropped.remove(i) }
+    nearest = nearest_step(stamp, repeat.due) else continue
+    if dropped.find(nearest) is some(i) { dropped.remove(i) }
   }
 
   dropped

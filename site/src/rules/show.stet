@@ -3,6 +3,7 @@ import ./applause { only_kept_repeats_earn }
 import ./course { applause_owed, has_heard, has_waited, is_overdue, pressed_at }
 import ./dance { Dance, Move }
 import ./petal { keeps_to, sew }
+import ./phrase { Foot }
 
 pub const dances_in_a_show = 4
 
@@ -34,6 +35,15 @@ fn move_for(press: Press, is_dancer: Bool) -> Move? {
     (false, :arm) => none
     (false, _) => :strum
   }
+}
+
+// The key that stamps with this foot.
+pub fn key_for(foot: Foot) -> Key {
+  claim every press: Press {
+    (move_for(press, true) == :stamp(foot)) == (press.key == result)
+  }
+
+  if foot == :heel { :first } else { :second }
 }
 
 pub type Show { pub readonly earlier: List<Dance>, pub readonly dance: Dance }
