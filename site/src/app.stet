@@ -40,7 +40,7 @@ view Page() {
       <div class="marquee">
         <h1>"Catch My Heels"</h1>
         if game.screen != :title {
-          <p>"Dance {game.session.show.earlier.size + 1} of {dances_in_a_show}"</p>
+          <p>"Dance {game.session.show.past_dances.size + 1} of {dances_in_a_show}"</p>
         }
         <Tools/>
       </div>

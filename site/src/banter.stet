@@ -53,7 +53,7 @@ pub fn quip(show: Show, player: Player) -> Remark? {
       at: lap.start,
     }
     :over(outcome, at) => {
-      (line, answer) = exchange(outcome, show.earlier.size)
+      (line, answer) = exchange(outcome, show.past_dances.size)
       if is_dancer { return Remark { words: line, at: at + 500, lasts: 4500 } }
       Remark { words: answer, at: at + 1500, lasts: 3500 }
     }

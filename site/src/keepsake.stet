@@ -29,7 +29,7 @@ fn paint(brush: Brush, session: Session) {
   brush.fill(box(-440, -250, 880, 650), "#d98f4a")
   brush.glow(xy(0, 100), 600, "#f9d391", 1)
   shawl.paint(brush)
-  for number in 0..=session.show.earlier.size {
+  for number in 0..=session.show.past_dances.size {
     embroidery.paint(brush, session, number, session.now + settling_time)
   }
 

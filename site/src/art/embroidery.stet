@@ -43,13 +43,13 @@ pub fn finale(show: Show, now: Int) -> F64 {
 pub fn resting_count(session: Session) -> Int {
   if finale(session.show, session.now) > 0.0 { return 0 }
   is_moving = session.now - session.began_at < resting_time
-  max(session.show.earlier.size - (if is_moving { 1 } else { 0 }), 0)
+  max(session.show.past_dances.size - (if is_moving { 1 } else { 0 }), 0)
 }
 
 // Paints one dance's flower, wherever it has got to.
 pub fn paint(brush: Brush, session: Session, number: Int, now: Int) {
   show = session.show
-  moved = match show.earlier.size - number {
+  moved = match show.past_dances.size - number {
     0 => 0.0
     1 => progress(now - session.began_at, moving_time)
     else => 1.0
@@ -57,7 +57,7 @@ pub fn paint(brush: Brush, session: Session, number: Int, now: Int) {
 
   waiting = in_hoop + (set_aside[number] - in_hoop) * moved
   place = waiting + (bouquet[number] - waiting) * finale(show, now)
-  dance = show.earlier.get(number) else show.dance
+  dance = show.past_dances.get(number) else show.dance
   brush.at(xy(place.x, place.y), scale: place.scale, turn: place.turn, () => {
     carnation.paint(brush, dance, Silk.of(number), now)
   })

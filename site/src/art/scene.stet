@@ -23,7 +23,7 @@ pub fn paint(brush: Brush, layout: Layout, type_size: F64, session: Session, run
   meter.paint(brush, type_size, show.dance.applause_shown())
   sign.paint(brush, show, now)
 
-  for number in embroidery.resting_count(session)..=show.earlier.size {
+  for number in embroidery.resting_count(session)..=show.past_dances.size {
     embroidery.paint(brush, session, number, now)
   }
 

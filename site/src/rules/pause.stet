@@ -19,14 +19,13 @@ pub type Pause {
   // The repeat that it fell in, and the steps of that and of the one before.
   lap: Lap? = none,
   due: List<Step> = [],
-  // The presses from before it.
-  earlier: List<Press>,
+  presses_before: List<Press>,
 }
   claim every j in 0..@due.size {
     every i in 0..j { @due[i].at < @due[j].at }
   }
 
-pub fn Pause.new(at: Int, show: Show, earlier: [Press]) -> Pause {
+pub fn Pause.new(at: Int, show: Show, presses_before: [Press]) -> Pause {
   dancer = show.dancer()
   match show.dance.phase {
     :dancing(lap) | :silent(lap, _) if lap.round > 0 => Pause {
@@ -34,9 +33,9 @@ pub fn Pause.new(at: Int, show: Show, earlier: [Press]) -> Pause {
       dancer,
       lap,
       due: steps_near(lap),
-      earlier,
+      presses_before,
     }
-    else => Pause { at, dancer, earlier }
+    else => Pause { at, dancer, presses_before }
   }
 }
 
@@ -54,7 +53,7 @@ pub fn Pause.judge(self, press: Press, presses: [Press]) -> Verdict {
       }
     } else {
       not any step in @due {
-        @plays(press, step) and @is_played(step, press.player, @earlier)
+        @plays(press, step) and @is_played(step, press.player, @presses_before)
       }
     }
 
@@ -67,7 +66,7 @@ pub fn Pause.judge(self, press: Press, presses: [Press]) -> Verdict {
     if step.at >= @at
         and @is_allowed(press, step)
         and @is_left_for(step, press.player, presses)
-        and @is_left_for(step, press.player, @earlier) {
+        and @is_left_for(step, press.player, @presses_before) {
       result != :ignored
     }
   }
@@ -80,7 +79,7 @@ pub fn Pause.judge(self, press: Press, presses: [Press]) -> Verdict {
   is_in_pause = press.at < @at
   if press.at < @at - lead_in { return :ignored }
   nearest = @step_of(press) else return if is_in_pause { :ignored } else { :counts }
-  made = if is_in_pause { presses } else { @earlier[..] }
+  made = if is_in_pause { presses } else { @presses_before[..] }
   if not made.any(other => other.player == press.player and @step_of(other) == nearest) {
     return :counts
   }

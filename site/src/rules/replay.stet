@@ -5,7 +5,7 @@ import ./show { Press, Show, has_taken }
 
 pub fn replay(edit show: Show, presses: [Press], now: Int) {
   proved require every press in presses { press.at <= now }
-  claim comes_of(show, presses, now) and identical(show.earlier, old show.earlier)
+  claim comes_of(show, presses, now) and identical(show.past_dances, old show.past_dances)
   claim if show.dance.phase is :dancing(lap) { lap.start <= now }
 
   show.restart_dance()
@@ -27,7 +27,7 @@ pub spec fn comes_of(show: Show, presses: [Press], now: Int) -> Bool {
   not is_overdue(show.dance, now) and any pressed: Show {
     has_taken_all(pressed, presses)
       and has_waited(pressed.dance, show.dance, now)
-      and identical(pressed.earlier, show.earlier)
+      and identical(pressed.past_dances, show.past_dances)
   }
 }
 

@@ -33,7 +33,7 @@ pub fn Session.new(house: [Player], seed: Int) -> Session { Session { show: Show
 pub fn Session.advance(edit self, now: Int) {
   claim @now == max(old @now, now)
     and @house == old @house
-    and identical(@show.earlier, old @show.earlier)
+    and identical(@show.past_dances, old @show.past_dances)
   claim if now > old @now { not is_overdue(@show.dance, now) }
 
   // The house never presses a person's keys, and between two people a frame only lets time pass.
@@ -53,7 +53,7 @@ pub fn Session.advance(edit self, now: Int) {
 }
 
 fn Session.house_plans(self) -> List<Press> {
-  seed = @seed + @show.earlier.size
+  seed = @seed + @show.past_dances.size
   @house.flat_map(player => {
     plan = if player == @show.dancer() {
       partner.as_dancer(@show.dance, @began_at, seed)
@@ -95,7 +95,7 @@ fn Session.admit(edit self, press: Press) {
   proved require press.late_by == max(@now - press.at, 0)
   claim @now == max(old @now, press.at)
     and @house == old @house
-    and identical(@show.earlier, old @show.earlier)
+    and identical(@show.past_dances, old @show.past_dances)
 
   // It's kept as it is.
   spec move = if (old @house).has(press.player) { none } else { old @show.meaning(press) }
@@ -154,8 +154,8 @@ pub fn Session.take_unsounded(edit self) -> List<Press> {
 
 pub fn Session.swap_roles(edit self) {
   claim @now == old @now and @house == old @house
-  claim if (old @show.dance.phase) is :over(_, _) and old @show.earlier.size < 3 {
-    identical(@show.earlier, old @show.earlier + [old @show.dance])
+  claim if (old @show.dance.phase) is :over(_, _) and old @show.past_dances.size < 3 {
+    identical(@show.past_dances, old @show.past_dances + [old @show.dance])
       and @show.dance.phase == :inventing([])
       and @show.dance.arm is :down(_)
       and @presses.is_empty()

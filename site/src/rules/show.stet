@@ -46,17 +46,17 @@ pub fn key_for(foot: Foot) -> Key {
   if foot == :heel { :first } else { :second }
 }
 
-pub type Show { pub readonly earlier: List<Dance>, pub readonly dance: Dance }
-  claim @earlier.size < dances_in_a_show
+pub type Show { pub readonly past_dances: List<Dance>, pub readonly dance: Dance }
+  claim @past_dances.size < dances_in_a_show
 
-pub fn Show.new() -> Show { Show { earlier: [], dance: Dance() } }
+pub fn Show.new() -> Show { Show { past_dances: [], dance: Dance() } }
 
-pub fn Show.dancer(self) -> Player { dancer_of(@earlier.size) }
+pub fn Show.dancer(self) -> Player { dancer_of(@past_dances.size) }
 
 pub fn Show.guitarist(self) -> Player { @dancer().other() }
 
 pub fn Show.is_over(self) -> Bool {
-  @dance.phase is :over(_, _) and @earlier.size == dances_in_a_show - 1
+  @dance.phase is :over(_, _) and @past_dances.size == dances_in_a_show - 1
 }
 
 pub fn Show.score(self, player: Player) -> Int {
@@ -64,9 +64,9 @@ pub fn Show.score(self, player: Player) -> Int {
     .sum(number => earned(@dances()[number], is_dancing_in(number, player)))
 
   var total = points_in(@dance, @dancer() == player)
-  for number, dance in @earlier {
+  for number, dance in @past_dances {
     invariant total
-      == earned(@dance, is_dancing_in(@earlier.size, player))
+      == earned(@dance, is_dancing_in(@past_dances.size, player))
         + range_list(0, number).sum(n => earned(@dances()[n], is_dancing_in(n, player)))
 
     total += points_in(dance, dancer_of(number) == player)
@@ -81,7 +81,7 @@ pub fn points_in(dance: Dance, is_dancer: Bool) -> Int {
   if is_dancer { dance.dancer_points() } else { dance.guitarist_points() }
 }
 
-spec fn Show.dances(self) -> [Dance] { @earlier + [@dance] }
+spec fn Show.dances(self) -> [Dance] { @past_dances + [@dance] }
 
 // Lola has the first and third dances, and Mateo the second and fourth.
 spec fn is_dancing_in(number: Int, player: Player) -> Bool {
@@ -151,7 +151,7 @@ pub fn Show.restart_dance(edit self) { @dance = Dance() }
 
 // What a press has to do in this dance.
 pub spec fn Show.meaning(self, press: Press) -> Move? {
-  if not is_dancing_in(@earlier.size, press.player) {
+  if not is_dancing_in(@past_dances.size, press.player) {
     return if press.key == :arm { none } else { :strum }
   }
 
@@ -165,7 +165,7 @@ pub spec fn Show.meaning(self, press: Press) -> Move? {
 // The dance is brought up to the press's time, and then hears it.
 pub spec fn has_taken(before: Show, after: Show, press: Press) -> Bool {
   move = before.meaning(press) else return identical(after, before)
-  identical(after.earlier, before.earlier) and any waited: Dance {
+  identical(after.past_dances, before.past_dances) and any waited: Dance {
     has_waited(before.dance, waited, press.at)
       and not is_overdue(waited, press.at)
       and has_heard(waited, after.dance, move, press.at)
@@ -195,7 +195,7 @@ pub fn Show.apply(edit self, press: Press) -> Bool {
 pub fn Show.swap_roles(edit self) -> Bool {
   claim result == ((old @dance.phase) is :over(_, _) and not old @is_over())
   claim if result {
-    @dancer() == old @guitarist() and identical(@earlier, old @earlier + [old @dance])
+    @dancer() == old @guitarist() and identical(@past_dances, old @past_dances + [old @dance])
   } else {
     identical(self, old self)
   }
@@ -204,7 +204,7 @@ pub fn Show.swap_roles(edit self) -> Bool {
   claim every player: Player { @score(player) == old @score(player) }
 
   if @dance.phase is not :over(_, _) or @is_over() { return false }
-  @earlier.push(replace(edit @dance, Dance()))
+  @past_dances.push(replace(edit @dance, Dance()))
   prove every player: Player { @score(player) == old @score(player) } by {
     a_new_dance_adds_nothing(old self, self, player)
   }
@@ -213,7 +213,7 @@ pub fn Show.swap_roles(edit self) -> Bool {
 }
 
 proof fn a_new_dance_adds_nothing(before: Show, after: Show, player: Player) {
-  require identical(after.earlier, before.earlier + [before.dance])
+  require identical(after.past_dances, before.past_dances + [before.dance])
   require after.dance.phase is :inventing(_)
   claim after.score(player) == before.score(player)
 
