@@ -54,7 +54,7 @@ view Page() {
           :title => <Welcome/>
           :playing => <Commentary/>
           :paused => <Interval/>
-          :resuming(left) => <h2>"Ready in {left.ceil_div(game.countdown_beat)}"</h2>
+          :resuming(_) => <h2>"Ready in {game.beats_left}"</h2>
         }
       </div>
       <Pads player={:mateo}/>

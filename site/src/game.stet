@@ -1,44 +1,33 @@
 // The page's state, and everything that changes it.
+import ./clock
 import ./rules/session { Session }
 import ./rules/show { Key, Player, Press }
-import ./sound/cues
+import ./sound/booking
 import ./sound/speaker
 
-// Timed sounds are booked this far ahead, so that they fall between frames.
-const sound_lead = 60
-
-pub const countdown_beat = 600
+const countdown_beat = 600
+const countdown_length = 3 * countdown_beat
 
 // For this long after the last dance, a tap on a button may be a strum that missed its pad.
 const curtain_call = 2000
 
-// `left` is how many milliseconds of the countdown remain.
-pub type Screen = title | playing | paused | resuming(left: Int)
+// A countdown ends at the session's time when the pause began.
+pub type Screen = title | playing | paused | resuming(ends_at: Int)
 
 pub var screen = Screen.title
 pub var session = demonstration()
 
-// The browser's time at which the session's clock read zero, and its time at the latest frame.
-var origin = 0.0
-var frame_time = 0.0
-
-// The session's time at which the latest countdown ends.
-var countdown_end = 0
-
-// How far ahead the dance's cues have been booked.
-var booked_until = 0
-
 task keep_time {
-  @frame_time = await Window.next_frame()
-  hold_clock()
+  clock.note_frame(await Window.next_frame())
+  clock.set(@session.now)
   loop {
-    last_frame = @frame_time
-    @frame_time = await Window.next_frame()
-    was_away = @frame_time - last_frame > @longest_frame
+    frame_time = await Window.next_frame()
+    was_away = clock.since_frame(frame_time) > @longest_frame
+    clock.note_frame(frame_time)
     if was_away { pause() }
-    if was_away or @screen == :paused { hold_clock() }
-    if @screen is :resuming(_) { count_down() }
-    @session.advance(session_time(@frame_time))
+    if was_away or @screen == :paused { clock.set(@session.now) }
+    if @screen is :resuming(ends_at) and clock.now >= ends_at { @screen = :playing }
+    @session.advance(clock.now)
     if @screen == :title { keep_demonstrating() } else { make_sounds() }
   }
 }
@@ -66,30 +55,29 @@ live longest_frame = if @is_under_way and not @session.show.dance.is_warming_up(
 }
 
 pub fn pause() {
-  if @is_under_way { @screen = :paused }
-}
-
-// The players get a moment to find their keys. The browser's time runs through the countdown up to
-// where the session's clock stands, so that a press in it has a time of its own.
-pub fn resume(time_stamp: F64) {
+  if not @is_under_way { return }
   @session.pause()
-  @countdown_end = @session.now
-  @origin = max(time_stamp, @frame_time) + F64(3 * countdown_beat - @countdown_end)
-  @screen = :resuming(3 * countdown_beat)
+  @screen = :paused
 }
 
-fn count_down() {
-  left = min(@countdown_end - session_time(@frame_time), 3 * countdown_beat)
-  @screen = if left > 0 { :resuming(left) } else { :playing }
+// The players get a moment to find their keys. The clock is put back by that much, so that a press
+// in the countdown has a time of its own. The session waits for it to catch up.
+pub fn resume(time_stamp: F64) {
+  clock.set_at(time_stamp, @session.now - countdown_length)
+  @screen = :resuming(@session.now)
 }
+
+// In milliseconds. The latest frame may be from before the countdown began.
+live countdown_left = if @screen is :resuming(ends_at) {
+  min(ends_at - clock.now, countdown_length)
+} else {
+  0
+}
+
+pub live beats_left = @countdown_left.ceil_div(countdown_beat)
 
 // In the countdown's last beat, the spark has this long to run to where it stopped.
-pub live run_up = if @screen is :resuming(left) and left <= countdown_beat { left } else { 0 }
-
-// Makes the session's clock go on from where it stands.
-fn hold_clock() { @origin = @frame_time - F64(@session.now) }
-
-fn session_time(browser_time: F64) -> Int { (browser_time - @origin).round().to_int_clamped() }
+pub live run_up = if @beats_left == 1 { @countdown_left } else { 0 }
 
 pub fn start(house: [Player]) {
   speaker.wake()
@@ -101,8 +89,8 @@ pub fn leave() { open(:title, demonstration()) }
 fn open(next_screen: Screen, take next_session: Session) {
   @screen = next_screen
   @session = next_session
-  @booked_until = 0
-  hold_clock()
+  booking.start_over()
+  clock.set(@session.now)
 }
 
 // On the title screen the house plays both parts. It's joined with a few petals already sewn.
@@ -120,37 +108,29 @@ fn keep_demonstrating() {
 
 // Reports a press to the session with its event's time, which doesn't depend on the frame rate.
 pub fn hear_press(player: Player, key: Key, time_stamp: F64) {
-  claim before session_time(browser_time) { identical(browser_time, time_stamp) }
+  claim before clock.session_time(browser_time) { identical(browser_time, time_stamp) }
   claim before Session.report(_, made) {
-    made.player == player and made.key == key and last session_time returned at and made.at == at
+    made.player == player
+      and made.key == key
+      and last clock.session_time returned at
+      and made.at == at
   }
 
   if @screen is :title | :paused { return }
 
   // A key that wakes the device can arrive before the first frame does.
-  if @is_under_way and time_stamp - @frame_time > @longest_frame {
-    @screen = :paused
+  if @is_under_way and clock.since_frame(time_stamp) > @longest_frame {
+    pause()
     return
   }
 
-  @session.report(Press { player, key, at: session_time(time_stamp) })
+  @session.report(Press { player, key, at: clock.session_time(time_stamp) })
   make_sounds()
 }
 
 pub fn swap_roles() { @session.swap_roles() }
 
 fn make_sounds() {
-  for made in @session.take_unsounded() { speaker.play(cues.sound_of(made, @session.show)) }
-
-  horizon = @session.now + sound_lead
-  for cue in cues.timed(@session.show.dance) {
-    // The applause that a stutter has missed would all come at once, as a bang.
-    if cue.sound is :applause(_) and cue.at < @session.now - sound_lead { continue }
-    if @booked_until < cue.at <= horizon {
-      speaker.play(cue.sound, delay: cue.at - @session.now, volume: cue.volume)
-    }
-  }
-
-  @booked_until = horizon
-  if @session.show.dance.phase is :silent(_, _) { speaker.damp_strings() }
+  new_presses = @session.take_unsounded()
+  booking.make_sounds(new_presses, @session)
 }

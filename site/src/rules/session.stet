@@ -65,7 +65,7 @@ fn Session.house_plans(self) -> List<Press> {
   })
 }
 
-// Marks a pause at the time that the clock has reached.
+// Begins a pause at the time that the clock has reached. The pause is over once the clock goes on.
 pub fn Session.pause(edit self) { @latest_pause = Pause(@now, @show, @presses) }
 
 // Takes a person's press, unless a pause rules it out. It may show that a doubtful one was spare.
