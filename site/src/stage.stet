@@ -1,4 +1,4 @@
-// The canvas, and the loop that keeps it painted.
+// The stage's three canvases, and the loop that keeps each one painted.
 import browser
 import ./art/artists/acting
 import ./art/artists/spectator
@@ -12,84 +12,82 @@ import ./art/shawl
 import ./game
 import ./rules/show { Player }
 
+// The room has a canvas of its own, since it only changes with the window or a finished flower. So
+// has the audience, which would add half to every frame's work, and mostly sits still.
+type Layer = room | audience | scene
+
+// What a layer shows. The scene has nothing to compare, since it's painted in every frame.
+type Picture =
+  | room(flowers: Int, rested_at: Int)
+  | audience(watched: Player, pose: spectator.Pose)
+  | scene
+
 pub view Stage() {
   <div class="stage">
-    <canvas aria-hidden="true" on.mount={await keep_room_painted(element)}></canvas>
-    <canvas
-      class="audience"
-      aria-hidden="true"
-      on.mount={await keep_audience_painted(element)}
-    ></canvas>
-    <canvas
+    <Canvas layer={:room} aria-hidden="true"/>
+    <Canvas layer={:audience} class="audience" aria-hidden="true"/>
+    <Canvas
+      layer={:scene}
       role="img"
       aria-label="A dancer and a guitarist embroider a black shawl for a small audience"
-      on.mount={await animate(element)}
-    ></canvas>
+    />
   </div>
 }
 
-// The room has a canvas of its own, since it only changes with the window or a finished flower.
-fn keep_room_painted(canvas: HTMLCanvasElement) {
-  brush = brush_for(canvas) else return
+view Canvas(layer: Layer, ...canvas) {
+  // A canvas comes back blank after the browser resets its graphics.
+  var was_reset = false
 
-  // Loops sway, so a flower is always painted as it was when it came to rest.
-  var flowers_painted = 0, rested_at = 0
-  loop {
-    flowers = embroidery.resting_count(game.session)
-    if flowers != flowers_painted { rested_at = game.session.now }
-    if resize(canvas) or flowers != flowers_painted {
-      flowers_painted = flowers
-      camera = camera_for(canvas)
-      brush.at(camera.origin, scale: camera.scale, () => {
-        room.paint(brush, camera)
-        shawl.paint(brush)
-        for number in 0..flowers { embroidery.paint(brush, game.session, number, rested_at) }
-      })
+  fn keep_painted(canvas: HTMLCanvasElement) {
+    brush = Brush { pen: canvas.get_context("2d") else return }
+    canvas.on_contextrestored(_ => @was_reset = true)
+    var painted: Picture? = none
+    loop {
+      picture = picture_for(layer, painted)
+      was_resized = resize(canvas)
+      if was_resized or @was_reset or picture == :scene or painted != picture {
+        paint(canvas, brush, picture)
+        painted = picture
+        @was_reset = false
+      }
+
+      _ = await Window.next_frame()
     }
+  }
 
-    _ = await Window.next_frame()
+  <canvas ... on.mount={await keep_painted(element)}></canvas>
+}
+
+fn picture_for(layer: Layer, painted: Picture?) -> Picture {
+  (show, now) = (game.session.show, game.session.now)
+  match layer {
+    :room => {
+      // Loops sway, so a flower is always painted as it was when it came to rest.
+      flowers = embroidery.resting_count(game.session)
+      if painted is some(:room(count, rested_at)) and count == flowers {
+        return :room(flowers, rested_at)
+      }
+
+      :room(flowers, now)
+    }
+    :audience => :audience(show.dancer(), acting.audience_pose(show.dance, now))
+    :scene => :scene
   }
 }
 
-// So has the audience, which would add half to every frame's work, and mostly sits still.
-fn keep_audience_painted(canvas: HTMLCanvasElement) {
-  brush = brush_for(canvas) else return
-  var painted: (Player, spectator.Pose)? = none
-  loop {
-    show = game.session.show
-    (watched, pose) = (show.dancer(), acting.audience_pose(show.dance, game.session.now))
-    if resize(canvas) or painted != (watched, pose) {
-      painted = (watched, pose)
-      camera = camera_for(canvas)
-      brush.pen.clear_rect(0, 0, canvas.width, canvas.height)
-      brush.at(camera.origin, scale: camera.scale, () => {
-        scene.paint_audience(brush, camera.layout, watched, pose)
-      })
+fn paint(canvas: HTMLCanvasElement, brush: Brush, picture: Picture) {
+  camera = Camera.fit(xy(F64(canvas.width), F64(canvas.height)))
+  brush.pen.clear_rect(0, 0, canvas.width, canvas.height)
+  brush.at(camera.origin, scale: camera.scale, () => match picture {
+    :room(flowers, rested_at) => {
+      room.paint(brush, camera)
+      shawl.paint(brush)
+      for number in 0..flowers { embroidery.paint(brush, game.session, number, rested_at) }
     }
-
-    _ = await Window.next_frame()
-  }
-}
-
-fn animate(canvas: HTMLCanvasElement) {
-  brush = brush_for(canvas) else return
-  loop {
-    _ = resize(canvas)
-    camera = camera_for(canvas)
-    brush.pen.clear_rect(0, 0, canvas.width, canvas.height)
-    brush.at(camera.origin, scale: camera.scale, () => {
+    :audience(watched, pose) => scene.paint_audience(brush, camera.layout, watched, pose)
+    :scene =>
       scene.paint(brush, camera.layout, camera.type_size(density()), game.session, game.run_up)
-    })
-
-    _ = await Window.next_frame()
-  }
-}
-
-// A canvas comes back blank after the browser resets its graphics. Taking its size away then has it
-// painted afresh in the next frame, like one that's new.
-fn brush_for(canvas: HTMLCanvasElement) -> Brush? {
-  canvas.on_contextrestored(_ => canvas.width = 0)
-  Brush { pen: try canvas.get_context("2d") }
+  })
 }
 
 fn density() -> F64 { min(window.device_pixel_ratio, 2.0) }
@@ -102,8 +100,4 @@ fn resize(canvas: HTMLCanvasElement) -> Bool {
   canvas.width = width
   canvas.height = height
   true
-}
-
-fn camera_for(canvas: HTMLCanvasElement) -> Camera {
-  Camera.fit(xy(F64(canvas.width), F64(canvas.height)))
 }
