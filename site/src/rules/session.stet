@@ -65,7 +65,7 @@ fn Session.house_plans(self) -> List<Press> {
   })
 }
 
-// Begins a pause at the time that the clock has reached. The pause is over once the clock goes on.
+// Begins a pause at the time that the clock has reached. Later presses are judged against it.
 pub fn Session.pause(edit self) { @latest_pause = Pause(@now, @show, @presses) }
 
 // Takes a person's press, unless a pause rules it out. It may show that a doubtful one was spare.
@@ -89,15 +89,14 @@ pub fn Session.report(edit self, press: Press) {
   @take_back(spare)
 }
 
-// Gives a person's press its place in the dance, at its own time, though the clock may be past
-// that.
+// Gives a person's press its place in the dance, even if the clock has gone past its time.
 fn Session.admit(edit self, press: Press) {
   proved require press.late_by == max(@now - press.at, 0)
   claim @now == max(old @now, press.at)
     and @house == old @house
     and identical(@show.past_dances, old @show.past_dances)
 
-  // It's kept as it is.
+  // It's kept with its own time, and with how late it was reported.
   spec move = if (old @house).has(press.player) { none } else { old @show.meaning(press) }
   claim if move is not none and (@house.is_empty() or press.at < old @now) {
     @presses == old @presses + [press]
@@ -143,7 +142,9 @@ fn Session.take_back(edit self, position: Size) {
 }
 
 fn Session.replay_dance(edit self) {
-  replay(edit @show, @presses.sorted_by(press => press.at), @now)
+  claim comes_of(@show, @presses.sorted_by(made => made.at), @now)
+
+  replay(edit @show, @presses.sorted_by(made => made.at), @now)
 }
 
 // The presses that have been recorded since this was last called, and haven't been taken back.
